@@ -1,0 +1,16 @@
+// Lengths are whole micrometers and forces are whole milligrams-force. Both are finer than a
+// homemade rig can measure, and whole numbers keep sums and comparisons exact.
+
+pub const mm = 1000
+pub const gf = 1000
+
+// What a log may hold: a kilometer or a tonne either way, so that products can't overflow.
+pub type Measured = Int where -1_000_000_000 <= it <= 1_000_000_000
+
+// Converts a number of some unit, where `scale` is that unit in micrometers or milligrams-force.
+pub fn measure(number: F64, scale: F64) -> Measured? {
+  Measured.of(try (number * scale).round().to_int())
+}
+
+expect measure(1.2346, 1000.0) == 1235
+expect measure(1e300, 1000.0) is none
