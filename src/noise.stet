@@ -1,0 +1,60 @@
+// Measures the rig's noise, as the full height of the band in which a steady force may be read. A
+// drop in force that fits inside that band says nothing about the switch.
+import ./points { Point }
+import ./readings { Reading }
+import ./stats
+import ./strokes { Stroke }
+import ./units { mm }
+
+// The band reaches three standard deviations either way.
+const deviations_in_band = 6
+
+// Closer readings may share their error, as when a slow gauge repeats itself.
+const independent_distance = mm / 20
+
+// How far each point lies from the line through its neighbors.
+fn residuals(sweep: [Point]) -> List<Int> {
+  var found = List<Int>()
+  for point in sweep {
+    first_near = sweep.partition_point(p => p.position <= point.position - independent_distance)
+    first_far = sweep.partition_point(p => p.position < point.position + independent_distance)
+    before = sweep.get(first_near - 1) else continue
+    after = sweep.get(first_far) else continue
+
+    // Many scales snap to zero when they're unloaded, which would pass for a lack of noise.
+    if before.force == 0 and point.force == 0 and after.force == 0 { continue }
+    found.push((point.force - points.force_between(before, after, point.position)).abs())
+  }
+
+  found
+}
+
+// The noise that shows as roughness in the curves. The median ignores their few real corners.
+pub fn from_roughness(strokes: [Stroke]) -> Int {
+  all = strokes.flat_map(stroke => {
+    residuals(points.merge(stroke.press)) + residuals(points.merge(stroke.release))
+  })
+
+  typical = stats.median(all) else return 0
+
+  // For normal noise, the median residual is 0.826 standard deviations.
+  typical * deviations_in_band * 1000 / 826
+}
+
+// A gauge's last digit may be off by one either way.
+pub fn from_resolution(readings: [Reading]) -> Int {
+  var changes = List<Int>()
+  for at in 1..readings.size {
+    changes.push((readings[at].force - readings[at - 1].force).abs())
+  }
+
+  finest = changes.filter(change => change > 0).min() else return 0
+  2 * finest
+}
+
+// The noise in forces that were read clear of the key. This sees vibration that's too slow to look
+// rough.
+pub fn from_idle(forces: [Int]) -> Int {
+  deviation = stats.deviation(forces) else return 0
+  deviation * deviations_in_band
+}

@@ -1,0 +1,21 @@
+import ./rig { Key, Rig, is_near }
+
+test "roughness gives six deviations, whatever the switch's shape" {
+  log = readings.parse(Rig { noise: 0.5 }.full_strokes(Key { bump: each(0.0, 30.0) }, 5))
+  expect is_near(from_roughness(strokes.split(log)), 3.0, 0.5)
+}
+
+test "a long wait at a snapped zero doesn't hide the noise" {
+  var log = readings.parse(Rig { noise: 0.5 }.log(Key {}, [-9.01, 4.11, -9.01, 4.11, -9.01]))
+  for edit reading in log {
+    if reading.force < 5000 { reading.force = 0 }
+  }
+
+  expect is_near(from_roughness(strokes.split(log)), 3.0, 0.5)
+}
+
+test "a gauge that reads whole grams is two grams noisy" {
+  expect from_resolution(readings.parse(Rig { resolution: 1.0 }.full_strokes(Key {}, 1))) == 2000
+}
+
+expect from_idle([-100, 0, 100]) == 600

@@ -1,0 +1,64 @@
+// A simulated switch and rig, whose true values the tests know. They work in mm and gf, and share
+// no code with the program.
+import random
+
+pub data Key {
+  preload: F64 = 40.0,
+  spring: F64 = 5.0,  // gf for each mm
+  friction: F64 = 2.0,  // It adds to a press, and takes from a release.
+  bump: F64 = 0.0,  // The height of a ridge that rises from 0.5 mm, peaks at 1 mm and ends at 1.5.
+  trigger: F64 = 2.0,
+  reset: F64 = 1.7,
+  bottom: F64 = 4.0,
+  stop_stiffness: F64 = 2000.0,  // gf for each mm
+}
+
+pub fn Key.force(self, travel: F64, is_press: Bool) -> F64 {
+  if travel <= 0.0 { return 0.0 }
+  ridge = @bump * max(0.0, 1.0 - 2.0 * (travel - 1.0).abs())
+  spike = @stop_stiffness * max(0.0, travel - @bottom)
+  @preload + @spring * travel + ridge + spike + (if is_press { @friction } else { -@friction })
+}
+
+pub data Rig {
+  step: F64 = 0.02,
+  touch: F64 = 0.0,  // The position that's logged at the top of the key.
+  backlash: F64 = 0.0,
+  offset: F64 = 0.0,  // What the gauge reads with no load.
+  noise: F64 = 0.0,   // A standard deviation.
+  wobble: F64 = 0.0,  // The amplitude of a slow vibration.
+  resolution: F64 = 0.001,
+  inverts_contact: Bool = false,
+  seed: Int = 1,
+}
+
+// Logs the probe's way through each of the `turns`, which are travels.
+pub fn Rig.log(self, key: Key, turns: [F64]) -> Text {
+  var text = "travel,force,contact\n", rng = random.new(@seed), is_closed = false, time = 0.0
+  for leg in 1..turns.size {
+    (from, to) = (turns[leg - 1], turns[leg])
+    steps = ((to - from).abs() / @step).round().to_int() else panic("a leg has a length")
+    for step in (if leg == 1 { 0 } else { 1 })..=steps {
+      travel = from + (to - from) * F64(step) / F64(steps)
+      is_closed = travel > if is_closed { key.reset } else { key.trigger }
+      time += @step
+      error = @offset + @noise * rng.normal() + @wobble * (time * 12.0).sin()
+      force = ((key.force(travel, to > from) + error) / @resolution).round() * @resolution
+      position = travel + @touch - (if to > from { 0.0 } else { @backlash })
+      text.add("{position.to_fixed(3)},{force.to_fixed(3)},{is_closed != @inverts_contact}\n")
+    }
+  }
+
+  text
+}
+
+pub fn Rig.full_strokes(self, key: Key, count: Int) -> Text {
+  var turns: List<F64> = [-0.51]
+  for _ in 0..count { turns += [key.bottom + 0.11, -0.51] }
+  @log(key, turns)
+}
+
+// Whether `thousandths` of a unit is within `tolerance` of `expected` units.
+pub fn is_near(thousandths: Int?, expected: F64, tolerance: F64) -> Bool {
+  thousandths is some(value) and (F64(value) / 1000.0 - expected).abs() <= tolerance + 1e-9
+}

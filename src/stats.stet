@@ -1,0 +1,22 @@
+pub fn mean(values: [Int]) -> Int {
+  require not values.is_empty()
+  claim result * values.size <= values.sum() < (result + 1) * values.size
+
+  values.sum().floor_div(values.size)
+}
+
+// Of two middle values, this is the higher.
+pub fn median(values: [Int]) -> Int? { values.sorted().get(values.size / 2) }
+
+// The standard deviation of a sample, which takes at least two values.
+pub fn deviation(values: [Int]) -> Int? {
+  if values.size < 2 { return none }
+  center = mean(values)
+  variance = values.sum(value => F64(value - center).powi(2)) / F64(values.size - 1)
+  variance.sqrt().round().to_int() else panic("a deviation is no more than the values' range")
+}
+
+expect mean([1, 2, 6]) == 3
+expect median([9, 1, 2]) == 2
+expect deviation([10, 20, 30]) == 10
+expect deviation([10]) is none
