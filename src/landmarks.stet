@@ -1,0 +1,81 @@
+// Finds the first touch, the hard stop and the contact's change in one press or release.
+import ./points { Point }
+import ./stats
+import ./units { gf, mm }
+
+// A steady force that's lighter than any switch's spring is an error in the gauge's zero.
+const largest_offset = 15 * gf
+const steady_distance = mm / 20
+
+// Springs are under 30 gf/mm, and even a cushioned stop is well over this.
+const stop_stiffness = 100 * gf / mm
+
+// A rise in force that can't be noise, or a brush against the probe.
+pub fn firm_force(noise: Int) -> Int { max(10 * gf, noise) }
+
+fn idle_tolerance(noise: Int) -> Int { max(gf, noise / 2) }
+
+// What the gauge reads with no load. It's taken as zero unless the top of the sweep shows
+// otherwise.
+fn idle_force(sweep: [Point], noise: Int) -> Int {
+  last =
+    sweep.find_where(point => point.position >= sweep[0].position + steady_distance) else return 0
+  top = sweep[..last + 1].map(point => point.force)
+  level = stats.median(top) else panic("the top has a point")
+  steady = top.count(force => (force - level).abs() <= idle_tolerance(noise))
+  if steady * 3 > top.size * 2 and level <= largest_offset { level } else { 0 }
+}
+
+// Returns the first point at which the probe is on the key, or none if it never is. This works back
+// from a firm push, so that a tremor on the way down isn't taken for the touch.
+pub fn first_touch(sweep: [Point], noise: Int) -> Size? {
+  idle = idle_force(sweep, noise)
+  for at in 1..sweep.size {
+    if min(sweep[at - 1].force, sweep[at].force) < idle + firm_force(noise) { continue }
+    clear = sweep[..at - 1].find_last_where(point => point.force <= idle + idle_tolerance(noise))
+    return if clear is some(last) { last + 1 } else { 0 }
+  }
+
+  none
+}
+
+// Returns the last point before the force starts to climb as steeply as it does at a hard stop.
+pub fn foot_of_spike(sweep: [Point]) -> Size {
+  require not sweep.is_empty()
+  claim result < sweep.size
+
+  // The climb from here to any later point is steep, and the climb to here never was.
+  claim every at in result..sweep.size { excess_rise(sweep[result], sweep[at]) >= 0 }
+  claim every at in 0..result { excess_rise(sweep[at], sweep[result]) < 0 }
+
+  sweep.find_min_by(point => point.force - stop_stiffness * point.position)
+    else panic("the sweep has a point")
+}
+
+// How much more the force rises than it would at 100 gf/mm.
+spec fn excess_rise(from: Point, to: Point) -> Int {
+  to.force - from.force - 100 * (to.position - from.position)
+}
+
+pub proof fn a_taller_spike_has_the_same_foot(sweep: [Point], taller: [Point]) {
+  require not sweep.is_empty(), taller.size == sweep.size
+  require every at in 0..sweep.size {
+    taller[at].position == sweep[at].position and taller[at].force >= sweep[at].force
+  }
+
+  require every at in 0..=foot_of_spike(sweep) { taller[at].force == sweep[at].force }
+
+  claim foot_of_spike(taller) == foot_of_spike(sweep)
+}
+
+// Returns the first point at which the contact is closed. That's the cut into an open part and a
+// closed part that disagrees with the fewest points, so bounces and dropouts hardly move it.
+pub fn first_closed(sweep: [Point], open_level: Bool) -> Size? {
+  var best: Size? = none, best_lead = 0, closed_lead = 0
+  for at, point in reverse sweep {
+    closed_lead += if point.contact == open_level { -1 } else { 1 }
+    if closed_lead > 0 and closed_lead >= best_lead { (best, best_lead) = (at, closed_lead) }
+  }
+
+  best
+}
