@@ -36,7 +36,8 @@ pub fn first_touch(sweep: [Point], noise: Int) -> Size? {
     return if clear is some(last) { last + 1 } else { 0 }
   }
 
-  none
+  // A log that begins on the way up has a press of just one point.
+  if sweep is [only] and only.force >= firm_force(noise) { 0 } else { none }
 }
 
 // Returns the last point before the force starts to climb as steeply as it does at a hard stop.

@@ -1,0 +1,85 @@
+// Decides which of a log's strokes are complete. A log is of one sample, or physical switch.
+import ./curves
+import ./landmarks
+import ./noise as rig_noise
+import ./readings { Reading }
+import ./strokes { Stroke }
+import ./sweeps { Sweep }
+import ./units { gf, mm }
+
+// Two measurements of one place may differ by this much, from backlash or coarse steps.
+const same_place = mm / 2
+
+pub table Flaw  | reason: Str {
+  never_touches | "doesn't touch the key"
+  starts_on_key | "doesn't start clear of the key (if the gauge wasn't zeroed, use --tare)"
+  no_hard_stop  | "doesn't reach the hard stop"
+  not_released  | "isn't released all the way"
+  has_gap       | "has a gap of over 0.25 mm between readings"
+}
+
+pub type CompleteStroke { pub readonly press: Sweep, pub readonly release: Sweep }
+  // It ran into something hard, and the key came back to where it started.
+  claim @press.spike >= 10 * gf and -500 <= @press.touch - @release.touch <= 500
+
+pub data Skipped { line: Int, flaw: Flaw }
+pub data Sample { complete: List<CompleteStroke>, skipped: List<Skipped>, noise: Int }
+
+type Verdict = complete(CompleteStroke) | flawed(Flaw)
+
+fn judge(stroke: Stroke, noise: Int) -> Verdict {
+  press = sweeps.align(stroke.press, noise) catch problem {
+    return :flawed(match problem {
+      :never_touches => :never_touches
+      :never_clear => :starts_on_key
+      :too_shallow => :no_hard_stop
+      :has_gap => :has_gap
+    })
+  }
+
+  if press.spike < landmarks.firm_force(noise) { return :flawed(:no_hard_stop) }
+
+  release = sweeps.align(stroke.release, noise) catch problem {
+    return :flawed(if problem is :has_gap { :has_gap } else { :not_released })
+  }
+
+  if (press.touch - release.touch).abs() > same_place { return :flawed(:not_released) }
+
+  bottom = press.touch + curves.length(press.curve)
+  if bottom - stroke.release[0].position > sweeps.widest_gap { return :flawed(:has_gap) }
+  :complete(CompleteStroke { press, release })
+}
+
+fn Verdict.travel(self) -> Int? {
+  if self is :complete(stroke) { curves.length(stroke.press.curve) } else { none }
+}
+
+// A press that turns back on a steep bump looks as if it hit the stop, until another goes further.
+fn reject_short(edit verdicts: [Verdict]) {
+  longest = verdicts.filter_map(verdict => verdict.travel()).max() else return
+  for edit verdict in verdicts {
+    if verdict.travel() is some(travel) and longest - travel > same_place {
+      verdict = :flawed(:no_hard_stop)
+    }
+  }
+}
+
+// `known_noise` is the least that the rig's noise is taken to be.
+pub fn analyze(readings: [Reading], known_noise: Int = 0) -> Sample {
+  all = strokes.split(readings)
+  measured = max(rig_noise.from_roughness(all), rig_noise.from_resolution(readings))
+  noise = max(known_noise, measured)
+  var verdicts = all.map(stroke => judge(stroke, noise))
+  reject_short(edit verdicts)
+
+  var complete = List<CompleteStroke>(), skipped = List<Skipped>()
+  for at, verdict in take verdicts {
+    match take verdict {
+      :complete(stroke) => complete.push(stroke)
+      :flawed(flaw) => skipped.push(Skipped { line: all[at].press[0].line, flaw })
+    }
+  }
+
+  idle = complete.flat_map(stroke => stroke.press.idle + stroke.release.idle)
+  Sample { complete, skipped, noise: max(noise, rig_noise.from_idle(idle)) }
+}

@@ -1,0 +1,66 @@
+import ./rig { Key, Rig, is_near }
+
+fn outcome(log: Str) -> (Int, List<Flaw>) {
+  sample = analyze(readings.parse(log))
+  (sample.complete.size, sample.skipped.map(skipped => skipped.flaw))
+}
+
+fn outcome_of(turns: [F64], key: Key = Key {}) -> (Int, List<Flaw>) {
+  outcome(Rig { noise: 0.2 }.log(key, turns))
+}
+
+test "the rig's zeros, backlash and wiring don't change what's measured" {
+  bench = Rig {
+    touch: each(0.0, -37.5),
+    offset: each(0.0, 9.0, -60.0),
+    backlash: each(0.0, 0.15),
+    inverts_contact: each(false, true),
+    noise: 0.1,
+  }
+
+  sample = analyze(readings.parse(bench.full_strokes(Key {}, 2)))
+  expect sample.complete.size == 2 and sample.skipped.is_empty()
+  for stroke in sample.complete {
+    expect is_near(stroke.press.touch, bench.touch, 0.01)
+    expect is_near(curves.length(stroke.press.curve), 4.0, 0.02)
+    expect is_near(stroke.press.curve[200], 52.0, 0.4)
+    expect is_near(stroke.release.curve[200], 48.0, 0.4)
+    expect is_near(stroke.press.closed_from, 2.0, 0.01)
+    expect is_near(stroke.release.closed_from, 1.7, 0.01)
+  }
+}
+
+test "a stroke that's cut short at either end doesn't count" {
+  expect outcome_of([1.0, 4.1, -0.5, 4.1, -0.5]) == (1, [:starts_on_key])
+  expect outcome_of([4.1, -0.5, 4.1, -0.5]) == (1, [:starts_on_key])
+  expect outcome_of([-0.5, 4.1, -0.5, 4.1]) == (1, [:not_released])
+  expect outcome_of([-0.5, 4.1, -0.5, 4.1, 0.1]) == (1, [:not_released])
+  expect outcome_of([-0.5, 4.1, 1.0, 4.1, -0.5]) == (0, [:not_released, :starts_on_key])
+}
+
+test "a press that turns back early doesn't count" {
+  expect outcome_of([-0.5, each(0.1, 2.5, 3.95), -0.5]) == (0, [:no_hard_stop])
+  expect outcome_of([-2.0, -1.0, -2.0, 4.1, -0.5]) == (1, [:never_touches])
+  expect outcome_of([-0.5, 0.95, -0.5, 4.1, -0.5], Key { bump: 80.0 }) == (1, [:no_hard_stop])
+}
+
+test "a stroke with readings missing doesn't count" {
+  var lines = Rig {}.full_strokes(Key {}, 2).lines().map(line => Text(line))
+  first = each(100, 233, 300)  // In the press, at the start of the release, and later in it.
+  lines.remove_range(first, first + 20)
+  expect outcome(lines.join("\n")) == (1, [:has_gap])
+}
+
+test "a key that sticks on the way up doesn't count" {
+  var log = readings.parse(Rig {}.full_strokes(Key {}, 1))
+  for edit reading in log {
+    if reading.line > 240 and reading.position < 1000 { reading.force = 0 }
+  }
+
+  expect analyze(log).skipped == [Skipped { line: 2, flaw: :not_released }]
+}
+
+test "coarse steps and a cushioned stop still make complete strokes" {
+  key = Key { stop_stiffness: each(150.0, 50_000.0) }
+  expect outcome(Rig { step: each(0.005, 0.1, 0.24) }.log(key, [-0.5, 4.5, -0.5])) == (1, [])
+}

@@ -1,0 +1,58 @@
+// Aligns one press or release. Each has its own zero for travel and force, which cancels the rig's
+// backlash and drift.
+import ./curves { Curve }
+import ./landmarks
+import ./points { Point }
+import ./readings { Reading }
+import ./stats
+import ./units { mm }
+
+// A wider gap between readings could hide a bump.
+pub const widest_gap = mm / 4
+
+// The force climbs steeply as it takes up the spring's preload, but that's not the hard stop.
+const preload_travel = mm / 5
+
+pub data Sweep {
+  touch: Int,       // On the rig's scale.
+  idle: List<Int>,  // The forces that were read clear of the key, less their median.
+  curve: Curve,
+  spike: Int,         // How much further the force climbs, past the end of the curve.
+  closed_from: Int?,  // The travel past which the contact is closed.
+}
+
+pub type Unaligned = never_touches | never_clear | too_shallow | has_gap
+
+pub fn align(readings: [Reading], noise: Int) -> Sweep {
+  sweep = points.without_glitches(points.merge(readings))
+  first = landmarks.first_touch(sweep, noise) else fail Unaligned.never_touches
+  if first == 0 { fail Unaligned.never_clear }
+  for at in first..sweep.size {
+    if sweep[at].position - sweep[at - 1].position > widest_gap { fail Unaligned.has_gap }
+  }
+
+  clear = sweep[..first]
+  zero = stats.median(clear.map(point => point.force)) else panic("a point is clear of the key")
+  open_level = clear.count(point => point.contact) * 2 > clear.size
+  touch = stats.mean([sweep[first - 1].position, sweep[first].position])
+  trace = [Point { position: 0, force: 0, contact: open_level }]
+    + sweep[first..].map(p => Point { ..p, position: p.position - touch, force: p.force - zero })
+
+  preloaded =
+    trace.find_where(point => point.position >= preload_travel) else fail Unaligned.too_shallow
+  foot = preloaded + landmarks.foot_of_spike(trace[preloaded..])
+  peak = trace[foot..].max_by(point => point.force) else panic("the foot is a point")
+
+  Sweep {
+    touch,
+    idle: clear.map(point => point.force - zero),
+    curve: curves.resample(trace[..foot + 1]),
+    spike: peak.force - trace[foot].force,
+    closed_from: closing_travel(trace, open_level),
+  }
+}
+
+fn closing_travel(trace: [Point], open_level: Bool) -> Int? {
+  closed = 1 + try landmarks.first_closed(trace[1..], open_level)
+  stats.mean([trace[closed - 1].position, trace[closed].position])
+}
