@@ -1,5 +1,6 @@
 // Forces on the common travel scale, which starts at the first touch.
 import ./points { Point }
+import ./stats
 import ./units { mm }
 
 pub const step = mm / 100
@@ -25,6 +26,28 @@ pub fn resample(trace: [Point]) -> Curve {
   }
 
   curve + [trace[trace.size - 1].force]
+}
+
+pub fn force_at(curve: Curve, travel: Size) -> Int { force_at_step(curve, travel / step) }
+
+pub fn mean(curves: [Curve], size: Size) -> Curve {
+  require not curves.is_empty() and size > 0
+  claim result.size == size
+  claim every at in 0..size { result[at] == mean_at(curves, at) }
+
+  List.filled_by(size, at => mean_at(curves, at))
+}
+
+fn mean_at(curves: [Curve], at: Size) -> Int {
+  require not curves.is_empty()
+
+  stats.mean(curves.map(curve => force_at_step(curve, at)))
+}
+
+// The work that's done along the curve, in microjoules.
+pub fn work(curve: Curve) -> F64 {
+  area = (F64(curve.sum()) - F64(curve[0] + curve[curve.size - 1]) / 2.0) * F64(step)
+  area / F64(units.gf * mm) * units.microjoules_per_gf_mm
 }
 
 test "uneven points are interpolated" {

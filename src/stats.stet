@@ -1,8 +1,9 @@
+// Rounds to the nearest whole number.
 pub fn mean(values: [Int]) -> Int {
   require not values.is_empty()
-  claim result * values.size <= values.sum() < (result + 1) * values.size
+  claim -values.size <= 2 * (result * values.size - values.sum()) <= values.size
 
-  values.sum().floor_div(values.size)
+  (values.sum() + values.size / 2).floor_div(values.size)
 }
 
 // Of two middle values, this is the higher.
@@ -17,6 +18,7 @@ pub fn deviation(values: [Int]) -> Int? {
 }
 
 expect mean([1, 2, 6]) == 3
+expect mean([1, 2, 2]) == 2
 expect median([9, 1, 2]) == 2
 expect deviation([10, 20, 30]) == 10
 expect deviation([10]) is none

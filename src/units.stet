@@ -3,6 +3,7 @@
 
 pub const mm = 1000
 pub const gf = 1000
+pub const microjoules_per_gf_mm = 9.80665
 
 // What a log may hold: a kilometer or a tonne either way, so that products can't overflow.
 pub type Measured = Int where -1_000_000_000 <= it <= 1_000_000_000
