@@ -1,6 +1,9 @@
 // A simulated switch and rig, whose true values the tests know. They work in mm and gf, and share
 // no code with the program.
 import random
+import ./readings
+import ./samples
+import ./switches { Switch }
 
 pub data Key {
   preload: F64 = 40.0,
@@ -61,4 +64,10 @@ pub fn Rig.full_strokes(self, key: Key, count: Int) -> Text {
 // Whether `thousandths` of a unit is within `tolerance` of `expected` units.
 pub fn is_near(thousandths: Int?, expected: F64, tolerance: F64) -> Bool {
   thousandths is some(value) and (F64(value) / 1000.0 - expected).abs() <= tolerance + 1e-9
+}
+
+// Runs the program's analysis on the logs of one switch's samples.
+pub fn measure(logs: [Text], name: Str = "test") -> Switch {
+  switches.combine(name, logs.map(log => samples.analyze(readings.parse(log))))
+    else panic("no stroke is complete")
 }

@@ -23,7 +23,7 @@ pub type CompleteStroke { pub readonly press: Sweep, pub readonly release: Sweep
   claim @press.spike >= 10 * gf and -500 <= @press.touch - @release.touch <= 500
 
 pub data Skipped { line: Int, flaw: Flaw }
-pub data Sample { complete: List<CompleteStroke>, skipped: List<Skipped>, noise: Int }
+pub data Sample { complete: List<CompleteStroke>, skipped: List<Skipped>, noise: Size }
 
 type Verdict = complete(CompleteStroke) | flawed(Flaw)
 
@@ -65,7 +65,7 @@ fn reject_short(edit verdicts: [Verdict]) {
 }
 
 // `known_noise` is the least that the rig's noise is taken to be.
-pub fn analyze(readings: [Reading], known_noise: Int = 0) -> Sample {
+pub fn analyze(readings: [Reading], known_noise: Size = 0) -> Sample {
   all = strokes.split(readings)
   measured = max(rig_noise.from_roughness(all), rig_noise.from_resolution(readings))
   noise = max(known_noise, measured)
