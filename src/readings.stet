@@ -129,9 +129,15 @@ fn logs_height(readings: [Reading]) -> Bool {
   readings.sum(reading => (F64(reading.position) - middle) * F64(reading.force)) < 0.0
 }
 
-pub fn parse(text: Str) -> List<Reading> fails Problem {
+// `tare` is taken off every force.
+pub fn parse(text: Str, tare: Measured = 0) -> List<Reading> fails Problem {
   var readings = read_rows(without_comments(text)) catch csv.ParseError(error) {
     fail Problem.not_csv(error)
+  }
+
+  for edit reading in readings {
+    reading.force =
+      Measured.of(reading.force - tare) else fail Problem.out_of_range(reading.line, :force)
   }
 
   if logs_height(readings) {

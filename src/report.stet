@@ -1,0 +1,51 @@
+// Words a switch's results, for the table and for the chart's labels.
+import unicode
+import ./curves
+import ./stats
+import ./switches { Switch }
+import ./units { gf_text, mm_text }
+
+// The force of the mean press at this travel, as in "52.0 gf at 2.00 mm".
+pub fn press_at(switch: Switch, travel: Int) -> Text {
+  "{gf_text(curves.force_at(switch.mean.press, travel))} at {mm_text(travel)}"
+}
+
+pub fn energy_lost(switch: Switch) -> Text {
+  lost = switch.mean.energy_lost()
+  work = curves.work(switch.mean.press)
+  share = if work > 0.0 { " ({(100.0 * lost / work).round_to(0)}%)" } else { "" }
+  "{lost.round_to(0)} µJ{share}"
+}
+
+// The standard deviation of the force at the bottom.
+fn spread(switch: Switch) -> Text? {
+  forces = switch.members.map(member => curves.force_at(member.press, member.bottom()))
+  "±{gf_text(try stats.deviation(forces))}"
+}
+
+const headings: List<Text> = [
+  "switch", "samples", "strokes", "bump", "drop", "trigger", "reset", "bottom", "spread", "lost",
+  "noise",
+]
+
+fn row(switch: Switch) -> List<Text> {
+  [
+    switch.name,
+    "{switch.sample_count}",
+    "{switch.stroke_count}",
+    switch.bump.map(bump => press_at(switch, bump.peak * curves.step)) else "-",
+    switch.bump.map(bump => gf_text(bump.drop)) else "-",
+    switch.mean.trigger.map(travel => press_at(switch, travel)) else "-",
+    switch.mean.reset.map(mm_text) else "-",
+    press_at(switch, switch.mean.bottom()),
+    spread(switch) else "-",
+    energy_lost(switch),
+    gf_text(switch.noise),
+  ]
+}
+
+pub fn summary(all: [Switch]) -> Text {
+  alignments =
+    List.filled_by(headings.size, at => if at == 0 { unicode.Align.left } else { :right })
+  unicode.format_table([headings] + all.map(row), alignments)
+}
