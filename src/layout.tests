@@ -1,0 +1,22 @@
+import ./rig { Key, Rig, measure }
+
+test "no spike sets the force axis, however tall it is or wherever the steps fall on it" {
+  key = Key { stop_stiffness: each(200.0, 2000.0, 5_000_000.0), bottom: each(3.93, 3.97, 4.0) }
+  bench = Rig { step: each(0.005, 0.05), backlash: each(0.0, 0.1), noise: 0.1 }
+  axis = force_axis(measure([bench.full_strokes(key, 2)]).members)
+  expect axis == Axis { low: 0, high: 70 * gf, tick: 10 * gf }
+}
+
+test "the axis goes under zero only for a real pull" {
+  (dip, low) = each((-200, 0), (-12 * gf, -15 * gf))
+  sticky = Loop { press: [0, 50 * gf], release: [0, dip], trigger: none, reset: none }
+  expect force_axis([sticky]).low == low
+}
+
+expect spread([10.0, 50.0, 50.0], 10.0, 0.0, 100.0) == [10.0, 45.0, 55.0]
+
+test "labels never overlap or leave their range" (places: [u8; 5]) {
+  placed = spread(places.sorted().map(place => F64(place)), 30.0, 20.0, 200.0)
+  expect placed[0] >= 20.0 and placed[4] <= 200.0
+  for at in 1..5 { expect placed[at] - placed[at - 1] >= 30.0 }
+}
