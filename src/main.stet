@@ -1,7 +1,8 @@
-// The command: it reads the logs, and prints what they show.
+// The command: it reads the logs, prints what they show and saves the chart.
 import cli
 import io
 import system
+import ./chart
 import ./readings
 import ./report
 import ./samples { Flaw, Sample }
@@ -10,13 +11,15 @@ import ./units
 
 // Measures keyboard switches from logs of force, travel and contact.
 data Options {
-  switches: Sources,   // a log, or a folder with a log for each sample of the switch
+  switches: Sources,  // a log, or a folder with a log for each sample of the switch
+  out: cli.FileOrDash?,  // save the chart as SVG, or with - print it in place of the table
+  title: Text = "Key switch force curves",  // the chart's heading
   noise: Grams = 0.0,  // take the rig's noise to be at least this
-  tare: Grams = 0.0,   // about what the gauge reads with no load, if that's over 15 gf
+  tare: Grams = 0.0,  // about what the gauge reads with no load, if that's over 15 gf
 } where noise >= 0.0, "--noise can't be negative"
 
 Options is cli.Cli {
-  switches as "SWITCH", noise as "--noise GF", tare as "--tare GF"
+  switches as "SWITCH", out as "-o --out FILE", noise as "--noise GF", tare as "--tare GF"
 }
 
 type Sources = List<cli.File> where it.size > 0
@@ -37,6 +40,10 @@ fn force_of(grams: Grams) -> units.Measured {
 // A switch, as the command line names it.
 data Source { name: Text, path: Path, logs: List<Path> }
 
+fn last_name(path: Str) -> Text {
+  path.split('/').filter(part => not part.is_empty()).last() else path
+}
+
 fn log_stem(name: Str) -> Str? {
   (stem, some(extension)) = name.cut_last('.') else return none
   if extension.lower_ascii() is "csv" | "tsv" and not name.starts_with(".") { stem } else { none }
@@ -44,7 +51,7 @@ fn log_stem(name: Str) -> Str? {
 
 fn find_logs(file: cli.File) -> Source {
   path = file.path()
-  name = file.text().split('/').filter(part => not part.is_empty()).last() else "/"
+  name = last_name(file.text())
   if io.stat(path)?.kind != :folder {
     return Source { name: log_stem(name) else name, path, logs: [path] }
   }
@@ -92,9 +99,28 @@ fn load_switch(source: Source, options: Options) -> Switch {
     else fail bad_log(source.path.display(), "no stroke is complete")
 }
 
+// A log's name counts too, since `-o *.csv` makes the first log the output and not an input.
+fn is_log(path: Path, sources: [Source]) -> Bool {
+  log_stem(last_name(path.display())) is not none
+    or sources.any(source => source.logs.any(log => io.is_same_file(log, path)))
+}
+
+fn save_chart(out: Path?, svg: Str, sources: [Source]) {
+  if out is some(path) and is_log(path, sources) {
+    fail Failure { exit_code: 2, message: "{path.display()}: the chart would replace a log" }
+  }
+
+  io.save_or_print(out, add => add(svg))
+}
+
 fn run(options: Options) {
   sources = options.switches.map(file => find_logs(file))
   measured = sources.map(source => load_switch(source, options))
+  if options.out is some(out) {
+    save_chart(out.path(), chart.draw(options.title, measured), sources)
+    if out.path() is none { return }
+  }
+
   io.with_stdout(add => add(report.summary(measured)))
 }
 

@@ -1,5 +1,5 @@
 // These tests run the real main on a simulated machine.
-import server/scenarios { CommandResult, run_command, write_file }
+import server/scenarios { CommandResult, check_all_or_nothing, read_file, run_command, write_file }
 import ./rig { Key, Rig }
 
 fn with_logs(scene: fn()) {
@@ -77,5 +77,31 @@ test "each failure has its message and exit code" with scenarios {
     expect run_command("empty") == refused(1, "empty: the folder has no .csv or .tsv file")
     expect run_command("gone.csv") == refused(2, "gone.csv: no such file or folder")
     expect run_command(each("", "red.csv --noise -1", "red.csv --tare 1e99")).exit_code == 2
+  })
+}
+
+test "the chart is saved beside the table, or printed in its place" with scenarios {
+  with_logs(() => {
+    expect run_command("red.csv brown -o both.svg --title Mine") == run_command("red.csv brown")
+    printed = run_command("red.csv brown -o - --title Mine").stdout
+    expect printed.starts_with("<svg") and printed.ends_with("</svg>\n")
+    expect printed.contains(">Mine</text>") and read_file("both.svg") == printed
+  })
+}
+
+test "a log is never overwritten" with scenarios {
+  with_logs(() => {
+    log = Rig {}.full_strokes(Key {}, 1)
+    write_file("red.txt", log)
+    out = each("./red.txt", "./red.csv")
+    expect run_command("red.txt -o {out}") == refused(2, "{out}: the chart would replace a log")
+    expect read_file("red.txt") == log and read_file("red.csv") == log
+  })
+}
+
+test "whatever fails, the chart is the old one or the new one" with scenarios {
+  with_logs(() => {
+    write_file("red.svg", "old")
+    check_all_or_nothing("red.csv -o red.svg")
   })
 }

@@ -18,6 +18,14 @@ expect_text() {
   grep -qF -- "$2" "$1" || { echo "expected '$2' in $1, but got: $(cat "$1")"; exit 1; }
 }
 
+sh "$(dirname "$0")/../examples/simulate.sh" logs
+expect_exit 0 "$PROGRAM" logs/* -o chart.svg
+expect_text err "skipped a stroke that doesn't reach the hard stop"
+[ "$(grep -cE '^(linear|silent) +3 +15 +- +- ' out)" = 2 ]
+grep -qE '^clicky +3 +15 +6[0-9]\.[0-9] gf at 1\.[67]' out
+grep -qE '^tactile +3 +15 +71\.[0-9] gf at 0\.8' out
+[ "$(grep -c '>Bump<' chart.svg)" = 2 ]
+
 printf 'travel,force\n0,0\n' > short.csv
 expect_exit 1 "$PROGRAM" short.csv
 expect_text err 'no stroke is complete'
