@@ -19,6 +19,7 @@ const full_width = page_width - 2.0 * margin
 const header_height = 100.0
 const card_height = 450.0
 const label_width = 132.0
+const name_height = 20.0
 
 table Mark | title: Str {
   bump     | "Bump"
@@ -121,7 +122,7 @@ fn card(index: Int, switch: Switch, width: F64, travel: Axis, force: Axis) -> Ht
     left: 52.0,
     top: 100.0,
     right: width - 24.0,
-    bottom: card_height - 62.0,
+    bottom: card_height - 54.0,
     travel,
     force,
   }
@@ -142,8 +143,39 @@ fn card(index: Int, switch: Switch, width: F64, travel: Axis, force: Axis) -> Ht
     plot.curve(mean.release, "release"),
     plot.curve(mean.press, "press"),
     labels(switch, plot),
-    text(24.0, card_height - 16.0, "note", footnote(switch)),
+    text(24.0, card_height - 18.0, "note", footnote(switch)),
   ])
+}
+
+// Puts every switch's mean loop in one plot, with its name beside the end of its press.
+fn comparison(all: [Switch], height: F64, travel: Axis, force: Axis) -> Html {
+  plot = Plot {
+    left: 52.0,
+    top: 44.0,
+    right: full_width - 200.0,
+    bottom: height - 52.0,
+    travel,
+    force,
+  }
+
+  ends = all.map(switch => plot.y(curves.force_at(switch.mean.press, switch.mean.bottom())))
+  order = List.filled_by(all.size, index => index).sorted_by(index => ends[index])
+  rows = layout.spread(order.map(index => ends[index]), name_height, plot.top, plot.bottom)
+
+  var releases = List<Html>(), presses = List<Html>(), markers = List<Html>()
+  for row, index in order {
+    switch = all[index]
+    start = "{px(plot.x(switch.mean.bottom()))},{px(ends[index])}"
+    route = "M{start} H{px(plot.right - 10.0)} L{px(plot.right + 10.0)},{px(rows[row])}"
+    name = text(plot.right + 14.0, rows[row] + 4.0, "heading", fitted(switch.name, 22))
+    marks = landmarks(switch).map(landmark => landmark.marker(switch, plot))
+    release = plot.curve(switch.mean.release, "release")
+    releases.push(in_color(index, "<g opacity='0.55'>{release}</g>"))
+    presses.push(in_color(index, plot.curve(switch.mean.press, "press")))
+    markers.push(in_color(index, "<path class='leader' d='{route}'/>{marks}{name}"))
+  }
+
+  Html.join([frame(full_width, height), plot.axes()] + releases + presses + markers)
 }
 
 fn legend(all: [Switch]) -> Html {
@@ -182,7 +214,13 @@ pub fn draw(title: Str, all: [Switch]) -> Text {
   width = (full_width + margin) / F64(columns) - margin
 
   var parts: List<Html> = [text(margin, 48.0, "title", fitted(title, 76)), legend(all)]
-  top = header_height
+  var top = header_height
+  if all.size > 1 {
+    height = max(card_height, 100.0 + name_height * F64(all.size))
+    parts.push(placed(margin, top, comparison(all, height, travel, force)))
+    top += height + margin
+  }
+
   for index, switch in all {
     x = margin + F64(index % columns) * (width + margin)
     y = top + F64(index / columns) * (card_height + margin)

@@ -49,3 +49,12 @@ test "a name can't break the SVG" {
   expect svg.contains("R&amp;D &lt;i&gt;")
   expect not svg.contains(each("<b>", "\u{1}", "\u{2}"))
 }
+
+test "several switches are also drawn together" {
+  (red, brown) = (switch_of(Key {}, "red"), switch_of(Key { bump: 20.0 }, "brown"))
+  expect draw("", [red]).count(">red</text>") == 1
+  svg = draw("", [red, brown])
+  expect svg.count(">red</text>") == 2 and svg.count(">brown</text>") == 2
+  expect svg.count("<polyline") == 8
+  expect svg.count(">70</text>") == 3 and svg.count(">80</text>") == 0  // They share a force axis.
+}
