@@ -40,8 +40,28 @@ pub fn first_touch(sweep: [Point], noise: Int) -> Size? {
   if sweep is [only] and only.force >= firm_force(noise) { 0 } else { none }
 }
 
+// Returns the last point of the key's travel. A motor that slips on the stop makes several spikes,
+// and the travel ends at the first.
+pub fn hard_stop(sweep: [Point], noise: Int) -> Size {
+  var foot = foot_of_spike(sweep)
+  while earlier_spike(sweep[..foot + 1], noise) is some(peak) {
+    foot = foot_of_spike(sweep[..peak + 1])
+  }
+
+  foot
+}
+
+// Looks in the last third of the travel for a peak that's half again as high as all before it.
+fn earlier_spike(travel: [Point], noise: Int) -> Size? {
+  (first, last) = (travel[0], travel[travel.size - 1])
+  late = travel.partition_point(point => 3 * point.position < first.position + 2 * last.position)
+  usual = try travel[..late].max_by(point => point.force)
+  threshold = max(usual.force * 3 / 2, last.force + firm_force(noise))
+  late + try travel[late..].find_where(point => point.force > threshold)
+}
+
 // Returns the last point before the force starts to climb as steeply as it does at a hard stop.
-pub fn foot_of_spike(sweep: [Point]) -> Size {
+fn foot_of_spike(sweep: [Point]) -> Size {
   require not sweep.is_empty()
   claim result < sweep.size
 

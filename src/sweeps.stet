@@ -40,7 +40,7 @@ pub fn align(readings: [Reading], noise: Int) -> Sweep {
 
   preloaded =
     trace.find_where(point => point.position >= preload_travel) else fail Unaligned.too_shallow
-  foot = preloaded + landmarks.foot_of_spike(trace[preloaded..])
+  foot = preloaded + landmarks.hard_stop(trace[preloaded..], noise)
   peak = trace[foot..].max_by(point => point.force) else panic("the foot is a point")
 
   Sweep {

@@ -59,3 +59,15 @@ test "the height of the spike changes nothing" {
   stiff = measure([Rig {}.full_strokes(Key { stop_stiffness: each(300.0, 900_000.0) }, 1)])
   expect stiff.members == measure([Rig {}.full_strokes(Key {}, 1)]).members
 }
+
+test "a motor that slips on the hard stop makes neither a bump nor a taller curve" {
+  var lines = Rig {}.full_strokes(Key {}, 1).lines().map(line => Text(line))
+  turn = lines.find_where(line => line.starts_with("4.110,")) else panic("the rig turns there")
+  for at, force in [62, 62, 150, 280, 280, 61, 61, 150, 280] {
+    lines.insert(turn + 1 + at, "{4.13 + 0.02 * F64(at)},{force},true")
+  }
+
+  switch = measure([lines.join("\n")])
+  expect switch.bump is none
+  expect switch.mean == measure([Rig {}.full_strokes(Key {}, 1)]).mean
+}
