@@ -1,7 +1,7 @@
 fn spaced(step: Int, forces: [Int]) -> List<Point> {
   List.filled_by(forces.size, at => Point {
     position: at * step,
-    force: forces[at],
+    force: forces[at] * gf,
     contact: false,
   })
 }
@@ -21,5 +21,6 @@ test "a wild reading goes, but an edge or a coarse peak stays" {
   expect without_glitches(spaced(10, [40, 41, 900, 43, 44])) == spaced(10, [40, 41, 43, 44, 44])
   expect without_glitches(spaced(10, [60, 60, 30, 30])) == spaced(10, [60, 60, 30, 30])
   expect without_glitches(spaced(200, [40, 60, 45])) == spaced(200, [40, 60, 45])
+  expect without_glitches(spaced(200, [40, each(0, 340), 40])) == spaced(200, [40, 40, 40])
   expect without_glitches([]).is_empty()
 }
