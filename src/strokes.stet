@@ -3,7 +3,7 @@ import ./readings { Reading }
 import ./units { mm }
 
 // A shorter move backward is jitter in the position sensor or the hand, and not a turn.
-const shortest_turn = mm / 10
+const shortest_turn = mm / 5
 
 table Direction | sign: Int {
   down          | 1

@@ -15,8 +15,8 @@ test "a pause belongs to the movement before it" {
 }
 
 test "jitter isn't a turn, and its readings are left out" {
-  expect split_text([0, 500, 401, 450, 900, 500, 599, 0, 20, 10]) == "[0, 500, 900][500, 0]"
-  expect split_text([0, 500, 400, 900]) == "[0, 500][400] [900][]"
+  expect split_text([0, 500, 301, 450, 900, 500, 699, 0, 20, 10]) == "[0, 500, 900][500, 0]"
+  expect split_text([0, 500, 300, 900]) == "[0, 500][300] [900][]"
 }
 
 test "a log may be empty, or begin on the way up" {
@@ -24,7 +24,7 @@ test "a log may be empty, or begin on the way up" {
   expect split_text([900, 500, 0, 500]) == "[900][500, 0] [500][]"
 }
 
-type Step = Int where -150 <= it <= 150
+type Step = Int where -300 <= it <= 300
 
 test "no reading is used twice, or against the way that the probe was going" (steps: List<Step>) {
   positions = List.filled_by(steps.size, at => steps[..at + 1].sum())
