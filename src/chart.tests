@@ -1,3 +1,5 @@
+import ./readings { Reading }
+import ./samples
 import ./rig { Key, Rig, measure }
 
 fn switch_of(key: Key, name: Str = "test") -> Switch {
@@ -57,4 +59,27 @@ test "several switches are also drawn together" {
   expect svg.count(">red</text>") == 2 and svg.count(">brown</text>") == 2
   expect svg.count("<polyline") == 8
   expect svg.count(">70</text>") == 3 and svg.count(">80</text>") == 0  // They share a force axis.
+}
+
+test "any forces at all, on the way down and up, can be reported and drawn" (
+  down: List<(units.Measured, Bool)>,
+  up: [(units.Measured, Bool); 3],
+  noise: u16,
+) {
+  (clear, stop) = (List.filled(9, (0, false)), List.filled(2, (1_000_000_000, true)))
+  press = clear + down.map(pair => (Int(pair.0), pair.1)) + stop
+  release = clear + List.filled_by(down.size, at => (Int(up[at % 3].0), up[at % 3].1))
+  step = each(1, 40, 250)
+  var log = List<Reading>()
+  for at, (force, contact) in press {
+    log.push(Reading { line: 0, position: at * step, force, contact })
+  }
+
+  for at, (force, contact) in reverse release {
+    log.push(Reading { line: 0, position: at * step, force, contact })
+  }
+
+  switch = switches.combine("odd", [samples.analyze(log, noise)]) else return
+  expect switch.stroke_count == 1
+  expect not (report.summary([switch]) + draw("", [switch])).contains("NaN")
 }

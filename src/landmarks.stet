@@ -45,7 +45,9 @@ pub fn first_touch(sweep: [Point], noise: Int) -> Size? {
 pub fn hard_stop(sweep: [Point], noise: Int) -> Size {
   var foot = foot_of_spike(sweep)
   while earlier_spike(sweep[..foot + 1], noise) is some(peak) {
-    foot = foot_of_spike(sweep[..peak + 1])
+    earlier = foot_of_spike(sweep[..peak + 1])
+    if earlier == peak { break }  // The climb was gentle, so that's a late bump.
+    foot = earlier
   }
 
   foot

@@ -45,3 +45,8 @@ test "the contact's change survives bounces and dropouts" {
   expect closes_at("11100000", open_level: true) == 3
   expect closes_at("00010000") is none
 }
+
+test "a tall, late bump isn't taken for a slip on the stop" {
+  forces = List.filled_by(200, at => 30 + max(0, 25 - (at - 160).abs()))
+  expect hard_stop(sweep_of(forces + [200, 500]), 0) == 199
+}
