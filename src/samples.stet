@@ -80,6 +80,9 @@ pub fn analyze(readings: [Reading], known_noise: Size = 0) -> Sample {
     }
   }
 
-  idle = complete.flat_map(stroke => stroke.press.idle + stroke.release.idle)
+  // One wild reading would swamp the rest, and the glitch filter can't judge a sweep's top point.
+  idle = complete
+    .flat_map(stroke => stroke.press.idle[1..] + stroke.release.idle[1..])
+    .filter(force => force.abs() < landmarks.firm_force(noise))
   Sample { complete, skipped, noise: max(noise, rig_noise.from_idle(idle)) }
 }

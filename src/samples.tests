@@ -64,3 +64,10 @@ test "coarse steps and a cushioned stop still make complete strokes" {
   key = Key { stop_stiffness: each(150.0, 50_000.0) }
   expect outcome(Rig { step: each(0.005, 0.1, 0.24) }.log(key, [-0.5, 4.5, -0.5])) == (1, [])
 }
+
+test "a junk first reading doesn't raise the noise" {
+  var log = readings.parse(Rig { noise: 0.2 }.full_strokes(Key {}, 1))
+  log[0].force = each(9, 80, -80) * gf
+  sample = analyze(log)
+  expect sample.complete.size == 1 and is_near(sample.noise, 1.2, 0.2)
+}
