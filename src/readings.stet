@@ -1,5 +1,6 @@
 // Reads a rig's log, which is CSV with a header that names the columns and their units.
 import csv
+import ./stats
 import ./units { Measured }
 
 pub data Reading {
@@ -123,10 +124,14 @@ fn read_rows(text: Str) -> List<Reading> {
   readings
 }
 
-// A rig that's built on a 3D printer logs a height, which falls as the force rises.
+// A rig that's built on a 3D printer logs a height, so the key is pressed at the low end. Only the
+// ends tell, since a tactile switch may get lighter over most of its travel.
 fn logs_height(readings: [Reading]) -> Bool {
-  middle = readings.sum(reading => F64(reading.position)) / F64(readings.size)
-  readings.sum(reading => (F64(reading.position) - middle) * F64(reading.force)) < 0.0
+  forces = readings.sorted_by(reading => reading.position).map(reading => Int(reading.force))
+  count = 1 + forces.size / 200
+  low_end = stats.median(forces.first_items(count)) else return false
+  high_end = stats.median(forces.last_items(count)) else return false
+  low_end > high_end
 }
 
 // `tare` is taken off every force.

@@ -41,3 +41,8 @@ test "any reading is read back exactly" (position: Measured, force: Measured, co
   log = "travel,force,contact\n{F64(position) / 1000.0},{F64(force) / 1000.0},{contact}"
   expect parse(log) == [Reading { line: 2, position, force, contact }]
 }
+
+test "a dome that collapses isn't taken for a height" {
+  log = parse("z,force\n0,0\n0.5,90\n1,90\n1.5,70\n2,20\n2.5,20\n3,20\n3.5,20\n4,50")
+  expect log[1].position == 500
+}
