@@ -15,3 +15,29 @@
 4. The spike at the hard stop never sets the force axis.
 5. Travel is measured from where the probe first touches the key, wherever my rig has its zero.
 6. My logs are never overwritten.
+
+## Other rules
+- A move backward of under 0.2 mm is jitter and not a turn, and its readings are left out.
+- Readings at one position in one press or release are averaged. A pause at a turn belongs to the
+  movement before it.
+- Where readings are at most 0.05 mm apart, each is replaced by the median of three, which shaves a
+  sharp peak slightly. In coarser logs that's done only to one that's off by over 75% and 10 gf.
+- Each press and each release gets its own zero for travel and force, which cancels backlash and
+  drift. The touch and the contact's change are put halfway between the readings on either side.
+- The bottom is where the force starts to climb at 100 gf/mm, so the soft start of a silent switch's
+  damper is part of its curve. The spike is drawn as a faint wall with no true height.
+- A stroke isn't complete if it ends over 0.5 mm short of its log's longest, or if the key comes back
+  over 0.5 mm from where it was touched.
+- The noise is the largest of six standard deviations of the curves' roughness, six of the force
+  clear of the key, two counts of the gauge, and `--noise`. Averaging isn't taken to reduce it. A
+  gauge that wanders slowly can be underrated in a log of one stroke, which is what `--noise` is for.
+- Samples weigh the same, however many strokes each has. The mean ends at the mean bottom, and a
+  shorter curve keeps its last force until there.
+- The bump is the mean press's largest fall, and a second one isn't labeled. Labeled forces are read
+  from the mean press.
+- The trigger is the mean of the strokes in which the contact closed, with a warning if a log has
+  both kinds. A contact that closes only on the hard stop triggers at the bottom.
+- A bad row, or a switch with no complete stroke, stops the run before anything is saved. A sample
+  with no complete stroke is left out.
+- `-o` refuses an input, and any name that ends in .csv or .tsv.
+- Colors repeat after eight switches, and long names are cut short in the chart.

@@ -12,7 +12,7 @@ import ./units
 // Measures keyboard switches from logs of force, travel and contact.
 data Options {
   switches: Sources,  // a log, or a folder with a log for each sample of the switch
-  out: cli.FileOrDash?,  // save the chart as SVG, or with - print it in place of the table
+  out: cli.FileOrDash?,  // where to save the chart, as SVG
   title: Text = "Key switch force curves",  // the chart's heading
   noise: Grams = 0.0,  // take the rig's noise to be at least this
   tare: Grams = 0.0,  // about what the gauge reads with no load, if that's over 15 gf
