@@ -28,9 +28,10 @@
   damper is part of its curve. The spike is drawn as a faint wall with no true height.
 - A stroke isn't complete if it ends over 0.5 mm short of its log's longest, or if the key comes back
   over 0.5 mm from where it was touched.
-- The noise is the largest of six standard deviations of the curves' roughness, six of the force
-  clear of the key, two counts of the gauge, and `--noise`. Averaging isn't taken to reduce it. A
-  gauge that wanders slowly can be underrated in a log of one stroke, which is what `--noise` is for.
+- The noise is the largest of six standard deviations of the curves' roughness (more for a short
+  log), six of the force clear of the key, two counts of the gauge, and `--noise`. Averaging isn't
+  taken to reduce it. A gauge that wanders slowly can be underrated in a log of one stroke, which is
+  what `--noise` is for.
 - Samples weigh the same, however many strokes each has. The mean ends at the mean bottom, and a
   shorter curve keeps its last force until there.
 - The bump is the mean press's largest fall, and a second one isn't labeled. Labeled forces are read

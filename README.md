@@ -13,10 +13,10 @@ the energy that each one loses and tints the range of its samples.
 
 ```
 switch   samples  strokes                bump     drop             trigger    reset              bottom   spread          lost   noise
-clicky         3       15  63.9 gf at 1.69 mm  25.8 gf  38.1 gf at 1.79 mm  1.19 mm  47.7 gf at 3.58 mm  ±1.6 gf  296 µJ (21%)  1.5 gf
-linear         3       15                   -        -  46.6 gf at 1.99 mm  1.85 mm  58.2 gf at 3.98 mm  ±1.9 gf  224 µJ (12%)  1.5 gf
-silent         3       15                   -        -  58.3 gf at 1.99 mm  1.85 mm  80.6 gf at 3.68 mm  ±4.1 gf  254 µJ (12%)  1.5 gf
-tactile        3       15  71.7 gf at 0.81 mm  21.9 gf  51.7 gf at 2.09 mm  1.95 mm  65.7 gf at 3.98 mm  ±2.1 gf  362 µJ (16%)  1.5 gf
+clicky         3       15  63.9 gf at 1.69 mm  25.8 gf  38.1 gf at 1.79 mm  1.19 mm  47.7 gf at 3.58 mm  ±1.6 gf  296 µJ (21%)  1.7 gf
+linear         3       15                   -        -  46.6 gf at 1.99 mm  1.85 mm  58.2 gf at 3.98 mm  ±1.9 gf  224 µJ (12%)  1.6 gf
+silent         3       15                   -        -  58.3 gf at 1.99 mm  1.85 mm  80.6 gf at 3.68 mm  ±4.1 gf  254 µJ (12%)  1.7 gf
+tactile        3       15  71.7 gf at 0.81 mm  21.9 gf  51.7 gf at 2.09 mm  1.95 mm  65.7 gf at 3.98 mm  ±2.1 gf  362 µJ (16%)  1.6 gf
 ```
 
 Each argument is a switch: either one log, or a folder with a .csv or .tsv log for each sample.

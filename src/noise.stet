@@ -38,7 +38,10 @@ pub fn from_roughness(strokes: [Stroke]) -> Int {
   typical = stats.median(all) else return 0
 
   // For normal noise, the median residual is 0.826 standard deviations.
-  typical * deviations_in_band * 1000 / 826
+  band = typical * deviations_in_band * 1000 / 826
+
+  // A short log may look quiet by chance, so this adds about four standard errors of the estimate.
+  band + band * 6 / all.size.isqrt()
 }
 
 // A gauge's last digit may be off by one either way.

@@ -67,7 +67,8 @@ test "coarse steps and a cushioned stop still make complete strokes" {
 
 test "a junk first reading doesn't raise the noise" {
   var log = readings.parse(Rig { noise: 0.2 }.full_strokes(Key {}, 1))
+  clean = analyze(log)
   log[0].force = each(9, 80, -80) * gf
   sample = analyze(log)
-  expect sample.complete.size == 1 and is_near(sample.noise, 1.2, 0.2)
+  expect sample.complete.size == 1 and is_near(sample.noise - clean.noise, 0.0, 0.05)
 }

@@ -21,6 +21,11 @@ test "a linear switch gets no bump from a bad rig" (seed: u16) {
   expect measure([bench.full_strokes(Key { spring: 2.0 }, 1)]).bump is none
 }
 
+test "a short log that looks quiet by chance gets no bump" {
+  bench = Rig { noise: 0.5, step: 0.1, seed: 519 }
+  expect measure([bench.full_strokes(Key { spring: 2.0 }, 1)]).bump is none
+}
+
 test "a faint bump shows only on a rig that's quiet enough" {
   key = Key { bump: 5.0 }
   expect measure([Rig { noise: 0.1 }.full_strokes(key, 5)]).bump is not none
