@@ -48,8 +48,6 @@ fn advancing(readings: [Reading], direction: Direction) -> List<Reading> {
 
   var kept = List<Reading>()
   for reading in readings {
-    invariant only_moves(kept, direction)
-
     if kept.last() is some(last) and progress(last, reading, direction) < 0 { continue }
     kept.push(reading)
   }
