@@ -26,12 +26,15 @@
   drift. The touch and the contact's change are put halfway between the readings on either side.
 - The bottom is where the force starts to climb at 100 gf/mm, so the soft start of a silent switch's
   damper is part of its curve. The spike is drawn as a faint wall with no true height.
+- If the stop gives way or the motor slips, the first spike is the bottom. A steep climb is a spike,
+  and not a bump, if it passes all the force before it by 10 gf in the last eighth of the travel, by
+  half in the last third, or by 150 gf anywhere. For this the travel is taken as at most 4 mm.
 - A stroke isn't complete if it ends over 0.5 mm short of its log's longest, or if the key comes back
   over 0.5 mm from where it was touched.
-- The noise is the largest of six standard deviations of the curves' roughness (more for a short
-  log), six of the force clear of the key, two counts of the gauge, and `--noise`. Averaging isn't
-  taken to reduce it. A gauge that wanders slowly can be underrated in a log of one stroke, which is
-  what `--noise` is for.
+- The noise is the largest of six standard deviations of the curves' roughness down to 4 mm (more
+  for a short log), six of the force clear of the key, two counts of the gauge, and `--noise`.
+  Averaging isn't taken to reduce it. A gauge that wanders slowly can be underrated in a log of one
+  stroke, which is what `--noise` is for.
 - Samples weigh the same, however many strokes each has. The mean ends at the mean bottom, and a
   shorter curve keeps its last force until there.
 - The bump is the mean press's largest fall, and a second one isn't labeled. Labeled forces are read

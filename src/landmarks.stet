@@ -10,6 +10,12 @@ const steady_distance = mm / 20
 // Springs are under 30 gf/mm, and even a cushioned stop is well over this.
 const stop_stiffness = 100 * gf / mm
 
+// The travel of a full-size switch. What lies further down may be the stop giving way.
+pub const full_travel = 4 * mm
+
+// No bump climbs this far above the rest of a press.
+const tallest_bump = 150 * gf
+
 // A rise in force that can't be noise, or a brush against the probe.
 pub fn firm_force(noise: Int) -> Int { max(10 * gf, noise) }
 
@@ -40,27 +46,47 @@ pub fn first_touch(sweep: [Point], noise: Int) -> Size? {
   if sweep is [only] and only.force >= firm_force(noise) { 0 } else { none }
 }
 
-// Returns the last point of the key's travel. A motor that slips on the stop makes several spikes,
-// and the travel ends at the first.
+// Returns the last point of the key's travel. A stop that gives way, or a motor that slips on it,
+// makes several spikes, and the travel ends at the first.
 pub fn hard_stop(sweep: [Point], noise: Int) -> Size {
-  var foot = foot_of_spike(sweep)
-  while earlier_spike(sweep[..foot + 1], noise) is some(peak) {
-    earlier = foot_of_spike(sweep[..peak + 1])
-    if earlier == peak { break }  // The climb was gentle, so that's a late bump.
-    foot = earlier
+  last_foot = foot_of_spike(sweep)
+  ends_in_spike = sweep[sweep.size - 1].force - sweep[last_foot].force >= firm_force(noise)
+  travel = if ends_in_spike { min(sweep[last_foot].position, full_travel) } else { full_travel }
+  foot_of_first_spike(sweep, travel, noise) else last_foot
+}
+
+// Finds the first steep climb that's too tall to be a bump, on a key with about this much travel.
+// Nothing after that climb is looked at, so the stop may then do anything.
+fn foot_of_first_spike(sweep: [Point], travel: Int, noise: Int) -> Size? {
+  var foot = 0, highest = sweep[0].force, highest_to_foot = highest
+  for at, point in sweep {
+    highest = max(highest, point.force)
+    if leveled(point) < leveled(sweep[foot]) {
+      (foot, highest_to_foot) = (at, highest)
+    } else if point.force >= spike_force(highest_to_foot, point.position, travel, noise) {
+      return foot
+    }
   }
 
-  foot
+  none
 }
 
-// Looks in the last third of the travel for a peak that's half again as high as all before it.
-fn earlier_spike(travel: [Point], noise: Int) -> Size? {
-  (first, last) = (travel[0], travel[travel.size - 1])
-  late = travel.partition_point(point => 3 * point.position < first.position + 2 * last.position)
-  usual = try travel[..late].max_by(point => point.force)
-  threshold = max(usual.force * 3 / 2, last.force + firm_force(noise))
-  late + try travel[late..].find_where(point => point.force > threshold)
+// The force that a steep climb has to reach at `position` to be a spike, where `highest` is the
+// most that came before the climb. The further down it is, the less likely a bump is.
+fn spike_force(highest: Int, position: Int, travel: Int, noise: Int) -> Int {
+  bump_allowance = if 8 * position >= 7 * travel {
+    0
+  } else if 3 * position >= 2 * travel {
+    min(highest / 2, tallest_bump)
+  } else {
+    tallest_bump
+  }
+
+  highest + max(bump_allowance, firm_force(noise))
 }
+
+// This falls all along a spring, and rises only where the force climbs as it does at a hard stop.
+fn leveled(point: Point) -> Int { point.force - stop_stiffness * point.position }
 
 // Returns the last point before the force starts to climb as steeply as it does at a hard stop.
 fn foot_of_spike(sweep: [Point]) -> Size {
@@ -71,8 +97,7 @@ fn foot_of_spike(sweep: [Point]) -> Size {
   claim every at in result..sweep.size { excess_rise(sweep[result], sweep[at]) >= 0 }
   claim every at in 0..result { excess_rise(sweep[at], sweep[result]) < 0 }
 
-  sweep.find_min_by(point => point.force - stop_stiffness * point.position)
-    else panic("the sweep has a point")
+  sweep.find_min_by(leveled) else panic("the sweep has a point")
 }
 
 // How much more the force rises than it would at 100 gf/mm.

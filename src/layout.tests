@@ -1,4 +1,4 @@
-import ./rig { Key, Rig, measure }
+import ./rig { Key, Rig, measure, red }
 
 test "no spike sets the force axis, however tall it is or wherever the steps fall on it" {
   key = Key { stop_stiffness: each(200.0, 2000.0, 5_000_000.0), bottom: each(3.93, 3.97, 4.0) }
@@ -19,4 +19,19 @@ test "labels never overlap or leave their range" (places: [u8; 5]) {
   placed = spread(places.sorted().map(place => F64(place)), 30.0, 20.0, 200.0)
   expect placed[0] >= 20.0 and placed[4] <= 200.0
   for at in 1..5 { expect placed[at] - placed[at - 1] >= 30.0 }
+}
+
+test "no spike sets the force axis, whatever the stop does after it" (
+  past_stop: List<u16>,
+  turn: u8,
+) {
+  (first, rest) = (List.filled(10, 121), past_stop.flat_map(force => List.filled(6, Int(force))))
+  spikes = first + rest + List.filled(turn, 61)
+  var rows = List.filled_by(226, at => {
+    "{F64(at - 25) * 0.02},{red.force(F64(at - 25) * 0.02, true)}"
+  })
+
+  for at, force in spikes { rows.push("{4.02 + F64(at) * 0.02},{force}") }
+  log = (["travel,force"] + rows + rows.reversed()).join("\n")
+  expect force_axis(measure([log]).members) == Axis { low: 0, high: 70 * gf, tick: 10 * gf }
 }

@@ -1,5 +1,6 @@
 // Measures the rig's noise, as the full height of the band in which a steady force may be read. A
 // drop in force that fits inside that band says nothing about the switch.
+import ./landmarks
 import ./points { Point }
 import ./readings { Reading }
 import ./stats
@@ -11,6 +12,15 @@ const deviations_in_band = 6
 
 // Closer readings may share their error, as when a slow gauge repeats itself.
 const independent_distance = mm / 20
+
+// Leaves out what's deeper than a key can go, where a slipping motor's spikes would pass for noise.
+fn within_travel(readings: [Reading]) -> List<Point> {
+  var sweep = points.merge(readings)
+  touch = landmarks.first_touch(sweep, 0) else return sweep
+  deepest = sweep[touch].position + landmarks.full_travel
+  sweep.retain(point => point.position <= deepest)
+  sweep
+}
 
 // How far each point lies from the line through its neighbors.
 fn residuals(sweep: [Point]) -> List<Int> {
@@ -32,7 +42,7 @@ fn residuals(sweep: [Point]) -> List<Int> {
 // The noise that shows as roughness in the curves. The median ignores their few real corners.
 pub fn from_roughness(strokes: [Stroke]) -> Int {
   all = strokes.flat_map(stroke => {
-    residuals(points.merge(stroke.press)) + residuals(points.merge(stroke.release))
+    residuals(within_travel(stroke.press)) + residuals(within_travel(stroke.release))
   })
 
   typical = stats.median(all) else return 0

@@ -5,27 +5,54 @@ import ./readings
 import ./samples
 import ./switches { Switch }
 
+// What happens past the bottom. Each `force` is how far the spike climbs before something yields.
+pub type Stop =
+  | solid
+  | gives_way(force: F64, distance: F64)  // It holds that force for the distance, and then climbs.
+  | slips(force: F64, width: F64, period: F64)  // One spike of this width in each period.
+
 pub data Key {
   preload: F64 = 40.0,
   spring: F64 = 5.0,  // gf for each mm
   friction: F64 = 2.0,  // It adds to a press, and takes from a release.
   bump: F64 = 0.0,  // The height of a ridge that rises from 0.5 mm, peaks at 1 mm and ends at 1.5.
+  click: F64 = 0.0,  // The height of a ramp that's 0.3 mm long, and ends in a sheer drop.
+  click_at: F64 = 1.9,  // Where it drops.
   trigger: F64 = 2.0,
   reset: F64 = 1.7,
   bottom: F64 = 4.0,
   stop_stiffness: F64 = 2000.0,  // gf for each mm
+  stop: Stop = :solid,
+}
+
+// Its press starts at 37 gf, and bottoms out at 4 mm and 61 gf.
+pub const red = Key { preload: 35.0, spring: 6.0 }
+
+fn Key.spike(self, depth: F64) -> F64 {
+  match @stop {
+    :solid => @stop_stiffness * depth
+    :gives_way(force, distance) =>
+      min(@stop_stiffness * depth, force) + @stop_stiffness * max(0.0, depth - distance)
+    :slips(force, width, period) => {
+      since_slip = depth - (depth / period).floor() * period
+      if since_slip < width { min(@stop_stiffness * since_slip, force) } else { 0.0 }
+    }
+  }
 }
 
 pub fn Key.force(self, travel: F64, is_press: Bool) -> F64 {
   if travel <= 0.0 { return 0.0 }
   ridge = @bump * max(0.0, 1.0 - 2.0 * (travel - 1.0).abs())
-  spike = @stop_stiffness * max(0.0, travel - @bottom)
-  @preload + @spring * travel + ridge + spike + (if is_press { @friction } else { -@friction })
+  ramp = if travel > @click_at { 0.0 } else { @click * max(0.0, 1.0 - (@click_at - travel) / 0.3) }
+  spike = @spike(max(0.0, travel - @bottom))
+  friction = if is_press { @friction } else { -@friction }
+  @preload + @spring * min(travel, @bottom) + ridge + ramp + spike + friction
 }
 
 pub data Rig {
   step: F64 = 0.02,
-  touch: F64 = 0.0,  // The position that's logged at the top of the key.
+  overtravel: F64 = 0.11,  // How far a full stroke goes past the bottom.
+  touch: F64 = 0.0,        // The position that's logged at the top of the key.
   backlash: F64 = 0.0,
   offset: F64 = 0.0,  // What the gauge reads with no load.
   noise: F64 = 0.0,   // A standard deviation.
@@ -57,7 +84,7 @@ pub fn Rig.log(self, key: Key, turns: [F64]) -> Text {
 
 pub fn Rig.full_strokes(self, key: Key, count: Int) -> Text {
   var turns: List<F64> = [-0.51]
-  for _ in 0..count { turns += [key.bottom + 0.11, -0.51] }
+  for _ in 0..count { turns += [key.bottom + @overtravel, -0.51] }
   @log(key, turns)
 }
 

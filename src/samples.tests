@@ -42,6 +42,7 @@ test "a press that turns back early doesn't count" {
   expect outcome_of([-0.5, each(0.1, 2.5, 3.95), -0.5]) == (0, [:no_hard_stop])
   expect outcome_of([-2.0, -1.0, -2.0, 4.1, -0.5]) == (1, [:never_touches])
   expect outcome_of([-0.5, 0.95, -0.5, 4.1, -0.5], Key { bump: 80.0 }) == (1, [:no_hard_stop])
+  expect outcome_of([-0.5, 2.5, -0.5], Key { click: 45.0 }) == (0, [:no_hard_stop])
 }
 
 test "a stroke with readings missing doesn't count" {

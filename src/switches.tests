@@ -1,5 +1,5 @@
 import ./curves
-import ./rig { Key, Rig, is_near, measure }
+import ./rig { Key, Rig, Stop, is_near, measure, red }
 
 test "a noisy rig recovers a tactile switch's true values" (seed: u16) {
   switch = measure([Rig { noise: 0.3, touch: 12.0, seed }.full_strokes(Key { bump: 20.0 }, 3)])
@@ -75,4 +75,34 @@ test "a motor that slips on the hard stop makes neither a bump nor a taller curv
   switch = measure([lines.join("\n")])
   expect switch.bump is none
   expect switch.mean == measure([Rig {}.full_strokes(Key {}, 1)]).mean
+}
+
+test "a stop that gives way or slips changes nothing, however far it goes" {
+  key = Key { ..red, bump: each(0.0, 35.0), bottom: each(3.0, 4.0) }
+  stop: Stop = each(
+    :gives_way(60.0, 0.8),
+    :gives_way(60.0, 3.0),
+    :slips(280.0, 0.2, 0.4),
+    :slips(280.0, 0.14, 0.14),
+    :slips(70.0, 0.3, 1.0),
+  )
+
+  overtravel = if stop is :gives_way(_, distance) { distance + 0.11 } else { each(3.11, 3.39) }
+  switch = measure([Rig { overtravel }.full_strokes(Key { ..key, stop }, 2)])
+  expect switch.members == measure([Rig {}.full_strokes(key, 2)]).members
+}
+
+test "a spike is found early in the travel if it's tall, and late even if it's low" {
+  (bottom, force) = each((1.8, 200.0), (4.0, 15.0))
+  key = Key { ..red, bottom, stop: :gives_way(force, 3.0) }
+  switch = measure([Rig { overtravel: 3.11, noise: 0.1 }.full_strokes(key, 2)])
+  expect is_near(switch.mean.bottom(), bottom, 0.02)
+  expect is_near(switch.mean.press.max(), 37.0 + 6.0 * bottom, 0.3)
+}
+
+test "a steep click is a bump, and not the hard stop" {
+  (click, click_at) = each((45.0, 1.9), (120.0, 2.5), (31.0, 3.3))
+  switch = measure([Rig {}.full_strokes(Key { ..red, preload: 50.0, click, click_at }, 1)])
+  expect is_near(switch.bump.map(bump => bump.peak * curves.step), click_at, 0.04)
+  expect is_near(switch.mean.bottom(), 4.0, 0.02)
 }
