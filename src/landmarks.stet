@@ -19,7 +19,7 @@ const tallest_bump = 150 * gf
 // A rise in force that can't be noise, or a brush against the probe.
 pub fn firm_force(noise: Int) -> Int { max(10 * gf, noise) }
 
-fn idle_tolerance(noise: Int) -> Int { max(gf, noise / 2) }
+fn steady_tolerance(noise: Int) -> Int { max(gf, noise / 2) }
 
 // What the gauge reads with no load. It's taken as zero unless the top of the sweep shows
 // otherwise.
@@ -28,7 +28,7 @@ fn idle_force(sweep: [Point], noise: Int) -> Int {
     sweep.find_where(point => point.position >= sweep[0].position + steady_distance) else return 0
   top = sweep[..last + 1].map(point => point.force)
   level = stats.median(top) else panic("the top has a point")
-  steady = top.count(force => (force - level).abs() <= idle_tolerance(noise))
+  steady = top.count(force => (force - level).abs() <= steady_tolerance(noise))
   if steady * 3 > top.size * 2 and level <= largest_offset { level } else { 0 }
 }
 
@@ -38,7 +38,7 @@ pub fn first_touch(sweep: [Point], noise: Int) -> Size? {
   idle = idle_force(sweep, noise)
   for at in 1..sweep.size {
     if min(sweep[at - 1].force, sweep[at].force) < idle + firm_force(noise) { continue }
-    clear = sweep[..at - 1].find_last_where(point => point.force <= idle + idle_tolerance(noise))
+    clear = sweep[..at - 1].find_last_where(point => point.force <= idle + steady_tolerance(noise))
     return if clear is some(last) { last + 1 } else { 0 }
   }
 
@@ -49,10 +49,19 @@ pub fn first_touch(sweep: [Point], noise: Int) -> Size? {
 // Returns the last point of the key's travel. A stop that gives way, or a motor that slips on it,
 // makes several spikes, and the travel ends at the first.
 pub fn hard_stop(sweep: [Point], noise: Int) -> Size {
-  last_foot = foot_of_spike(sweep)
-  ends_in_spike = sweep[sweep.size - 1].force - sweep[last_foot].force >= firm_force(noise)
-  travel = if ends_in_spike { min(sweep[last_foot].position, full_travel) } else { full_travel }
-  foot_of_first_spike(sweep, travel, noise) else last_foot
+  last_foot = foot_of_last_spike(sweep, noise)
+  travel = min(last_foot.map(foot => sweep[foot].position) else full_travel, full_travel)
+  foot_of_first_spike(sweep, travel, noise) else last_foot else foot_of_spike(sweep)
+}
+
+// Finds the spike that the sweep ends on. A gauge may top out, so the force can stay level after
+// it.
+fn foot_of_last_spike(sweep: [Point], noise: Int) -> Size? {
+  last = sweep[sweep.size - 1]
+  climbing =
+    try sweep.find_last_where(point => (point.force - last.force).abs() > steady_tolerance(noise))
+  foot = foot_of_spike(sweep[..climbing + 2])
+  if foot <= climbing and last.force - sweep[foot].force >= firm_force(noise) { foot } else { none }
 }
 
 // Finds the first steep climb that's too tall to be a bump, on a key with about this much travel.

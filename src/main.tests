@@ -1,6 +1,6 @@
 // These tests run the real main on a simulated machine.
 import server/scenarios { CommandResult, check_all_or_nothing, read_file, run_command, write_file }
-import ./rig { Key, Rig }
+import ./rig { Key, Rig, red }
 
 fn with_logs(scene: fn()) {
   files: List<(Text, Text)> = [
@@ -40,6 +40,24 @@ test "incomplete strokes are reported, and aren't counted" with scenarios {
 
       """
     expect run_command("red.csv") == CommandResult { stdout: clean.stdout, stderr }
+  })
+}
+
+test "a stop that gives way, a motor that slips or a gauge that tops out doesn't show"
+    with scenarios {
+  with_logs(() => {
+    write_file("red.csv", Rig {}.full_strokes(red, 1))
+    (table, chart) = (run_command("red.csv"), run_command("red.csv -o -"))
+    expect table.stdout.contains("60.9 gf at 3.99 mm") and chart.stdout.count(">80</text>") == 0
+
+    (bench, key) = each(
+      (Rig { overtravel: 0.91 }, Key { ..red, stop: :gives_way(60.0, 0.8) }),
+      (Rig { overtravel: 3.01 }, Key { ..red, stop: :slips(280.0, 0.2, 0.4) }),
+      (Rig { overtravel: 0.61, limit: 100.0 }, red),
+    )
+
+    write_file("red.csv", bench.full_strokes(key, 1))
+    expect run_command("red.csv") == table and run_command("red.csv -o -") == chart
   })
 }
 

@@ -24,6 +24,7 @@ fn within_travel(readings: [Reading]) -> List<Point> {
 
 // How far each point lies from the line through its neighbors.
 fn residuals(sweep: [Point]) -> List<Int> {
+  highest = sweep.max_by(point => point.force)?.force
   var found = List<Int>()
   for point in sweep {
     first_near = sweep.partition_point(p => p.position <= point.position - independent_distance)
@@ -31,8 +32,10 @@ fn residuals(sweep: [Point]) -> List<Int> {
     before = sweep.get(first_near - 1) else continue
     after = sweep.get(first_far) else continue
 
-    // Many scales snap to zero when they're unloaded, which would pass for a lack of noise.
-    if before.force == 0 and point.force == 0 and after.force == 0 { continue }
+    // Many scales snap to zero when they're unloaded, and all top out. Either would pass for a lack
+    // of noise.
+    is_level = before.force == point.force and point.force == after.force
+    if is_level and (point.force == 0 or point.force == highest) { continue }
     found.push((point.force - points.force_between(before, after, point.position)).abs())
   }
 

@@ -14,6 +14,12 @@ test "a long wait at a snapped zero doesn't hide the noise" {
   expect is_near(from_roughness(strokes.split(log)), 3.0 * 1.21, 0.5)
 }
 
+test "a gauge that tops out doesn't hide the noise" {
+  bench = Rig { noise: 0.5, limit: 100.0, overtravel: 2.0 }
+  log = readings.parse(bench.full_strokes(Key { bottom: 2.0 }, 5))
+  expect is_near(from_roughness(strokes.split(log)), 3.0 * 1.17, 0.5)
+}
+
 test "a motor that slips for longer than the key travels adds no noise" {
   key = Key { stop: :slips(280.0, 0.14, 0.14) }
   log = readings.parse(Rig { noise: 0.5, overtravel: 6.0 }.full_strokes(key, 5))

@@ -58,6 +58,7 @@ pub data Rig {
   noise: F64 = 0.0,   // A standard deviation.
   wobble: F64 = 0.0,  // The amplitude of a slow vibration.
   resolution: F64 = 0.001,
+  limit: F64 = 1e6,  // Where the gauge tops out.
   inverts_contact: Bool = false,
   seed: Int = 1,
 }
@@ -73,7 +74,8 @@ pub fn Rig.log(self, key: Key, turns: [F64]) -> Text {
       is_closed = travel > if is_closed { key.reset } else { key.trigger }
       time += @step
       error = @offset + @noise * rng.normal() + @wobble * (time * 12.0).sin()
-      force = ((key.force(travel, to > from) + error) / @resolution).round() * @resolution
+      sensed = min(key.force(travel, to > from) + error, @limit)
+      force = (sensed / @resolution).round() * @resolution
       position = travel + @touch - (if to > from { 0.0 } else { @backlash })
       text.add("{position.to_fixed(3)},{force.to_fixed(3)},{is_closed != @inverts_contact}\n")
     }

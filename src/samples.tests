@@ -1,4 +1,4 @@
-import ./rig { Key, Rig, is_near }
+import ./rig { Key, Rig, is_near, red }
 
 fn outcome(log: Str) -> (Int, List<Flaw>) {
   sample = analyze(readings.parse(log))
@@ -64,6 +64,11 @@ test "a key that sticks on the way up doesn't count" {
 test "coarse steps and a cushioned stop still make complete strokes" {
   key = Key { stop_stiffness: each(150.0, 50_000.0) }
   expect outcome(Rig { step: each(0.005, 0.1, 0.24) }.log(key, [-0.5, 4.5, -0.5])) == (1, [])
+}
+
+test "a gauge has to read 10 gf of the spike before it tops out" {
+  expect outcome(Rig { limit: 71.0, overtravel: 0.61 }.full_strokes(red, 1)) == (1, [])
+  expect outcome(Rig { limit: 70.9, overtravel: 0.61 }.full_strokes(red, 1)) == (0, [:no_hard_stop])
 }
 
 test "a junk first reading doesn't raise the noise" {

@@ -106,3 +106,10 @@ test "a steep click is a bump, and not the hard stop" {
   expect is_near(switch.bump.map(bump => bump.peak * curves.step), click_at, 0.04)
   expect is_near(switch.mean.bottom(), 4.0, 0.02)
 }
+
+test "a gauge that tops out on the stop changes nothing" {
+  key = each(red, Key { ..red, bump: 52.0 }, Key { ..red, bottom: 2.0 })
+  bench = Rig { limit: 100.0, overtravel: each(0.11, 0.61, 3.01) }
+  expect measure([bench.full_strokes(key, 2)]).members
+    == measure([Rig {}.full_strokes(key, 2)]).members
+}
