@@ -67,8 +67,11 @@ test "any forces at all, on the way down and up, can be reported and drawn" (
   noise: u16,
 ) {
   (clear, stop) = (List.filled(9, (0, false)), List.filled(2, (1_000_000_000, true)))
-  press = clear + down.map(pair => (Int(pair.0), pair.1)) + stop
-  release = clear + List.filled_by(down.size, at => (Int(up[at % 3].0), up[at % 3].1))
+
+  // Without a quiet stretch, such forces are nearly always all noise, and nothing is drawn.
+  top = clear + List.filled_by(each(0, 60), at => (70_000 + at, false))
+  press = top + down.map(pair => (Int(pair.0), pair.1)) + stop
+  release = top + List.filled_by(down.size, at => (Int(up[at % 3].0), up[at % 3].1))
   step = each(1, 40, 250)
   var log = List<Reading>()
   for at, (force, contact) in press {
