@@ -85,6 +85,7 @@ test "a stop that gives way or slips changes nothing, however far it goes" {
     :slips(280.0, 0.2, 0.4),
     :slips(280.0, 0.14, 0.14),
     :slips(70.0, 0.3, 1.0),
+    :slips(40.0, 0.2, 0.4),
   )
 
   overtravel = if stop is :gives_way(_, distance) { distance + 0.11 } else { each(3.11, 3.39) }
