@@ -10,12 +10,16 @@ import ./units { gf, mm }
 // Two measurements of one place may differ by this much, from backlash or coarse steps.
 const same_place = mm / 2
 
+// A gauge's zero doesn't drift this far within one stroke.
+const largest_drift = 8 * gf
+
 pub table Flaw  | reason: Str {
   never_touches | "doesn't touch the key"
   starts_on_key | "doesn't start clear of the key (if the gauge wasn't zeroed, use --tare)"
   no_hard_stop  | "doesn't reach the hard stop"
   not_released  | "isn't released all the way"
   has_gap       | "has a gap of over 0.25 mm between readings"
+  zero_jumps    | "ends with a different zero force than it began with"
 }
 
 pub type CompleteStroke { pub readonly press: Sweep, pub readonly release: Sweep }
@@ -44,6 +48,7 @@ fn judge(stroke: Stroke, noise: Int) -> Verdict {
   }
 
   if (press.touch - release.touch).abs() > same_place { return :flawed(:not_released) }
+  if (press.zero - release.zero).abs() > max(largest_drift, noise) { return :flawed(:zero_jumps) }
 
   bottom = press.touch + curves.length(press.curve)
   if bottom - stroke.release[0].position > sweeps.widest_gap { return :flawed(:has_gap) }

@@ -78,3 +78,17 @@ test "a junk first reading doesn't raise the noise" {
   sample = analyze(log)
   expect sample.complete.size == 1 and is_near(sample.noise - clean.noise, 0.0, 0.05)
 }
+
+fn with_first_forces(force: Int) -> Sample {
+  var log = readings.parse(Rig {}.full_strokes(Key {}, 1))
+  for edit reading in log[..4] { reading.force = force }
+  analyze(log)
+}
+
+test "a few readings that are off at the top don't move the touch" {
+  expect with_first_forces(each(-9, -2, 12) * gf).complete.map(stroke => stroke.press.touch) == [0]
+}
+
+test "a stroke doesn't count if wild readings at the top pass for the gauge's zero" {
+  expect with_first_forces(each(-10, -900) * gf).skipped == [Skipped { line: 2, flaw: :zero_jumps }]
+}

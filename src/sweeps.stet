@@ -15,7 +15,8 @@ const preload_travel = mm / 5
 
 pub data Sweep {
   touch: Int,       // On the rig's scale.
-  idle: List<Int>,  // The forces that were read clear of the key, less their median.
+  zero: Int,        // The median of the forces that were read clear of the key.
+  idle: List<Int>,  // Those forces, less their median.
   curve: Curve,
   spike: Int,         // How much further the force climbs, past the end of the curve.
   closed_from: Int?,  // The travel past which the contact is closed.
@@ -45,6 +46,7 @@ pub fn align(readings: [Reading], noise: Int) -> Sweep {
 
   Sweep {
     touch,
+    zero,
     idle: clear.map(point => point.force - zero),
     curve: curves.resample(trace[..foot + 1]),
     spike: peak.force - trace[foot].force,
