@@ -22,6 +22,10 @@
   movement before it.
 - Where readings are at most 0.05 mm apart, each is replaced by the median of three, which shaves a
   sharp peak slightly. In coarser logs that's done only to one that's off by over 75% and 10 gf.
+- Several wild readings in a row are replaced by the nearer of their neighbors' forces. Within 0.1 mm
+  that takes a jump of more than the noise. Within 0.25 mm, or three readings, they have to be off by
+  a factor of four. Three or more such runs that reach to the end of a press, at most 0.5 mm apart,
+  are a slipping motor's spikes. With only one or two, the bottom is put after them.
 - Each press and each release gets its own zero for travel and force, which cancels backlash and
   drift. The touch and the contact's change are put halfway between the readings on either side.
 - The bottom is where the force starts to climb at 100 gf/mm, so the soft start of a silent switch's

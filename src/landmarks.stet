@@ -4,7 +4,7 @@ import ./stats
 import ./units { gf, mm }
 
 // A steady force that's lighter than any switch's spring is an error in the gauge's zero.
-const largest_offset = 15 * gf
+pub const largest_offset = 15 * gf
 const steady_distance = mm / 20
 
 // Springs are under 30 gf/mm, and even a cushioned stop is well over this.

@@ -90,6 +90,17 @@ pub fn Rig.full_strokes(self, key: Key, count: Int) -> Text {
   @log(key, turns)
 }
 
+// Overwrites the force in `count` rows of a log, where the row after the header is number 0.
+pub fn with_wild_rows(log: Str, first: Int, count: Int, force: F64) -> Text {
+  var lines = log.lines().map(line => Text(line))
+  for edit line in lines[first + 1..first + 1 + count] {
+    cells = line.split(',').map(cell => Text(cell))
+    line = "{cells[0]},{force},{cells[2]}"
+  }
+
+  lines.join("\n")
+}
+
 // Whether `thousandths` of a unit is within `tolerance` of `expected` units.
 pub fn is_near(thousandths: Int?, expected: F64, tolerance: F64) -> Bool {
   thousandths is some(value) and (F64(value) / 1000.0 - expected).abs() <= tolerance + 1e-9

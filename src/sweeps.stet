@@ -1,6 +1,7 @@
 // Aligns one press or release. Each has its own zero for travel and force, which cancels the rig's
 // backlash and drift.
 import ./curves { Curve }
+import ./glitches
 import ./landmarks
 import ./points { Point }
 import ./readings { Reading }
@@ -25,7 +26,7 @@ pub data Sweep {
 pub type Unaligned = never_touches | never_clear | too_shallow | has_gap
 
 pub fn align(readings: [Reading], noise: Int) -> Sweep {
-  sweep = points.without_glitches(points.merge(readings))
+  sweep = glitches.remove(points.merge(readings), noise)
   first = landmarks.first_touch(sweep, noise) else fail Unaligned.never_touches
   if first == 0 { fail Unaligned.never_clear }
   for at in first..sweep.size {

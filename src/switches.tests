@@ -1,5 +1,5 @@
 import ./curves
-import ./rig { Key, Rig, Stop, is_near, measure, red }
+import ./rig { Key, Rig, Stop, is_near, measure, red, with_wild_rows }
 
 test "a noisy rig recovers a tactile switch's true values" (seed: u16) {
   switch = measure([Rig { noise: 0.3, touch: 12.0, seed }.full_strokes(Key { bump: 20.0 }, 3)])
@@ -86,6 +86,7 @@ test "a stop that gives way or slips changes nothing, however far it goes" {
     :slips(280.0, 0.14, 0.14),
     :slips(70.0, 0.3, 1.0),
     :slips(40.0, 0.2, 0.4),
+    :slips(280.0, 0.06, 0.2),
   )
 
   overtravel = if stop is :gives_way(_, distance) { distance + 0.11 } else { each(3.11, 3.39) }
@@ -113,4 +114,32 @@ test "a gauge that tops out on the stop changes nothing" {
   bench = Rig { limit: 100.0, overtravel: each(0.11, 0.61, 3.01) }
   expect measure([bench.full_strokes(key, 2)]).members
     == measure([Rig {}.full_strokes(key, 2)]).members
+}
+
+type Row = Int where 0 <= it < 462  // The rows of one stroke.
+type Burst = Int where 1 <= it <= 4
+
+test "wild readings anywhere in a stroke make no bump, and don't set the axis" (
+  row: Row,
+  count: Burst,
+  force: i16,
+) {
+  log = Rig { noise: 0.1 }.full_strokes(red, 3)
+  switch = measure([with_wild_rows(log, 463 + row, count, F64(force))])
+  strokes_touched = if row + count > 462 { 2 } else { 1 }
+  expect switch.bump is none and switch.stroke_count >= 3 - strokes_touched
+  expect is_near(switch.mean.bottom(), 4.0, 0.06)
+  expect switch.members.all(member => (member.press + member.release).all(each => each < 75_000))
+}
+
+test "wild readings beside the touch or the stop make no bump" {
+  (row, count, force) = each((19, 4, 45.0), (25, 2, 45.0), (27, 2, 110.0), (223, 2, 25.0))
+  log = Rig { noise: 0.1 }.full_strokes(red, 3)
+  expect measure([with_wild_rows(log, 462 + row, count, force)]).bump is none
+}
+
+test "two wild readings in a row leave a real bump as it was" {
+  log = Rig {}.full_strokes(Key { ..red, bump: each(0.0, 20.0) }, 3)
+  switch = measure([with_wild_rows(log, 462 + each(40, 60, 130, 220), 2, each(900.0, 0.0))])
+  expect switch.stroke_count == 3 and switch.bump == measure([log]).bump
 }

@@ -1,0 +1,126 @@
+// Removes the readings that a gauge got wrong, before they can pass for a bump or a spike.
+import ./landmarks
+import ./points { Point }
+import ./units { gf, mm }
+
+// Nothing in a switch makes the force rise and fall again within this distance.
+const widest_glitch = mm / 10
+
+// An absurd force is removed over this distance, or this many points if they're far apart.
+const widest_absurd = mm / 4
+const most_absurd = 3
+
+// The spikes of a slipping motor are this many or more, and follow each other this closely.
+const fewest_slips = 3
+const slip_distance = mm / 2
+
+pub fn remove(sweep: [Point], noise: Int = 0) -> List<Point> {
+  var cleaned = without_lone(sweep)
+
+  // Removing one run may uncover another beside it.
+  for _ in 0..2 {
+    runs = wild_runs(cleaned, noise)
+    if runs.is_empty() { break }
+    for run in runs[..count_before_slips(runs, cleaned)] {
+      for at in run.start..run.end { cleaned[at].force = expected_force(cleaned, run, at) }
+    }
+  }
+
+  cleaned
+}
+
+// Replaces each force with the median of three, which removes a lone wild reading and leaves a
+// click's edge sharp. Where points are far apart, a lone peak may be real, so it stays unless it's
+// out of all proportion to its neighbors.
+fn without_lone(sweep: [Point]) -> List<Point> {
+  var cleaned = copy sweep
+  for at in 1..sweep.size - 1 {
+    lone = Run { start: at, end: at + 1 }
+    median = expected_force(sweep, lone, at)
+    is_wild = (sweep[at].force - median).abs() > max(median * 3 / 4, 10 * gf)
+    if is_wild or lone.width(sweep) <= widest_glitch { cleaned[at].force = median }
+  }
+
+  cleaned
+}
+
+// The points `start..end`, which have a neighbor on each side.
+data Run { start: Int, end: Int }
+
+fn Run.width(self, sweep: [Point]) -> Int { sweep[@end].position - sweep[@start - 1].position }
+
+// The force of one of a run's points, if it's brought between those of the run's neighbors.
+fn expected_force(sweep: [Point], run: Run, at: Int) -> Int {
+  (before, after) = (sweep[run.start - 1].force, sweep[run.end].force)
+  sweep[at].force.clamp(min(before, after), max(before, after))
+}
+
+fn wild_runs(sweep: [Point], noise: Int) -> List<Run> {
+  var runs = List<Run>(), start = 1
+  while start < sweep.size {
+    if longest_wild_run(sweep, start, noise) is some(run) {
+      runs.push(run)
+      start = run.end
+    }
+
+    start += 1
+  }
+
+  runs
+}
+
+fn longest_wild_run(sweep: [Point], start: Int, noise: Int) -> Run? {
+  if step_to(sweep, start) <= min(noise, 10 * gf) { return none }
+  var longest: Run? = none
+  for end in start + 2..sweep.size {
+    run = Run { start, end }
+    if end - start > most_absurd and run.width(sweep) > widest_absurd { break }
+    if run.is_wild(sweep, noise) and not run.is_top_of_key(sweep) { longest = run }
+  }
+
+  longest
+}
+
+// How much the force changes on the way to this point, or else to the nearest that has a step.
+fn step_to(sweep: [Point], at: Int) -> Int {
+  nearest = at.clamp(1, sweep.size - 1)
+  (sweep[nearest].force - sweep[nearest - 1].force).abs()
+}
+
+// A narrow run only has to jump away from its neighbors, where a real peak is climbed step by step.
+// A wider one has to be absurd, which is off by a factor of four.
+fn Run.is_wild(self, sweep: [Point], noise: Int) -> Bool {
+  is_narrow = @width(sweep) <= widest_glitch
+  climb_before = min(step_to(sweep, @start - 2), step_to(sweep, @start - 1))
+  climb_after = min(step_to(sweep, @end + 1), step_to(sweep, @end + 2))
+  for at in @start..@end {
+    (force, expected) = (sweep[at].force, expected_force(sweep, self, at))
+    climb = if expected == sweep[@start - 1].force { climb_before } else { climb_after }
+    error = (force - expected).abs()
+    is_absurd = error > 10 * gf and (force > 4 * expected or 4 * force < expected)
+    if not is_absurd and not (is_narrow and error > max(noise, 3 * climb)) { return false }
+  }
+
+  true
+}
+
+// If the gauge drops out just after the touch, the first good readings stand alone too. They're
+// known by their force, which comes back sooner than they lasted.
+fn Run.is_top_of_key(self, sweep: [Point]) -> Bool {
+  (clear, last) = (max(sweep[@start - 1].force, sweep[@end].force), sweep[@end - 1].force)
+  following = sweep[@end..].first_items(@end - @start)
+  clear <= landmarks.largest_offset
+    and following.any(point => 4 * (point.force - last).abs() < last - clear)
+}
+
+// A motor that slips makes one narrow spike after another, to the end of the sweep. Those have to
+// stay, since the first of them marks the hard stop.
+fn count_before_slips(runs: [Run], sweep: [Point]) -> Size {
+  var count = runs.size, next = sweep.size - 1
+  for run in reverse runs {
+    if sweep[next].position - sweep[run.end].position > slip_distance { break }
+    (count, next) = (count - 1, run.start)
+  }
+
+  if runs.size - count >= fewest_slips { count } else { runs.size }
+}
