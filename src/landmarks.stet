@@ -21,12 +21,12 @@ pub fn firm_force(noise: Int) -> Int { max(10 * gf, noise) }
 
 fn steady_tolerance(noise: Int) -> Int { max(gf, noise / 2) }
 
-// The force that most of these points agree on, if there is one.
-fn steady_force(stretch: [Point], noise: Int) -> Int? {
+// The force that most of these points agree on, if it's light enough to be the gauge's offset.
+fn steady_offset(stretch: [Point], noise: Int) -> Int? {
   forces = stretch.map(point => point.force)
   level = try stats.median(forces)
   steady = forces.count(force => (force - level).abs() <= steady_tolerance(noise))
-  if steady * 3 > forces.size * 2 { level } else { none }
+  if steady * 3 > forces.size * 2 and level <= largest_offset { level } else { none }
 }
 
 // What the gauge reads with no load. It's taken as zero unless the top of the sweep shows
@@ -34,8 +34,7 @@ fn steady_force(stretch: [Point], noise: Int) -> Int? {
 fn idle_force(sweep: [Point], noise: Int) -> Int {
   last =
     sweep.find_where(point => point.position >= sweep[0].position + steady_distance) else return 0
-  level = steady_force(sweep[..last + 1], noise) else return 0
-  if level <= largest_offset { level } else { 0 }
+  steady_offset(sweep[..last + 1], noise) else 0
 }
 
 // Returns the first point at which the probe is on the key, or none if it never is. This works back
@@ -47,7 +46,7 @@ pub fn first_touch(sweep: [Point], noise: Int) -> Size? {
 
     // The whole way down is a better guide than its top, where a few readings may be off.
     approach = sweep[..at - 1]
-    level = steady_force(approach, noise) else idle
+    level = steady_offset(approach, noise) else idle
     clear = approach.find_last_where(point => point.force <= level + steady_tolerance(noise))
     return if clear is some(last) { last + 1 } else { 0 }
   }

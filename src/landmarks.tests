@@ -25,6 +25,10 @@ test "a small offset is the gauge's, and a large one is the key's spring" {
   expect first_touch(sweep_of([40, 40, 40, 40, 41, 60, 60]), 0) == 0
 }
 
+test "a spring that's lighter than the noise isn't taken for the gauge's offset" {
+  expect first_touch(sweep_of([0, 0, 0, 0] + List.filled(20, 40) + [60, 60]), 50 * gf) == 4
+}
+
 test "a probe may never touch the key" {
   expect first_touch(sweep_of([0, 1, 0, 1, 0]), 0) is none
   expect first_touch([], 0) is none
