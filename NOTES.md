@@ -36,7 +36,8 @@
   For this the travel is taken as at most 4 mm.
 - A gauge may top out on the stop, as long as it reads 10 gf of the spike first.
 - A stroke isn't complete if it ends over 0.5 mm short of its log's longest, or if the key comes back
-  over 0.5 mm from where it was touched. Nor is it if the gauge's zero moves by over 8 gf during it.
+  over 0.5 mm from where it was touched. Nor is it if the gauge's zero moves by over 8 gf during it,
+  or if its press falls back to under 2 gf on the way down.
 - The noise is the largest of six standard deviations of the curves' roughness down to 4 mm (more
   for a short log), six of the force clear of the key, two counts of the gauge, and `--noise`.
   Averaging isn't taken to reduce it. A gauge that wanders slowly can be underrated in a log of one

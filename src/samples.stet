@@ -1,5 +1,5 @@
 // Decides which of a log's strokes are complete. A log is of one sample, or physical switch.
-import ./curves
+import ./curves { Curve }
 import ./landmarks
 import ./noise as rig_noise
 import ./readings { Reading }
@@ -13,6 +13,9 @@ const same_place = mm / 2
 // A gauge's zero doesn't drift this far within one stroke.
 const largest_drift = 8 * gf
 
+// A key that a press could hold down with less than this would never come back up.
+const lightest_press = 2 * gf
+
 pub table Flaw  | reason: Str {
   never_touches | "doesn't touch the key"
   starts_on_key | "doesn't start clear of the key (if the gauge wasn't zeroed, use --tare)"
@@ -20,6 +23,7 @@ pub table Flaw  | reason: Str {
   not_released  | "isn't released all the way"
   has_gap       | "has a gap of over 0.25 mm between readings"
   zero_jumps    | "ends with a different zero force than it began with"
+  drops_out     | "reads no force partway down"
 }
 
 pub type CompleteStroke { pub readonly press: Sweep, pub readonly release: Sweep }
@@ -30,6 +34,12 @@ pub data Skipped { line: Int, flaw: Flaw }
 pub data Sample { complete: List<CompleteStroke>, skipped: List<Skipped>, noise: Size }
 
 type Verdict = complete(CompleteStroke) | flawed(Flaw)
+
+// A dropout that's too long to be removed as a glitch would pass for the fall after a bump.
+fn drops_out(press: Curve, noise: Int) -> Bool {
+  firm = press.find_where(force => force >= landmarks.firm_force(noise)) else return false
+  press[firm..].any(force => force < lightest_press)
+}
 
 fn judge(stroke: Stroke, noise: Int) -> Verdict {
   press = sweeps.align(stroke.press, noise) catch problem {
@@ -42,6 +52,7 @@ fn judge(stroke: Stroke, noise: Int) -> Verdict {
   }
 
   if press.spike < landmarks.firm_force(noise) { return :flawed(:no_hard_stop) }
+  if drops_out(press.curve, noise) { return :flawed(:drops_out) }
 
   release = sweeps.align(stroke.release, noise) catch problem {
     return :flawed(if problem is :has_gap { :has_gap } else { :not_released })

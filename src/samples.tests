@@ -1,4 +1,4 @@
-import ./rig { Key, Rig, is_near, red }
+import ./rig { Key, Rig, is_near, red, with_wild_rows }
 
 fn outcome(log: Str) -> (Int, List<Flaw>) {
   sample = analyze(readings.parse(log))
@@ -50,6 +50,13 @@ test "a stroke with readings missing doesn't count" {
   first = each(100, 233, 300)  // In the press, at the start of the release, and later in it.
   lines.remove_range(first, first + 20)
   expect outcome(lines.join("\n")) == (1, [:has_gap])
+}
+
+test "a stroke doesn't count if the gauge fails for too long to be mended" {
+  log = Rig {}.full_strokes(red, 2)
+  expect outcome(with_wild_rows(log, 100, 11, each(0.0, 900.0))) == (2, [])
+  expect outcome(with_wild_rows(log, 100, 12, 0.0)) == (1, [:drops_out])
+  expect outcome(with_wild_rows(log, 100, 12, 900.0)) == (1, [:no_hard_stop])
 }
 
 test "a key that sticks on the way up doesn't count" {
