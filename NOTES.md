@@ -38,6 +38,8 @@
 - A stroke isn't complete if it ends over 0.5 mm short of its log's longest, or if the key comes back
   over 0.5 mm from where it was touched. Nor is it if the gauge's zero moves by over 8 gf during it,
   or if its press falls back to under 2 gf on the way down.
+- Nor is it complete if it ends over 1 mm short of the longest in any of the switch's samples. That's
+  0.5 mm unless it pushed half again as hard as the heaviest force in any of their presses.
 - The noise is the largest of six standard deviations of the curves' roughness down to 4 mm (more
   for a short log), six of the force clear of the key, two counts of the gauge, and `--noise`.
   Averaging isn't taken to reduce it. A gauge that wanders slowly can be underrated in a log of one

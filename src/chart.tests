@@ -1,3 +1,4 @@
+import ./batches { Batch }
 import ./readings { Reading }
 import ./samples
 import ./rig { Key, Rig, measure }
@@ -82,7 +83,7 @@ test "any forces at all, on the way down and up, can be reported and drawn" (
     log.push(Reading { line: 0, position: at * step, force, contact })
   }
 
-  switch = switches.combine("odd", [samples.analyze(log, noise)]) else return
+  switch = switches.combine("odd", Batch([samples.analyze(log, noise)])) else return
   expect switch.stroke_count == 1
   expect not (report.summary([switch]) + draw("", [switch])).contains("NaN")
 }

@@ -2,6 +2,7 @@
 import cli
 import io
 import system
+import ./batches { Batch }
 import ./chart
 import ./readings
 import ./report
@@ -83,19 +84,18 @@ fn warn_about(name: Str, sample: Sample) {
 }
 
 fn load_sample(path: Path, options: Options) -> Sample {
-  name = path.display()
   text = io.read(path).utf8_lossy()
   log = readings.parse(text, tare: force_of(options.tare)) catch problem {
-    fail bad_log(name, problem.message())
+    fail bad_log(path.display(), problem.message())
   }
 
-  sample = samples.analyze(log, force_of(options.noise))
-  warn_about(name, sample)
-  sample
+  samples.analyze(log, force_of(options.noise))
 }
 
 fn load_switch(source: Source, options: Options) -> Switch {
-  switches.combine(source.name, source.logs.map(path => load_sample(path, options)))
+  batch = Batch(source.logs.map(path => load_sample(path, options)))
+  for at, sample in batch.samples { warn_about(source.logs[at].display(), sample) }
+  switches.combine(source.name, batch)
     else fail bad_log(source.path.display(), "no stroke is complete")
 }
 

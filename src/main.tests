@@ -61,6 +61,20 @@ test "a stop that gives way, a motor that slips or a gauge that tops out doesn't
   })
 }
 
+test "a sample that turns back on a click is reported, and isn't counted" with scenarios {
+  with_logs(() => {
+    key = Key { ..red, click: 45.0 }
+    for name in ["1", "2"] { write_file("blue/{name}.csv", Rig {}.full_strokes(key, 3)) }
+    clean = run_command("blue")
+    expect clean.stdout.contains("blue          2        6 ")
+    expect clean.stdout.contains("60.9 gf at 3.99 mm")
+
+    write_file("blue/3.csv", Rig {}.log(key, [-0.51, 1.85, -0.51]))
+    stderr = "forcecurve: blue/3.csv: line 2: skipped a stroke that doesn't reach the hard stop\n"
+    expect run_command("blue") == CommandResult { stdout: clean.stdout, stderr }
+  })
+}
+
 test "a contact that sometimes fails is reported" with scenarios {
   with_logs(() => {
     (_, dead) = Rig {}.full_strokes(Key { trigger: 9.0 }, 1).cut('\n')

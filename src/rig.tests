@@ -1,6 +1,7 @@
 // A simulated switch and rig, whose true values the tests know. They work in mm and gf, and share
 // no code with the program.
 import random
+import ./batches { Batch }
 import ./readings
 import ./samples
 import ./switches { Switch }
@@ -108,6 +109,6 @@ pub fn is_near(thousandths: Int?, expected: F64, tolerance: F64) -> Bool {
 
 // Runs the program's analysis on the logs of one switch's samples.
 pub fn measure(logs: [Text], name: Str = "test") -> Switch {
-  switches.combine(name, logs.map(log => samples.analyze(readings.parse(log))))
+  switches.combine(name, Batch(logs.map(log => samples.analyze(readings.parse(log)))))
     else panic("no stroke is complete")
 }

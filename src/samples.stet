@@ -8,7 +8,7 @@ import ./sweeps { Sweep }
 import ./units { gf, mm }
 
 // Two measurements of one place may differ by this much, from backlash or coarse steps.
-const same_place = mm / 2
+pub const same_place = mm / 2
 
 // A gauge's zero doesn't drift this far within one stroke.
 const largest_drift = 8 * gf
@@ -26,9 +26,15 @@ pub table Flaw  | reason: Str {
   drops_out     | "reads no force partway down"
 }
 
-pub type CompleteStroke { pub readonly press: Sweep, pub readonly release: Sweep }
+pub type CompleteStroke {
+  pub readonly line: Int,
+  pub readonly press: Sweep,
+  pub readonly release: Sweep,
+}
   // It ran into something hard, and the key came back to where it started.
   claim @press.spike >= 10 * gf and -500 <= @press.touch - @release.touch <= 500
+
+pub fn CompleteStroke.travel(self) -> Int { curves.length(@press.curve) }
 
 pub data Skipped { line: Int, flaw: Flaw }
 pub data Sample { complete: List<CompleteStroke>, skipped: List<Skipped>, noise: Size }
@@ -63,20 +69,16 @@ fn judge(stroke: Stroke, noise: Int) -> Verdict {
 
   bottom = press.touch + curves.length(press.curve)
   if bottom - stroke.release[0].position > sweeps.widest_gap { return :flawed(:has_gap) }
-  :complete(CompleteStroke { press, release })
+  :complete(CompleteStroke { line: stroke.press[0].line, press, release })
 }
 
-fn Verdict.travel(self) -> Int? {
-  if self is :complete(stroke) { curves.length(stroke.press.curve) } else { none }
-}
-
-// A press that turns back on a steep bump looks as if it hit the stop, until another goes further.
-fn reject_short(edit verdicts: [Verdict]) {
-  longest = verdicts.filter_map(verdict => verdict.travel()).max() else return
-  for edit verdict in verdicts {
-    if verdict.travel() is some(travel) and longest - travel > same_place {
-      verdict = :flawed(:no_hard_stop)
-    }
+// Sets aside the strokes that a comparison with others shows to have turned back early.
+pub fn Sample.without_short(self, is_short: fn(CompleteStroke) -> Bool) -> Sample {
+  short = @complete.filter(is_short).map(each => Skipped { line: each.line, flaw: :no_hard_stop })
+  Sample {
+    complete: @complete.filter(stroke => not is_short(stroke)),
+    skipped: (@skipped + short).sorted_by(skipped => skipped.line),
+    noise: @noise,
   }
 }
 
@@ -85,20 +87,24 @@ pub fn analyze(readings: [Reading], known_noise: Size = 0) -> Sample {
   all = strokes.split(readings)
   measured = max(rig_noise.from_roughness(all), rig_noise.from_resolution(readings))
   noise = max(known_noise, measured)
-  var verdicts = all.map(stroke => judge(stroke, noise))
-  reject_short(edit verdicts)
 
-  var complete = List<CompleteStroke>(), skipped = List<Skipped>()
-  for at, verdict in take verdicts {
-    match take verdict {
-      :complete(stroke) => complete.push(stroke)
-      :flawed(flaw) => skipped.push(Skipped { line: all[at].press[0].line, flaw })
+  var judged = Sample { complete: [], skipped: [], noise }
+  for stroke in all {
+    match judge(stroke, noise) {
+      :complete(complete) => judged.complete.push(complete)
+      :flawed(flaw) => judged.skipped.push(Skipped { line: stroke.press[0].line, flaw })
     }
   }
 
+  // A press that turns back on a steep bump looks as if it hit the stop, until another goes
+  // further.
+  longest = judged.complete.map(stroke => stroke.travel()).max() else 0
+  var sample = judged.without_short(stroke => longest - stroke.travel() > same_place)
+
   // One wild reading would swamp the rest, and the glitch filter can't judge a sweep's top point.
-  idle = complete
+  idle = sample.complete
     .flat_map(stroke => stroke.press.idle[1..] + stroke.release.idle[1..])
     .filter(force => force.abs() < landmarks.firm_force(noise))
-  Sample { complete, skipped, noise: max(noise, rig_noise.from_idle(idle)) }
+  sample.noise = max(noise, rig_noise.from_idle(idle))
+  sample
 }

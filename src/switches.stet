@@ -1,4 +1,5 @@
 // Combines the samples of one kind of switch. The table and the chart both show these results.
+import ./batches { Batch }
 import ./bumps { Bump }
 import ./loops { Loop }
 import ./samples { Sample }
@@ -19,18 +20,18 @@ pub type Switch {
 fn stroke_loops(sample: Sample) -> List<Loop> { sample.complete.map(loops.of_stroke) }
 
 // Each sample has the same weight, however many times it was pressed.
-pub fn combine(name: Str, all: [Sample]) -> Switch? {
-  claim (result is none) == all.all(sample => sample.complete.is_empty())
+pub fn combine(name: Str, batch: Batch) -> Switch? {
+  claim (result is none) == batch.samples.all(sample => sample.complete.is_empty())
   claim if result is some(switch) {
-    switch.stroke_count == all.sum(sample => sample.complete.size)
-      and switch.sample_count == all.count(sample => not sample.complete.is_empty())
+    switch.stroke_count == batch.samples.sum(sample => sample.complete.size)
+      and switch.sample_count == batch.samples.count(sample => not sample.complete.is_empty())
   }
 
   claim if result is some(switch) {
-    every sample in all { sample.complete.is_empty() or sample.noise <= switch.noise }
+    every sample in batch.samples { sample.complete.is_empty() or sample.noise <= switch.noise }
   }
 
-  used = all.filter(sample => not sample.complete.is_empty())
+  used = batch.samples.filter(sample => not sample.complete.is_empty())
   noisiest = try used.max_by(sample => sample.noise)
   members = if used is [only] {
     stroke_loops(only)
@@ -44,7 +45,7 @@ pub fn combine(name: Str, all: [Sample]) -> Switch? {
   Switch {
     name,
     sample_count: used.size,
-    stroke_count: all.sum(sample => sample.complete.size),
+    stroke_count: batch.samples.sum(sample => sample.complete.size),
     noise: noisiest.noise,
     mean,
     members,

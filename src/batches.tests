@@ -1,0 +1,29 @@
+import ./readings
+import ./rig { Key, Rig, red }
+
+// How many strokes count in each of these logs.
+fn counts(logs: [Text]) -> List<Int> {
+  batch = Batch(logs.map(log => samples.analyze(readings.parse(log))))
+  batch.samples.map(sample => sample.complete.size)
+}
+
+test "a sample's only press doesn't count if it turns back on a steep click" {
+  key = each(Key { ..red, click: 45.0 }, Key { ..red, preload: 70.0, click: 36.0, click_at: 3.4 })
+  full = Rig {}.full_strokes(key, 3)
+  short = Rig {}.log(key, [-0.51, key.click_at - 0.05, -0.51])
+  expect counts([short]) == [1]
+  expect counts([full, full, short]) == [3, 3, 0]
+  expect counts([short, short, full]) == [0, 0, 3]
+}
+
+test "a sample that hits a hard stop may be up to 1 mm shorter than the rest" {
+  full = Rig {}.full_strokes(red, 1)
+  expect counts([full, Rig {}.full_strokes(Key { ..red, bottom: 3.0 }, 1)]) == [1, 1]
+  expect counts([full, Rig {}.full_strokes(Key { ..red, bottom: 2.98 }, 1)]) == [1, 0]
+}
+
+test "one that's pushed only lightly may be up to 0.5 mm shorter" {
+  (full, light) = (Rig {}.full_strokes(red, 1), Rig { limit: 80.0 })
+  expect counts([full, light.full_strokes(Key { ..red, bottom: 3.5 }, 1)]) == [1, 1]
+  expect counts([full, light.full_strokes(Key { ..red, bottom: 3.48 }, 1)]) == [1, 0]
+}
