@@ -31,9 +31,9 @@
 - The bottom is where the force starts to climb at 100 gf/mm, so the soft start of a silent switch's
   damper is part of its curve. The spike is drawn as a faint wall with no true height.
 - If the stop gives way or the motor slips, the first spike is the bottom. A steep climb is a spike,
-  and not a bump, if it passes all the force before it by 150 gf. In the last third of the travel,
-  10 gf is enough if the climb raises the force by half, and in the last eighth it's enough anyway.
-  For this the travel is taken as at most 4 mm.
+  and not a bump, if it passes all the force before it by 150 gf. If it starts in the last third of
+  the travel, 10 gf is enough if it raises the force by half, and in the last eighth it's enough
+  anyway. For this the travel is taken as at most 4 mm.
 - A gauge may top out on the stop, as long as it reads 10 gf of the spike first.
 - A stroke isn't complete if it ends over 0.5 mm short of its log's longest, or if the key comes back
   over 0.5 mm from where it was touched. Nor is it if the gauge's zero moves by over 8 gf during it,

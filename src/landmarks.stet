@@ -81,7 +81,7 @@ fn foot_of_first_spike(sweep: [Point], travel: Int, noise: Int) -> Size? {
     highest = max(highest, point.force)
     if leveled(point) < leveled(sweep[foot]) {
       (foot, highest_to_foot) = (at, highest)
-    } else if point.force >= spike_force(sweep[foot], highest_to_foot, point, travel, noise) {
+    } else if point.force >= spike_force(sweep[foot], highest_to_foot, travel, noise) {
       return foot
     }
   }
@@ -89,12 +89,12 @@ fn foot_of_first_spike(sweep: [Point], travel: Int, noise: Int) -> Size? {
   none
 }
 
-// The force that a steep climb from `foot` has to reach at `top` to be a spike, where `highest` is
-// the most that came before the climb. The further down it is, the less likely a bump is.
-fn spike_force(foot: Point, highest: Int, top: Point, travel: Int, noise: Int) -> Int {
+// The force that a steep climb from `foot` has to reach to be a spike, where `highest` is the most
+// that came before the climb. The further down it is, the less likely a bump is.
+fn spike_force(foot: Point, highest: Int, travel: Int, noise: Int) -> Int {
   (least, most) = (highest + firm_force(noise), highest + max(tallest_bump, noise))
-  if 8 * top.position >= 7 * travel { return least }
-  if 3 * top.position >= 2 * travel { (foot.force * 3 / 2).clamp(least, most) } else { most }
+  if 8 * foot.position >= 7 * travel { return least }
+  if 3 * foot.position >= 2 * travel { (foot.force * 3 / 2).clamp(least, most) } else { most }
 }
 
 // This falls all along a spring, and rises only where the force climbs as it does at a hard stop.

@@ -54,3 +54,7 @@ test "a tall, late bump isn't taken for a slip on the stop" {
   forces = List.filled_by(200, at => 30 + max(0, 25 - (at - 160).abs()))
   expect hard_stop(sweep_of(forces + [200, 500]), 0) == 199
 }
+
+test "a second spring that starts before the last third isn't the hard stop" {
+  expect hard_stop(sweep_of(List.filled(125, 50) + List.filled(75, 95) + [200, 500]), 0) == 199
+}
