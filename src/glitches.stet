@@ -93,16 +93,21 @@ fn Run.is_wild(self, sweep: [Point], noise: Int) -> Bool {
   is_narrow = @width(sweep) <= widest_glitch
   climb_before = min(step_to(sweep, @start - 2), step_to(sweep, @start - 1))
   climb_after = min(step_to(sweep, @end + 1), step_to(sweep, @end + 2))
+
+  // Under a negative offset, every force would look out of proportion.
+  zero = min(sweep[0].force, 0)
   for at in @start..@end {
     (force, expected) = (sweep[at].force, expected_force(sweep, self, at))
     climb = if expected == sweep[@start - 1].force { climb_before } else { climb_after }
     error = (force - expected).abs()
-    is_absurd = error > 10 * gf and (force > 4 * expected or 4 * force < expected)
+    is_absurd = error > 10 * gf and is_out_of_proportion(force - zero, expected - zero)
     if not is_absurd and not (is_narrow and error > max(noise, 3 * climb)) { return false }
   }
 
   true
 }
+
+fn is_out_of_proportion(a: Int, b: Int) -> Bool { max(a, b) > 4 * min(a, b) }
 
 // If the gauge drops out just after the touch, the first good readings stand alone too. They're
 // known by their force, which comes back sooner than they lasted.

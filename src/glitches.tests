@@ -44,6 +44,7 @@ test "a sharp click, or a narrow bump that isn't absurd, stays" {
     spaced(20, [48, 48, 48, 90, 90, 87, 84, 81, 78]),
     spaced(20, [40, 40, 90, 90, 90, 90, 90, 40, 40]),
     spaced(200, [40, 90, 90, 40]),
+    spaced(200, [-30, -2, 15, 15, -2, -2]),  // The gauge reads 30 gf too low.
   )
 
   expect remove(sweep) == sweep
