@@ -14,6 +14,8 @@ pub fn length(curve: Curve) -> Int { (curve.size - 1) * step }
 // longer one, with no spike and no jump.
 pub fn force_at_step(curve: Curve, at: Size) -> Int { curve[min(at, curve.size - 1)] }
 
+pub spec fn held(curve: [Int], at: Int) -> Int { curve.get(at) else curve.last() else 0 }
+
 // The positions of `trace` are travels, which rise from zero.
 pub fn resample(trace: [Point]) -> Curve {
   require not trace.is_empty() and trace[0].position == 0
@@ -33,13 +35,16 @@ pub fn force_at(curve: Curve, travel: Size) -> Int { force_at_step(curve, travel
 pub fn mean(curves: [Curve], size: Size) -> Curve {
   require not curves.is_empty() and size > 0
   claim result.size == size
-  claim every at in 0..size { result[at] == mean_at(curves, at) }
+  claim every at in 0..size {
+    result[at] == stats.average(curves.map(curve => held(curve, at)))
+  }
 
   List.filled_by(size, at => mean_at(curves, at))
 }
 
 fn mean_at(curves: [Curve], at: Size) -> Int {
   require not curves.is_empty()
+  claim result == stats.average(curves.map(curve => held(curve, at)))
 
   stats.mean(curves.map(curve => force_at_step(curve, at)))
 }

@@ -13,6 +13,9 @@ pub data Loop {
 pub fn of_stroke(stroke: CompleteStroke) -> Loop {
   claim result.press == stroke.press.curve
   claim every force in result.release { stroke.release.curve.has(force) }
+  claim every at in 0..result.press.size {
+    result.release[at] == curves.held(stroke.release.curve, at)
+  }
 
   size = stroke.press.curve.size
   bottom = curves.length(stroke.press.curve)
@@ -33,6 +36,7 @@ pub fn mean(loops: [Loop]) -> Loop {
   // Presses are averaged only with presses, and releases only with releases.
   claim result.press == curves.mean(loops.map(each => each.press), result.press.size)
   claim result.release == curves.mean(loops.map(each => each.release), result.press.size)
+  claim result.press.size == stats.average(loops.map(each => each.press.size))
 
   size = stats.mean(loops.map(each => each.press.size))
   Loop {

@@ -2,8 +2,14 @@
 pub fn mean(values: [Int]) -> Int {
   require not values.is_empty()
   claim -values.size <= 2 * (result * values.size - values.sum()) <= values.size
+  claim result == average(values)
 
   (values.sum() + values.size / 2).floor_div(values.size)
+}
+
+// The nearest whole number to the exact mean, or the higher of two.
+pub spec fn average(values: [Int]) -> Int {
+  if values.size == 0 { 0 } else { (2 * values.sum() + values.size).floor_div(2 * values.size) }
 }
 
 // Of two middle values, this is the higher.

@@ -1,8 +1,10 @@
 // Combines the samples of one kind of switch. The table and the chart both show these results.
 import ./batches { Batch }
 import ./bumps { Bump }
+import ./curves
 import ./loops { Loop }
-import ./samples { Sample }
+import ./samples { CompleteStroke, Sample }
+import ./stats
 
 pub type Switch {
   pub readonly name: Text,
@@ -19,6 +21,64 @@ pub type Switch {
 
 fn stroke_loops(sample: Sample) -> List<Loop> { sample.complete.map(loops.of_stroke) }
 
+fn sample_loop(sample: Sample) -> Loop {
+  require not sample.complete.is_empty()
+  claim is_sample_loop(result, sample)
+
+  each = stroke_loops(sample)
+  mean = loops.mean(each)
+  prove each.map(one => one.press.size) == sample.complete.map(stroke => stroke.press.curve.size)
+  prove every at in 0..mean.press.size {
+    each.map(one => one.press).map(curve => curves.held(curve, at))
+      == sample.complete.map(stroke => stroke_force(stroke, :press, at))
+  }
+
+  prove every at in 0..mean.press.size {
+    each.map(one => one.release).map(curve => curves.held(curve, at))
+      == sample.complete.map(stroke => stroke_force(stroke, :release, at))
+  }
+
+  mean
+}
+
+fn sample_loops(used: [Sample]) -> List<Loop> {
+  require every sample in used { not sample.complete.is_empty() }
+  claim result.size == used.size
+  claim every index in 0..used.size { is_sample_loop(result[index], used[index]) }
+
+  var each = List<Loop>()
+  for sample in used { each.push(sample_loop(sample)) }
+  each
+}
+
+fn mean_loop(used: [Sample]) -> Loop {
+  require not used.is_empty()
+  require every sample in used { not sample.complete.is_empty() }
+  claim is_mean_loop(result, used)
+
+  each = sample_loops(used)
+  mean = loops.mean(each)
+  prove every index in 0..used.size {
+    every at in 0..mean.press.size {
+      curves.held(each[index].press, at) == sample_force(used[index], :press, at)
+        and curves.held(each[index].release, at) == sample_force(used[index], :release, at)
+    }
+  }
+
+  prove each.map(one => one.press.size) == used.map(sample => sample_size(sample))
+  prove every at in 0..mean.press.size {
+    each.map(one => one.press).map(curve => curves.held(curve, at))
+      == used.map(sample => sample_force(sample, :press, at))
+  }
+
+  prove every at in 0..mean.press.size {
+    each.map(one => one.release).map(curve => curves.held(curve, at))
+      == used.map(sample => sample_force(sample, :release, at))
+  }
+
+  mean
+}
+
 // Each sample has the same weight, however many times it was pressed.
 pub fn combine(name: Str, batch: Batch) -> Switch? {
   claim (result is none) == batch.samples.all(sample => sample.complete.is_empty())
@@ -31,15 +91,14 @@ pub fn combine(name: Str, batch: Batch) -> Switch? {
     every sample in batch.samples { sample.complete.is_empty() or sample.noise <= switch.noise }
   }
 
+  // The mean press is made of the complete strokes' presses, and the mean release of their
+  // releases.
+  claim if result is some(switch) { is_mean_loop(switch.mean, counted(batch)) }
+
   used = batch.samples.filter(sample => not sample.complete.is_empty())
   noisiest = try used.max_by(sample => sample.noise)
-  members = if used is [only] {
-    stroke_loops(only)
-  } else {
-    used.map(sample => loops.mean(stroke_loops(sample)))
-  }
-
-  mean = loops.mean(members)
+  members = if used is [only] { stroke_loops(only) } else { sample_loops(used) }
+  mean = mean_loop(used)
   bump = bumps.find(mean.press, noisiest.noise)
 
   Switch {
@@ -50,5 +109,45 @@ pub fn combine(name: Str, batch: Batch) -> Switch? {
     mean,
     members,
     bump,
+  }
+}
+
+// What follows defines the mean loop for the claims, straight from the strokes.
+
+type Half = press | release
+
+spec fn counted(batch: Batch) -> [Sample] {
+  batch.samples.filter(sample => not sample.complete.is_empty())
+}
+
+spec fn is_mean_loop(mean: Loop, all: [Sample]) -> Bool {
+  mean.press.size == stats.average(all.map(sample => sample_size(sample)))
+    and every at in 0..mean.press.size {
+      mean.press[at] == stats.average(all.map(sample => sample_force(sample, :press, at)))
+        and mean.release[at] == stats.average(all.map(sample => sample_force(sample, :release, at)))
+    }
+}
+
+spec fn is_sample_loop(mean: Loop, sample: Sample) -> Bool {
+  mean.press.size == sample_size(sample) and every at in 0..mean.press.size {
+    mean.press[at] == sample_force(sample, :press, at)
+      and mean.release[at] == sample_force(sample, :release, at)
+  }
+}
+
+spec fn sample_size(sample: Sample) -> Int {
+  stats.average(sample.complete.map(stroke => stroke.press.curve.size))
+}
+
+// A sample keeps its last force past its own bottom, and so does a stroke.
+spec fn sample_force(sample: Sample, half: Half, at: Int) -> Int {
+  step = min(at, sample_size(sample) - 1)
+  stats.average(sample.complete.map(stroke => stroke_force(stroke, half, step)))
+}
+
+spec fn stroke_force(stroke: CompleteStroke, half: Half, at: Int) -> Int {
+  match half {
+    :press => curves.held(stroke.press.curve, at)
+    :release => curves.held(stroke.release.curve, min(at, stroke.press.curve.size - 1))
   }
 }
