@@ -19,10 +19,15 @@ pub spec fn held(curve: [Int], at: Int) -> Int { curve.get(at) else curve.last()
 // The positions of `trace` are travels, which rise from zero.
 pub fn resample(trace: [Point]) -> Curve {
   require not trace.is_empty() and trace[0].position == 0
+  claim every force in result { trace.any(point => force <= point.force) }
 
   var curve = List<Int>()
   for at in 1..trace.size {
+    invariant every force in curve { trace.any(point => force <= point.force) }
+
     while curve.size * step < trace[at].position {
+      invariant every force in curve { trace.any(point => force <= point.force) }
+
       curve.push(points.force_between(trace[at - 1], trace[at], curve.size * step))
     }
   }

@@ -58,6 +58,12 @@ pub fn first_touch(sweep: [Point], noise: Int) -> Size? {
 // Returns the last point of the key's travel. A stop that gives way, or a motor that slips on it,
 // makes several spikes, and the travel ends at the first.
 pub fn hard_stop(sweep: [Point], noise: Int) -> Size {
+  require not sweep.is_empty()
+  claim result < sweep.size and not is_past_spike(sweep, result, noise)
+
+  // The travel isn't cut anywhere but at the start of a steep climb.
+  claim result == sweep.size - 1 or climbs_steeply(sweep, result, result + 1)
+
   last_foot = foot_of_last_spike(sweep, noise)
   travel = min(last_foot.map(foot => sweep[foot].position) else full_travel, full_travel)
   foot_of_first_spike(sweep, travel, noise) else last_foot else foot_of_spike(sweep)
@@ -66,6 +72,9 @@ pub fn hard_stop(sweep: [Point], noise: Int) -> Size {
 // Finds the spike that the sweep ends on. A gauge may top out, so the force can stay level after
 // it.
 fn foot_of_last_spike(sweep: [Point], noise: Int) -> Size? {
+  require not sweep.is_empty()
+  claim if result is some(foot) { climbs_steeply(sweep, foot, foot + 1) }
+
   last = sweep[sweep.size - 1]
   climbing =
     try sweep.find_last_where(point => (point.force - last.force).abs() > steady_tolerance(noise))
@@ -76,8 +85,22 @@ fn foot_of_last_spike(sweep: [Point], noise: Int) -> Size? {
 // Finds the first steep climb that's too tall to be a bump, on a key with about this much travel.
 // Nothing after that climb is looked at, so the stop may then do anything.
 fn foot_of_first_spike(sweep: [Point], travel: Int, noise: Int) -> Size? {
+  require not sweep.is_empty() and travel <= full_travel
+  claim if result is some(foot) { climbs_steeply(sweep, foot, foot + 1) }
+  claim not is_past_spike(sweep, result else sweep.size, noise)
+
   var foot = 0, highest = sweep[0].force, highest_to_foot = highest
   for at, point in sweep {
+    invariant foot == 0 and at == 0 or foot < at
+    invariant every before in 0..foot { excess_rise(sweep[before], sweep[foot]) < 0 }
+    invariant every after in foot..at { excess_rise(sweep[foot], sweep[after]) >= 0 }
+    invariant any before in 0..max(at, 1) { sweep[before].force == highest }
+    invariant any before in 0..=foot { sweep[before].force == highest_to_foot }
+    invariant highest_to_foot >= sweep[foot].force
+    invariant every top in 0..at {
+      every start in 0..top { not is_spike(sweep, start, top, noise) }
+    }
+
     highest = max(highest, point.force)
     if leveled(point) < leveled(sweep[foot]) {
       (foot, highest_to_foot) = (at, highest)
@@ -115,6 +138,32 @@ fn foot_of_spike(sweep: [Point]) -> Size {
 // How much more the force rises than it would at 100 gf/mm.
 spec fn excess_rise(from: Point, to: Point) -> Int {
   to.force - from.force - 100 * (to.position - from.position)
+}
+
+// A steep climb begins at `foot`, and keeps up 100 gf/mm on average all the way to `top`.
+pub spec fn climbs_steeply(sweep: [Point], foot: Int, top: Int) -> Bool {
+  0 <= foot < top < sweep.size
+    and (every at in 0..foot { excess_rise(sweep[at], sweep[foot]) < 0 })
+    and (every at in foot..=top { excess_rise(sweep[foot], sweep[at]) >= 0 })
+}
+
+// A climb that's a spike on any key. It passes all the force before it by the noise, and by 150 gf.
+// From 3.5 mm down, 10 gf is enough, as it is from 2.67 mm if the climb raises the force by half.
+pub spec fn is_spike(sweep: [Point], foot: Int, top: Int, noise: Int) -> Bool {
+  climbs_steeply(sweep, foot, top) and every at in 0..=foot {
+    sweep[top].force - sweep[at].force >= max(noise, least_rise(sweep[foot], sweep[top]))
+  }
+}
+
+spec fn least_rise(foot: Point, top: Point) -> Int {
+  is_late = foot.position >= 3500 or (foot.position >= 2670 and 2 * top.force >= 3 * foot.force)
+  if is_late { 10 * gf } else { 150 * gf }
+}
+
+pub spec fn is_past_spike(sweep: [Point], at: Int, noise: Int) -> Bool {
+  any foot in 0..at {
+    any top in 0..sweep.size { is_spike(sweep, foot, top, noise) }
+  }
 }
 
 pub proof fn a_taller_spike_has_the_same_foot(sweep: [Point], taller: [Point]) {

@@ -14,13 +14,27 @@ pub const widest_gap = mm / 4
 // The force climbs steeply as it takes up the spring's preload, but that's not the hard stop.
 const preload_travel = mm / 5
 
-pub data Sweep {
-  touch: Int,       // On the rig's scale.
-  zero: Int,        // The median of the forces that were read clear of the key.
-  idle: List<Int>,  // Those forces, less their median.
-  curve: Curve,
-  spike: Int,         // How much further the force climbs, past the end of the curve.
-  closed_from: Int?,  // The travel past which the contact is closed.
+pub type Sweep {
+  pub readonly touch: Int,       // On the rig's scale.
+  pub readonly zero: Int,        // The median of the forces that were read clear of the key.
+  pub readonly idle: List<Int>,  // Those forces, less their median.
+  pub readonly curve: Curve,
+  pub readonly spike: Int,         // How much further the force climbs, past the end of the curve.
+  pub readonly closed_from: Int?,  // The travel past which the contact is closed.
+  pub readonly uncut: ProofOnly<Uncut>,
+}
+  // No force in the curve is higher than the key's own.
+  claim every force in @curve { @uncut.key_reaches(force) }
+
+// All of a sweep from the touch down, with its spikes. The preload is taken up by `preloaded`.
+pub data Uncut { trace: List<Point>, preloaded: Size, noise: Int }
+
+// Whether the force gets this high before the first spike.
+pub spec fn Uncut.key_reaches(self, force: Int) -> Bool {
+  @preloaded < @trace.size and any at in 0..@trace.size {
+    @trace[at].force >= force
+      and not landmarks.is_past_spike(@trace[@preloaded..], at - @preloaded, @noise)
+  }
 }
 
 pub type Unaligned = never_touches | never_clear | too_shallow | has_gap
@@ -52,6 +66,7 @@ pub fn align(readings: [Reading], noise: Int) -> Sweep {
     curve: curves.resample(trace[..foot + 1]),
     spike: peak.force - trace[foot].force,
     closed_from: closing_travel(trace, open_level),
+    uncut: proof_only(Uncut { trace, preloaded, noise }),
   }
 }
 
