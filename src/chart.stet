@@ -2,6 +2,7 @@
 import markup
 import printf
 import unicode
+import ./batches { Batch }
 import ./curves
 import ./layout { Axis }
 import ./plots { Plot, px, text }
@@ -207,9 +208,23 @@ fn legend(all: [Switch]) -> Html {
   "<g color='#4d5159'>{parts}</g>\n"
 }
 
+fn force_axis(all: [Switch]) -> Axis { layout.force_axis(all.flat_map(switch => switch.members)) }
+
+// If no key is heavier than `limit` before its first spike, the axis goes at most half as far
+// again.
+pub proof fn no_spike_sets_the_force_axis(batches: [Batch], all: [Switch], limit: Int) {
+  require batches.size == all.size
+  require every at in 0..all.size { switches.combine(all[at].name, batches[at]) == all[at] }
+  require every batch in batches {
+    batch.samples.all(each => switches.key_is_under(each, limit))
+  }
+
+  claim 2 * force_axis(all).high <= 3 * max(limit, 10 * units.gf)
+}
+
 pub fn draw(title: Str, all: [Switch]) -> Text {
-  members = all.flat_map(switch => switch.members)
-  (travel, force) = (layout.travel_axis(members), layout.force_axis(members))
+  travel = layout.travel_axis(all.flat_map(switch => switch.members))
+  force = force_axis(all)
   columns = if all.size == 1 { 1 } else { 2 }
   width = (full_width + margin) / F64(columns) - margin
 

@@ -44,12 +44,21 @@ pub fn mean(curves: [Curve], size: Size) -> Curve {
     result[at] == stats.average(curves.map(curve => held(curve, at)))
   }
 
+  claim every force in result {
+    any curve in curves {
+      any own in curve { force <= own }
+    }
+  }
+
   List.filled_by(size, at => mean_at(curves, at))
 }
 
 fn mean_at(curves: [Curve], at: Size) -> Int {
   require not curves.is_empty()
   claim result == stats.average(curves.map(curve => held(curve, at)))
+  claim any curve in curves {
+    any own in curve { result <= own }
+  }
 
   stats.mean(curves.map(curve => force_at_step(curve, at)))
 }

@@ -10,6 +10,10 @@ pub data Loop {
   reset: Int?,    // The travel at which the release opens it.
 } where press.size == release.size
 
+pub spec fn Loop.is_under(self, limit: Int) -> Bool {
+  (every force in @press { force <= limit }) and (every force in @release { force <= limit })
+}
+
 pub fn of_stroke(stroke: CompleteStroke) -> Loop {
   claim result.press == stroke.press.curve
   claim every force in result.release { stroke.release.curve.has(force) }
@@ -37,6 +41,9 @@ pub fn mean(loops: [Loop]) -> Loop {
   claim result.press == curves.mean(loops.map(each => each.press), result.press.size)
   claim result.release == curves.mean(loops.map(each => each.release), result.press.size)
   claim result.press.size == stats.average(loops.map(each => each.press.size))
+  claim every limit: Int {
+    if loops.all(each => each.is_under(limit)) { result.is_under(limit) }
+  }
 
   size = stats.mean(loops.map(each => each.press.size))
   Loop {

@@ -36,6 +36,11 @@ pub type CompleteStroke {
 
 pub fn CompleteStroke.travel(self) -> Int { curves.length(@press.curve) }
 
+// Until the first spike, neither the press nor the release is heavier than this.
+pub spec fn CompleteStroke.key_is_under(self, limit: Int) -> Bool {
+  not @press.uncut.key_reaches(limit + 1) and not @release.uncut.key_reaches(limit + 1)
+}
+
 pub data Skipped { line: Int, flaw: Flaw }
 pub data Sample { complete: List<CompleteStroke>, skipped: List<Skipped>, noise: Size }
 

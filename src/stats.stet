@@ -3,7 +3,11 @@ pub fn mean(values: [Int]) -> Int {
   require not values.is_empty()
   claim -values.size <= 2 * (result * values.size - values.sum()) <= values.size
   claim result == average(values)
+  claim any value in values { result <= value }
 
+  spec highest = values.max() else 0
+  prove values.sum() <= highest * values.size
+  prove (values.sum() + values.size / 2).floor_div(values.size) <= highest
   (values.sum() + values.size / 2).floor_div(values.size)
 }
 

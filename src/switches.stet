@@ -19,11 +19,22 @@ pub type Switch {
   // A switch has a bump only if its mean press falls by more than the noise.
   claim if @bump is some(bump) { bumps.is_real(bump, @mean.press, @noise) }
 
-fn stroke_loops(sample: Sample) -> List<Loop> { sample.complete.map(loops.of_stroke) }
+fn stroke_loops(sample: Sample) -> List<Loop> {
+  claim every limit: Int {
+    if key_is_under(sample, limit) {
+      every each in result { each.is_under(limit) }
+    }
+  }
+
+  sample.complete.map(loops.of_stroke)
+}
 
 fn sample_loop(sample: Sample) -> Loop {
   require not sample.complete.is_empty()
   claim is_sample_loop(result, sample)
+  claim every limit: Int {
+    if key_is_under(sample, limit) { result.is_under(limit) }
+  }
 
   each = stroke_loops(sample)
   mean = loops.mean(each)
@@ -45,6 +56,11 @@ fn sample_loops(used: [Sample]) -> List<Loop> {
   require every sample in used { not sample.complete.is_empty() }
   claim result.size == used.size
   claim every index in 0..used.size { is_sample_loop(result[index], used[index]) }
+  claim every index in 0..used.size {
+    every limit: Int {
+      if key_is_under(used[index], limit) { result[index].is_under(limit) }
+    }
+  }
 
   var each = List<Loop>()
   for sample in used { each.push(sample_loop(sample)) }
@@ -95,6 +111,15 @@ pub fn combine(name: Str, batch: Batch) -> Switch? {
   // releases.
   claim if result is some(switch) { is_mean_loop(switch.mean, counted(batch)) }
 
+  // No spike gets into the loops that the force axis is chosen from.
+  claim if result is some(switch) {
+    every limit: Int {
+      if batch.samples.all(sample => key_is_under(sample, limit)) {
+        every member in switch.members { member.is_under(limit) }
+      }
+    }
+  }
+
   used = batch.samples.filter(sample => not sample.complete.is_empty())
   noisiest = try used.max_by(sample => sample.noise)
   members = if used is [only] { stroke_loops(only) } else { sample_loops(used) }
@@ -110,6 +135,10 @@ pub fn combine(name: Str, batch: Batch) -> Switch? {
     members,
     bump,
   }
+}
+
+pub spec fn key_is_under(sample: Sample, limit: Int) -> Bool {
+  every stroke in sample.complete { stroke.key_is_under(limit) }
 }
 
 // What follows defines the mean loop for the claims, straight from the strokes.
