@@ -8,22 +8,83 @@ const travel_spread = mm
 
 // The samples of one kind of switch, once their strokes have been compared.
 pub type Batch { pub readonly samples: List<Sample> }
+  // No stroke that counts turned back before another's bottom, whichever sample that is in.
+  claim every sample in @samples {
+    every other in @samples { keeps_up_with(sample, other) }
+  }
 
-pub fn Batch.new(all: [Sample]) -> Batch {
-  longest = all.flat_map(sample => sample.complete.map(stroke => stroke.travel())).max() else 0
-  heaviest = all.flat_map(sample => sample.complete.map(heaviest_force)).max() else 0
-  Batch {
-    samples: all.map(sample => sample.without_short(stroke => is_short(stroke, longest, heaviest))),
+spec fn keeps_up_with(sample: Sample, other: Sample) -> Bool {
+  every stroke in sample.complete {
+    every longer in other.complete {
+      longer.travel() - stroke.travel() <= 500
+        or (longer.travel() - stroke.travel() <= 1000 and outpushes(stroke, longer))
+    }
   }
 }
 
-fn heaviest_force(stroke: CompleteStroke) -> Int {
-  stroke.press.curve.max() else panic("a curve has a force")
+spec fn outpushes(stroke: CompleteStroke, other: CompleteStroke) -> Bool {
+  push = (stroke.press.curve.last() else 0) + stroke.press.spike
+  every force in other.press.curve { 2 * push > 3 * force }
+}
+
+spec fn is_nearly_longest(stroke: CompleteStroke, all: [Sample]) -> Bool {
+  every sample in all {
+    every other in sample.complete { other.travel() - stroke.travel() <= 500 }
+  }
+}
+
+pub fn Batch.new(all: [Sample]) -> Batch {
+  claim result.samples.size == all.size
+  claim every at, sample in result.samples {
+    sample.stroke_total() == all[at].stroke_total() and sample.noise == all[at].noise
+  }
+
+  // No stroke is added, and none that's within 0.5 mm of the longest is lost.
+  claim every at, sample in result.samples {
+    every stroke in sample.complete { all[at].complete.has(stroke) }
+  }
+
+  claim every at, sample in result.samples {
+    every stroke in all[at].complete {
+      if is_nearly_longest(stroke, all) { sample.complete.has(stroke) }
+    }
+  }
+
+  (longest, heaviest) = (longest_travel(all), heaviest_force(all))
+  kept = all.map(sample => without_short(sample, longest, heaviest))
+  prove every sample in kept {
+    every stroke in sample.complete {
+      stroke.travel() <= longest and stroke.press.curve.all(force => force <= heaviest)
+    }
+  }
+
+  Batch { samples: kept }
+}
+
+fn longest_travel(all: [Sample]) -> Int {
+  claim every sample in all {
+    every stroke in sample.complete { stroke.travel() <= result }
+  }
+
+  claim result == 0 or all.any(sample => sample.complete.any(stroke => stroke.travel() == result))
+
+  all.flat_map(sample => sample.complete.map(stroke => stroke.travel())).max() else 0
+}
+
+fn heaviest_force(all: [Sample]) -> Int {
+  claim every sample in all {
+    every stroke in sample.complete { stroke.press.curve.all(force => force <= result) }
+  }
+
+  all.flat_map(sample => sample.complete.flat_map(stroke => stroke.press.curve)).max() else 0
+}
+
+fn without_short(sample: Sample, longest: Int, heaviest: Int) -> Sample {
+  sample.without_short(stroke => longest - stroke.travel() > allowed_shortfall(stroke, heaviest))
 }
 
 // A sample with less travel than the rest shows it by standing up to more force than any bump.
-fn is_short(stroke: CompleteStroke, longest: Int, heaviest: Int) -> Bool {
+fn allowed_shortfall(stroke: CompleteStroke, heaviest: Int) -> Int {
   push = stroke.press.curve[stroke.press.curve.size - 1] + stroke.press.spike
-  longest - stroke.travel()
-    > if 2 * push > 3 * heaviest { travel_spread } else { samples.same_place }
+  if 2 * push > 3 * heaviest { travel_spread } else { samples.same_place }
 }

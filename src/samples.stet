@@ -44,6 +44,8 @@ pub spec fn CompleteStroke.key_is_under(self, limit: Int) -> Bool {
 pub data Skipped { line: Int, flaw: Flaw }
 pub data Sample { complete: List<CompleteStroke>, skipped: List<Skipped>, noise: Size }
 
+pub spec fn Sample.stroke_total(self) -> Int { @complete.size + @skipped.size }
+
 type Verdict = complete(CompleteStroke) | flawed(Flaw)
 
 // A dropout that's too long to be removed as a glitch would pass for the fall after a bump.
@@ -79,6 +81,9 @@ fn judge(stroke: Stroke, noise: Int) -> Verdict {
 
 // Sets aside the strokes that a comparison with others shows to have turned back early.
 pub fn Sample.without_short(self, is_short: fn(CompleteStroke) -> Bool) -> Sample {
+  claim result.complete == @complete.filter(stroke => not is_short(stroke))
+  claim result.stroke_total() == @stroke_total() and result.noise == @noise
+
   short = @complete.filter(is_short).map(each => Skipped { line: each.line, flaw: :no_hard_stop })
   Sample {
     complete: @complete.filter(stroke => not is_short(stroke)),
@@ -89,6 +94,14 @@ pub fn Sample.without_short(self, is_short: fn(CompleteStroke) -> Bool) -> Sampl
 
 // `known_noise` is the least that the rig's noise is taken to be.
 pub fn analyze(readings: [Reading], known_noise: Size = 0) -> Sample {
+  claim result.noise >= known_noise
+
+  // Each stroke is either counted or reported, and none that counts is much shorter than another.
+  claim result.stroke_total() == strokes.split(readings).size
+  claim every stroke in result.complete {
+    every other in result.complete { other.travel() - stroke.travel() <= 500 }
+  }
+
   all = strokes.split(readings)
   measured = max(rig_noise.from_roughness(all), rig_noise.from_resolution(readings))
   noise = max(known_noise, measured)
