@@ -10,6 +10,13 @@ import ./samples { Flaw, Sample }
 import ./switches { Switch }
 import ./units
 
+// The chart is all that's ever written, and only to a file that was found not to be a log.
+claim never uses files except [files.read, io.save_or_print]
+
+claim before io.save_or_print(out, _) {
+  if out is some(path) { is_log(path, _) returned false }
+}
+
 // Measures keyboard switches from logs of force, travel and contact.
 data Options {
   switches: Sources,  // a log, or a folder with a log for each sample of the switch

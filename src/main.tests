@@ -131,6 +131,17 @@ test "a log is never overwritten" with scenarios {
   })
 }
 
+test "a log isn't overwritten under another name, or from inside its folder" with scenarios {
+  with_logs(() => {
+    (log, other) = (Rig {}.full_strokes(Key {}, 1), read_file("brown/2.CSV"))
+    write_file("red.txt", log)
+    out = each("brown/../red.txt", "brown/2.CSV")
+    expect run_command("brown red.txt -o {out}")
+      == refused(2, "{out}: the chart would replace a log")
+    expect read_file("red.txt") == log and read_file("brown/2.CSV") == other
+  })
+}
+
 test "whatever fails, the chart is the old one or the new one" with scenarios {
   with_logs(() => {
     write_file("red.svg", "old")

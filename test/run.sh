@@ -26,6 +26,12 @@ grep -qE '^clicky +3 +15 +6[0-9]\.[0-9] gf at 1\.[67]' out
 grep -qE '^tactile +3 +15 +71\.[0-9] gf at 0\.8' out
 [ "$(grep -c '>Bump<' chart.svg)" = 2 ]
 
+cp logs/linear/sample-1.csv before
+ln -s logs/linear/sample-1.csv link.svg
+expect_exit 2 "$PROGRAM" logs/linear -o link.svg
+expect_text err 'the chart would replace a log'
+cmp before logs/linear/sample-1.csv
+
 printf 'travel,force\n0,0\n' > short.csv
 expect_exit 1 "$PROGRAM" short.csv
 expect_text err 'no stroke is complete'
