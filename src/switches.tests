@@ -143,3 +143,15 @@ test "two wild readings in a row leave a real bump as it was" {
   switch = measure([with_wild_rows(log, 462 + each(40, 60, 130, 220), 2, each(900.0, 0.0))])
   expect switch.stroke_count == 3 and switch.bump == measure([log]).bump
 }
+
+test "the rig's zero and direction change nothing" (zero: i16, counts_down: Bool) {
+  log = Rig { noise: 0.3, backlash: 0.07 }.full_strokes(Key { bump: 20.0 }, 2)
+  var moved = "travel_um,force,contact\n"
+  for row in log.lines()[1..] {
+    (travel, some(rest)) = row.cut(',') else panic("a row has several cells")
+    micrometers = 1000.0 * (travel.to_float() else panic("the travel is a number"))
+    moved.add("{F64(zero) + if counts_down { -micrometers } else { micrometers }},{rest}\n")
+  }
+
+  expect measure([moved]) == measure([log])
+}
