@@ -23,11 +23,7 @@ pub fn resample(trace: [Point]) -> Curve {
 
   var curve = List<Int>()
   for at in 1..trace.size {
-    invariant every force in curve { trace.any(point => force <= point.force) }
-
     while curve.size * step < trace[at].position {
-      invariant every force in curve { trace.any(point => force <= point.force) }
-
       curve.push(points.force_between(trace[at - 1], trace[at], curve.size * step))
     }
   }

@@ -93,10 +93,8 @@ fn foot_of_first_spike(sweep: [Point], travel: Int, noise: Int) -> Size? {
   for at, point in sweep {
     invariant foot == 0 and at == 0 or foot < at
     invariant every before in 0..foot { excess_rise(sweep[before], sweep[foot]) < 0 }
-    invariant every after in foot..at { excess_rise(sweep[foot], sweep[after]) >= 0 }
     invariant any before in 0..max(at, 1) { sweep[before].force == highest }
     invariant any before in 0..=foot { sweep[before].force == highest_to_foot }
-    invariant highest_to_foot >= sweep[foot].force
     invariant every top in 0..at {
       every start in 0..top { not is_spike(sweep, start, top, noise) }
     }

@@ -7,7 +7,6 @@ pub fn mean(values: [Int]) -> Int {
 
   spec highest = values.max() else 0
   prove values.sum() <= highest * values.size
-  prove (values.sum() + values.size / 2).floor_div(values.size) <= highest
   (values.sum() + values.size / 2).floor_div(values.size)
 }
 

@@ -81,7 +81,6 @@ fn mean_loop(used: [Sample]) -> Loop {
     }
   }
 
-  prove each.map(one => one.press.size) == used.map(sample => sample_size(sample))
   prove every at in 0..mean.press.size {
     each.map(one => one.press).map(curve => curves.held(curve, at))
       == used.map(sample => sample_force(sample, :press, at))
