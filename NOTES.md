@@ -7,6 +7,13 @@
   both numbers: complete strokes, and the samples that gave any.
 - **What does a log look like?** The spec gives no format, and no real log was at hand. README.md
   has the one that's read. The thresholds were only tried on simulated rigs.
+- **When is a steep climb the hard stop, and when is it a bump?** The force alone can't always tell,
+  so the rule below goes by how tall and how late it is. It errs in three known cases:
+  - A steep click or second spring that raises the force by half in the last third is the bottom.
+  - A stop that yields before it has climbed 150 gf can stay in the curve, and so set the axis, if the
+    key is under 2.67 mm and the probe goes on by over half as far again. So can one that yields
+    before it has raised the force by half, if the key is under 3.5 mm.
+  - If every press of a switch turns back on the same steep bump, that's taken for the bottom.
 
 ## Rules that must always hold
 1. Press and release readings are never averaged together.
@@ -22,10 +29,10 @@
   movement before it.
 - Where readings are at most 0.05 mm apart, each is replaced by the median of three, which shaves a
   sharp peak slightly. In coarser logs that's done only to one that's off by over 75% and 10 gf.
-- Several wild readings in a row are replaced by the nearer of their neighbors' forces. Within 0.1 mm
-  that takes a jump of more than the noise. Within 0.25 mm, or three readings, they have to be off by
-  a factor of four. Three or more such runs that reach to the end of a press, at most 0.5 mm apart,
-  are a slipping motor's spikes. With only one or two, the bottom is put after them.
+- Several wild readings in a row are replaced by the closer of their neighbors' forces. Within
+  0.1 mm, that takes a jump of more than the noise. Within 0.25 mm, or three readings, they have to be
+  off by 10 gf and a factor of four. Three or more such runs that go on to the end of a press, at most
+  0.5 mm apart, are a slipping motor's spikes. With only one or two, the bottom is put after them.
 - Each press and each release gets its own zero for travel and force, which cancels backlash and
   drift. The touch and the contact's change are put halfway between the readings on either side.
 - The bottom is where the force starts to climb at 100 gf/mm, so the soft start of a silent switch's
@@ -33,11 +40,11 @@
 - If the stop gives way or the motor slips, the first spike is the bottom. A steep climb is a spike,
   and not a bump, if it passes all the force before it by 150 gf. If it starts in the last third of
   the travel, 10 gf is enough if it raises the force by half, and in the last eighth it's enough
-  anyway. For this the travel is taken as at most 4 mm.
+  anyway. It always has to pass the noise too. For this the travel is taken as at most 4 mm.
 - A gauge may top out on the stop, as long as it reads 10 gf of the spike first.
 - A stroke isn't complete if it ends over 0.5 mm short of its log's longest, or if the key comes back
-  over 0.5 mm from where it was touched. Nor is it if the gauge's zero moves by over 8 gf during it,
-  or if its press falls back to under 2 gf on the way down.
+  over 0.5 mm from where it was touched. Nor is it if the gauge's zero moves by over 8 gf and the
+  noise during it, or if its press falls back to under 2 gf on the way down.
 - Nor is it complete if it ends over 1 mm short of the longest in any of the switch's samples. That's
   0.5 mm unless it pushed half again as hard as the heaviest force in any of their presses.
 - The noise is the largest of six standard deviations of the curves' roughness down to 4 mm (more

@@ -29,7 +29,8 @@ Each argument is a switch: either one log, or a folder with a .csv or .tsv log f
 | `--tare GF` | Says roughly what the gauge reads with no load. It's only needed over 15 gf. |
 
 - **strokes** counts the complete ones, which start clear of the key, push at least 10 gf into the
-  hard stop and come clear again. The others are reported on standard error.
+  hard stop and come clear again, and aren't much shorter than the switch's other strokes. The rest
+  are reported on standard error.
 - **drop** is how far the force falls after the bump, and **reset** is where the contact opens again.
 - **spread** is the standard deviation of the bottom force between samples, or between strokes if
   there's one sample.
@@ -57,18 +58,40 @@ separate the cells. Travel may start anywhere and count up or down, and pressing
 
 ## What's proved, and what's tested
 
-These are proved:
-- The probe never rises within a press, or sinks within a release. When loops are averaged, the
-  presses go only into the mean press, and the releases only into the mean release. Finding the turns,
-  and aligning each half to make a loop, are only tested.
-- A switch's sample size is the number of strokes that were judged complete, and of the logs that
-  have one. Each such stroke was measured to have a spike of 10 gf or more, and to lift off within
-  0.5 mm of where it touched. Those measurements, and the rest of the judging, are only tested.
-- A switch has a bump only if its mean press falls by more than the noise of every log that went into
-  it. The search finds the largest such fall. Measuring the noise is only tested.
-- Making a spike taller doesn't move its foot. The force axis reaches the highest force in the loops
-  that it's given, and goes at most half as far again, or to 15 gf. That the loops are cut at the
-  foot of the first spike, so that no spike reaches the axis, is only tested.
+**Presses and releases.** It's proved that the probe never rises within a press, or sinks within a
+release. At each step of travel, a switch's mean press is proved to be the mean over its samples of
+the mean of their complete strokes' presses, and its mean release the same of their releases. Finding
+the turns, making each half into a curve and drawing the mean are only tested.
+
+**The sample size** is proved to be the number of strokes that were judged complete, and of the logs
+that have one. Every stroke that was found is either counted or listed as skipped. One that counts:
+- was measured to have a spike of 10 gf or more, and to lift off within 0.5 mm of where it touched
+- ends at most 0.5 mm short of any other that counts in its log
+- ends at most 0.5 mm short of any that counts in the other samples, or 1 mm if it pushed over half
+  again as hard as that one's whole press.
+
+Comparing samples is proved to keep every stroke that's within 0.5 mm of the longest. The measurements,
+the rest of the judging, that a good stroke passes it, and printing the counts are only tested.
+
+**The bump.** It's proved that a switch has one only if its mean press falls by more than the noise of
+every log that went into it, that a log's noise is at least the floor that it's given, and that the
+search finds the largest such fall. Measuring the noise and removing wild readings are only tested.
+
+**The force axis** is proved to reach every force in the loops. It's also proved to go at most half
+as far again as the highest force that any complete stroke reads before its first spike, or to 15 gf,
+whatever the stop does after that.
+- In this proof a spike is a climb of 100 gf/mm or more, after the first 0.2 mm, that passes all the
+  force before it by the noise and by 150 gf. If it starts 3.5 mm down or more, 10 gf is enough, as it
+  is from 2.67 mm if it raises the force by half.
+- The travel is only ever cut where a steep climb starts. Making the last spike taller doesn't move
+  the point at which its climb starts.
+- The proof starts from readings that have been cleaned and aligned on the touch, which is only
+  tested. So is finding a spike that's lower or earlier than those, keeping a steep bump, and drawing
+  the axis.
+
+**Your logs.** It's proved that the chart is the only file that's written, and only after the check
+that it isn't a log has passed. That check is only tested.
 
 Everything else is only tested, on simulated rigs whose true values are known: reading logs, the
-first touch, the trigger, the energy, the table, the SVG and never overwriting a log.
+first touch, the trigger, the energy, the table and the SVG. The proofs are about runs that finish,
+and don't rule out a crash, since overflow and indexes are checked at run time.
