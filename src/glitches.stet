@@ -70,7 +70,7 @@ fn wild_runs(sweep: [Point], noise: Int) -> List<Run> {
 }
 
 fn longest_wild_run(sweep: [Point], start: Int, noise: Int) -> Run? {
-  if step_to(sweep, start) <= min(noise, 10 * gf) { return none }
+  if (sweep[start].force - sweep[start - 1].force).abs() <= min(noise, 10 * gf) { return none }
   var longest: Run? = none
   for end in start + 2..sweep.size {
     run = Run { start, end }
@@ -81,18 +81,23 @@ fn longest_wild_run(sweep: [Point], start: Int, noise: Int) -> Run? {
   longest
 }
 
-// How much the force changes on the way to this point, or else to the nearest that has a step.
-fn step_to(sweep: [Point], at: Int) -> Int {
-  nearest = at.clamp(1, sweep.size - 1)
-  (sweep[nearest].force - sweep[nearest - 1].force).abs()
+// How much the force changes on the way to this point.
+fn step_to(sweep: [Point], at: Int) -> Int? {
+  ((try sweep.get(at)).force - (try sweep.get(at - 1)).force).abs()
+}
+
+// The smaller of the steps to two points. Where the sweep ends, nothing shows a climb.
+fn steady_climb(sweep: [Point], near: Int, far: Int) -> Int {
+  step = step_to(sweep, near) else return 0
+  min(step, step_to(sweep, far) else step)
 }
 
 // A narrow run only has to jump away from its neighbors, where a real peak is climbed step by step.
 // A wider one has to be absurd, which is off by a factor of four.
 fn Run.is_wild(self, sweep: [Point], noise: Int) -> Bool {
   is_narrow = @width(sweep) <= widest_glitch
-  climb_before = min(step_to(sweep, @start - 2), step_to(sweep, @start - 1))
-  climb_after = min(step_to(sweep, @end + 1), step_to(sweep, @end + 2))
+  climb_before = steady_climb(sweep, @start - 1, @start - 2)
+  climb_after = steady_climb(sweep, @end + 1, @end + 2)
 
   // Under a negative offset, every force would look out of proportion.
   zero = min(sweep[0].force, 0)

@@ -132,8 +132,9 @@ test "wild readings anywhere in a stroke make no bump, and don't set the axis" (
   expect switch.members.all(member => (member.press + member.release).all(each => each < 75_000))
 }
 
-test "wild readings beside the touch or the stop make no bump" {
-  (row, count, force) = each((19, 4, 45.0), (25, 2, 45.0), (27, 2, 110.0), (223, 2, 25.0))
+test "wild readings beside the top, the touch or the stop make no bump" {
+  (row, count, force) =
+    each((2, 2, 10.0), (19, 4, 45.0), (25, 2, 45.0), (27, 2, 110.0), (223, 2, 25.0))
   log = Rig { noise: 0.1 }.full_strokes(red, 3)
   expect measure([with_wild_rows(log, 462 + row, count, force)]).bump is none
 }
