@@ -148,3 +148,13 @@ test "whatever fails, the chart is the old one or the new one" with scenarios {
     check_all_or_nothing("red.csv -o red.svg")
   })
 }
+
+test "a log isn't overwritten when `-o *.txt` makes it the output" with scenarios {
+  with_logs(() => {
+    log = Rig {}.full_strokes(Key {}, 1)
+    write_file("a.txt", log)
+    write_file("b.txt", log)
+    expect run_command("-o a.txt b.txt") == refused(2, "a.txt: the chart would replace a log")
+    expect read_file("a.txt") == log
+  })
+}
