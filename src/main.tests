@@ -158,3 +158,24 @@ test "a log isn't overwritten when `-o *.txt` makes it the output" with scenario
     expect read_file("a.txt") == log
   })
 }
+
+test "no log is overwritten, whatever its name, its layout or its rows" (rows: Text)
+    with scenarios {
+  with_logs(() => {
+    out = each("run", "run.log", ".run.csv", "run.svg")
+    header =
+      each("travel,force", "\u{feff}# rig 2\r\n\r\ntime;Z [um];Load (N)\r", "z_steps\tweight")
+    write_file(out, "{header}\n{rows}")
+    expect run_command("red.csv -o {out}") == refused(2, "{out}: the chart would replace a log")
+    expect read_file(out) == "{header}\n{rows}"
+  })
+}
+
+test "an earlier chart is replaced, whatever its name or its title" with scenarios {
+  with_logs(() => {
+    out = each("red.svg", "chart")
+    expect run_command("brown -o {out} --title a,travel,force,b").exit_code == 0
+    expect run_command("red.csv -o {out}").exit_code == 0
+    expect read_file(out) == run_command("red.csv -o -").stdout
+  })
+}

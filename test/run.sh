@@ -28,9 +28,11 @@ grep -qE '^tactile +3 +15 +71\.[0-9] gf at 0\.8' out
 
 cp logs/linear/sample-1.csv before
 ln -s logs/linear/sample-1.csv link.svg
-expect_exit 2 "$PROGRAM" logs/linear -o link.svg
-expect_text err 'the chart would replace a log'
-cmp before logs/linear/sample-1.csv
+for switch in linear silent; do
+  expect_exit 2 "$PROGRAM" "logs/$switch" -o link.svg
+  expect_text err 'the chart would replace a log'
+  cmp before logs/linear/sample-1.csv
+done
 
 printf 'travel,force\n0,0\n' > short.csv
 expect_exit 1 "$PROGRAM" short.csv
