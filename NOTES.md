@@ -59,5 +59,6 @@
   both kinds. A contact that closes only on the hard stop triggers at the bottom.
 - A bad row, or a switch with no complete stroke, stops the run before anything is saved. A sample
   with no complete stroke is left out.
-- `-o` refuses an input, and any name that ends in .csv or .tsv.
+- `-o` refuses an input, any name that ends in .csv or .tsv, and any file whose header names a travel
+  and a force.
 - Colors repeat after eight switches, and long names are cut short in the chart.

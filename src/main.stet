@@ -54,7 +54,7 @@ fn last_name(path: Str) -> Text {
 
 fn log_stem(name: Str) -> Str? {
   (stem, some(extension)) = name.cut_last('.') else return none
-  if extension.lower_ascii() is "csv" | "tsv" and not name.starts_with(".") { stem } else { none }
+  if extension.lower_ascii() is "csv" | "tsv" { stem } else { none }
 }
 
 fn find_logs(file: cli.File) -> Source {
@@ -66,7 +66,7 @@ fn find_logs(file: cli.File) -> Source {
 
   var logs = List<Path>()
   for entry in io.list_names(path) {
-    if log_stem(entry) is not none { logs.push("{path}/{entry}") }
+    if log_stem(entry) is not none and not entry.starts_with(".") { logs.push("{path}/{entry}") }
   }
 
   if logs.is_empty() {
@@ -106,10 +106,17 @@ fn load_switch(source: Source, options: Options) -> Switch {
     else fail bad_log(source.path.display(), "no stroke is complete")
 }
 
-// A log's name counts too, since `-o *.csv` makes the first log the output and not an input.
+// Only a regular file is read, since reading a pipe would wait.
+fn holds_log(path: Path) -> Bool {
+  stat = io.stat(path) else return false
+  stat.kind == :file and stat.size > 0 and readings.has_header(io.read(path).utf8_lossy())
+}
+
+// A log needn't be one of the inputs, since `-o *.txt` makes the first log the output.
 fn is_log(path: Path, sources: [Source]) -> Bool {
   log_stem(last_name(path.display())) is not none
     or sources.any(source => source.logs.any(log => io.is_same_file(log, path)))
+    or holds_log(path)
 }
 
 fn save_chart(out: Path?, svg: Str, sources: [Source]) {

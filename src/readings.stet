@@ -105,6 +105,15 @@ fn without_comments(text: Str) -> Text {
   kept
 }
 
+const word_breaks = ascii_set_where(byte => not byte.is_letter())
+
+// Whether the text has a log's header. It may still have a unit or a row that can't be read.
+pub fn has_header(text: Str) -> Bool {
+  header = without_comments(text).trim_start().cut('\n').0.lower_ascii()
+  named = header.split_in(word_breaks).filter_map(word => quantity_named(word))
+  named.has(:travel) and named.has(:force)
+}
+
 fn read_rows(text: Str) -> List<Reading> {
   var rows = csv.named_reader(text, csv.guess_separator(text))
   travel = find_column(rows.names, :travel) else fail Problem.no_column(:travel)
