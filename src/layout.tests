@@ -35,3 +35,8 @@ test "no spike sets the force axis, whatever the stop does after it" (
   log = (["travel,force"] + rows + rows.reversed()).join("\n")
   expect force_axis(measure([log]).members) == Axis { low: 0, high: 70 * gf, tick: 10 * gf }
 }
+
+test "a coarse step that lands just inside the stop doesn't set the force axis" {
+  switch = measure([Rig { step: 0.25 }.log(Key { ..red, bottom: 3.99 }, [-1.0, 4.5, -1.0])])
+  expect force_axis(switch.members).high == 70 * gf
+}
