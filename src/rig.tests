@@ -59,7 +59,8 @@ pub data Rig {
   noise: F64 = 0.0,   // A standard deviation.
   wobble: F64 = 0.0,  // The amplitude of a slow vibration.
   resolution: F64 = 0.001,
-  limit: F64 = 1e6,  // Where the gauge tops out.
+  holds_for: Int = 1,  // A slow gauge gives each of its values for this many rows.
+  limit: F64 = 1e6,    // Where the gauge tops out.
   inverts_contact: Bool = false,
   seed: Int = 1,
 }
@@ -67,6 +68,7 @@ pub data Rig {
 // Logs the probe's way through each of the `turns`, which are travels.
 pub fn Rig.log(self, key: Key, turns: [F64]) -> Text {
   var text = "travel,force,contact\n", rng = random.new(@seed), is_closed = false, time = 0.0
+  var row = 0, force = 0.0
   for leg in 1..turns.size {
     (from, to) = (turns[leg - 1], turns[leg])
     steps = ((to - from).abs() / @step).round().to_int() else panic("a leg has a length")
@@ -76,7 +78,8 @@ pub fn Rig.log(self, key: Key, turns: [F64]) -> Text {
       time += @step
       error = @offset + @noise * rng.normal() + @wobble * (time * 12.0).sin()
       sensed = min(key.force(travel, to > from) + error, @limit)
-      force = (sensed / @resolution).round() * @resolution
+      if row % @holds_for == 0 { force = (sensed / @resolution).round() * @resolution }
+      row += 1
       position = travel + @touch - (if to > from { 0.0 } else { @backlash })
       text.add("{position.to_fixed(3)},{force.to_fixed(3)},{is_closed != @inverts_contact}\n")
     }

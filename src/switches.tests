@@ -156,3 +156,17 @@ test "the rig's zero and direction change nothing" (zero: i16, counts_down: Bool
 
   expect measure([moved]) == measure([log])
 }
+
+test "no part of the spike is in a loop, wherever the readings fall on it" (
+  shorter_by: u8,
+  stiffer_by: u16,
+) {
+  bench = each(Rig { step: 0.05 }, Rig { step: 0.1 }, Rig { step: 0.25 }, Rig { holds_for: 10 })
+  bottom = each(3.0, 4.0) - F64(shorter_by) / 1000.0
+  key = Key { ..red, bottom, stop_stiffness: 150.0 + F64(stiffer_by) / 10.0 }
+  mean = measure([bench.log(key, [-1.0, 5.0, -1.0])]).mean
+
+  // The last reading may be one step from the bottom, over which the spring changes by 1.5 gf.
+  expect is_near(mean.press.max(), key.force(bottom, true), 1.5)
+  expect is_near(mean.release.max(), key.force(bottom, false), 1.5)
+}
