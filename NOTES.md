@@ -37,6 +37,7 @@
   drift. The touch and the contact's change are put halfway between the readings on either side.
 - The bottom is where the force starts to climb at 100 gf/mm, so the soft start of a silent switch's
   damper is part of its curve. The spike is drawn as a faint wall with no true height.
+- A curve's last reading may be partway up the spike, so it's held to the slope of the two before it.
 - If the stop gives way or the motor slips, the first spike is the bottom. A steep climb is a spike,
   and not a bump, if it passes all the force before it by 150 gf. If it starts in the last third of
   the travel, 10 gf is enough if it raises the force by half, and in the last eighth it's enough

@@ -99,3 +99,8 @@ test "a few readings that are off at the top don't move the touch" {
 test "a stroke doesn't count if wild readings at the top pass for the gauge's zero" {
   expect with_first_forces(each(-10, -900) * gf).skipped == [Skipped { line: 2, flaw: :zero_jumps }]
 }
+
+test "a key whose force changes just once can be read at every micrometer" {
+  bench = Rig { step: 0.001, resolution: 5.0, overtravel: 0.0 }
+  expect outcome(bench.full_strokes(Key { spring: 1.0 }, 1)) == (0, [:no_hard_stop])
+}

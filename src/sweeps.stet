@@ -63,11 +63,30 @@ pub fn align(readings: [Reading], noise: Int) -> Sweep {
     touch,
     zero,
     idle: clear.map(point => point.force - zero),
-    curve: curves.resample(trace[..foot + 1]),
+    curve: curves.resample(without_toe(trace[..foot + 1])),
     spike: peak.force - trace[foot].force,
     closed_from: closing_travel(trace, open_level),
     uncut: proof_only(Uncut { trace, preloaded, noise }),
   }
+}
+
+// The last force before the steep climb may be partway up the spike already, since the stop seldom
+// falls right on a reading. So it's held to the slope that led up to it. A slow gauge repeats each
+// force over several points.
+fn without_toe(key: [Point]) -> List<Point> {
+  require not key.is_empty()
+  claim result.size == key.size
+  claim every at in 0..key.size { result[at].force <= key[at].force }
+
+  // The first point is the touch, which isn't a reading, and may round to the position of one.
+  changes = key[1..].chunks_by(point => point.force).map(same => same[0])
+  [.., earlier, before, toe] = changes else return key
+  if key[key.size - 1].position - toe.position > widest_gap { return key }
+
+  rise = max(before.force - earlier.force, 0)
+  most =
+    before.force + rise * (toe.position - before.position) / (before.position - earlier.position)
+  key.map(p => if p.position < toe.position { p } else { Point { ..p, force: min(p.force, most) } })
 }
 
 fn closing_travel(trace: [Point], open_level: Bool) -> Int? {
