@@ -104,3 +104,9 @@ test "a key whose force changes just once can be read at every micrometer" {
   bench = Rig { step: 0.001, resolution: 5.0, overtravel: 0.0 }
   expect outcome(bench.full_strokes(Key { spring: 1.0 }, 1)) == (0, [:no_hard_stop])
 }
+
+test "a stroke that never leaves the key doesn't count when the gauge reads low" {
+  turns = [-0.51, 4.11, -0.51, 4.11, 0.11, 4.11, 0.11, 4.11, -0.51]
+  expect outcome(Rig { offset: -30.0, noise: 0.1 }.log(red, turns))
+    == (1, [:not_released, :starts_on_key, :starts_on_key])
+}
