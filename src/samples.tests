@@ -110,3 +110,33 @@ test "a stroke that never leaves the key doesn't count when the gauge reads low"
   expect outcome(Rig { offset: -30.0, noise: 0.1 }.log(red, turns))
     == (1, [:not_released, :starts_on_key, :starts_on_key])
 }
+
+type Preload = Int where 13 <= it <= 60
+
+test "just the strokes that start and end clear count, whatever the gauge's zero and the spring" (
+  is_clear: [Bool; 5],
+  depth: u8,
+  preload: Preload,
+) {
+  on_key = 0.01 + F64(depth) / each(1000.0, 200.0)
+  offset = each(12.0, 0.0, -15.0, -30.0, -45.0, -80.0)
+
+  // With no reading at all that's clear of the key, nothing would show the gauge's zero.
+  var tops = is_clear.map(clear => if clear { -0.51 } else { on_key })
+  tops[each(0, 4)] = -0.51
+
+  turns = tops[..4].flat_map(top => [top, 4.11]) + [tops[4]]
+  log = Rig { offset, noise: 0.1 }.log(Key { preload: F64(preload) }, turns)
+  expect outcome(log).0 == [0, 1, 2, 3].count(at => tops[at] < 0.0 and tops[at + 1] < 0.0)
+}
+
+test "junk at the top of a long first approach costs only that stroke" {
+  log = Rig {}.log(red, [-2.01, 4.11, -0.51, 4.11, -0.51])
+  expect outcome(with_wild_rows(log, 0, 6, -120.0)).0 == 1
+}
+
+test "a key with no preload counts after either of the rig's zeros is reset" {
+  dome = Key { preload: 0.0, spring: 25.0, friction: 0.0 }
+  (_, rows) = each(Rig { offset: 12.0 }, Rig { touch: 0.6 }).full_strokes(dome, 2).cut('\n')
+  expect outcome(Rig {}.full_strokes(dome, 1) + (rows else "")).0 == 3
+}
