@@ -46,7 +46,9 @@
 - A stroke isn't complete if it ends over 0.5 mm short of its log's longest, or if the key comes back
   over 0.5 mm from where it was touched. Nor is it if the gauge's zero moves by over 8 gf and the
   noise during it, or if its press falls back to under 2 gf on the way down.
-- Nor is it complete if it ends over 1 mm short of the longest in any of the switch's samples. That's
+- A press or release that shows no preload is taken to have stayed on the key, if the log's highest
+  one had already touched the key at its top, and read a lower zero.
+- Nor is a stroke complete if it ends over 1 mm short of the longest in any of the switch's samples. That's
   0.5 mm unless it pushed half again as hard as the heaviest force in any of their presses.
 - The noise is the largest of six standard deviations of the curves' roughness down to 4 mm (more
   for a short log), six of the force clear of the key, two counts of the gauge, and `--noise`.

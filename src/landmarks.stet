@@ -19,7 +19,7 @@ const tallest_bump = 150 * gf
 // A rise in force that can't be noise, or a brush against the probe.
 pub fn firm_force(noise: Int) -> Int { max(10 * gf, noise) }
 
-fn steady_tolerance(noise: Int) -> Int { max(gf, noise / 2) }
+pub fn steady_tolerance(noise: Int) -> Int { max(gf, noise / 2) }
 
 // The force that most of these points agree on, if it's light enough to be the gauge's offset.
 fn steady_offset(stretch: [Point], noise: Int) -> Int? {

@@ -54,8 +54,24 @@ fn drops_out(press: Curve, noise: Int) -> Bool {
   press[firm..].any(force => force < lightest_press)
 }
 
-fn judge(stroke: Stroke, noise: Int) -> Verdict {
-  press = sweeps.align(stroke.press, noise) catch problem {
+// The press or release that rose highest is the likeliest to have come clear of the key.
+fn highest_sweep(all: [Stroke], noise: Int) -> Sweep? {
+  stroke = try all.min_by(each => min(each.press[0].position, each.end().position))
+  is_press = stroke.press[0].position <= stroke.end().position
+  sweeps.align(if is_press { stroke.press } else { stroke.release }, noise) catch _ { return none }
+}
+
+fn align(readings: [Reading], highest: Sweep?, noise: Int) -> Sweep {
+  sweep = sweeps.align(readings, noise)
+  if highest is some(higher) and sweep.stays_on_key(higher, noise) {
+    fail sweeps.Unaligned.never_clear
+  }
+
+  sweep
+}
+
+fn judge(stroke: Stroke, highest: Sweep?, noise: Int) -> Verdict {
+  press = align(stroke.press, highest, noise) catch problem {
     return :flawed(match problem {
       :never_touches => :never_touches
       :never_clear => :starts_on_key
@@ -67,7 +83,7 @@ fn judge(stroke: Stroke, noise: Int) -> Verdict {
   if press.spike < landmarks.firm_force(noise) { return :flawed(:no_hard_stop) }
   if drops_out(press.curve, noise) { return :flawed(:drops_out) }
 
-  release = sweeps.align(stroke.release, noise) catch problem {
+  release = align(stroke.release, highest, noise) catch problem {
     return :flawed(if problem is :has_gap { :has_gap } else { :not_released })
   }
 
@@ -106,9 +122,10 @@ pub fn analyze(readings: [Reading], known_noise: Size = 0) -> Sample {
   measured = max(rig_noise.from_roughness(all), rig_noise.from_resolution(readings))
   noise = max(known_noise, measured)
 
+  highest = highest_sweep(all, noise)
   var judged = Sample { complete: [], skipped: [], noise }
   for stroke in all {
-    match judge(stroke, noise) {
+    match judge(stroke, highest, noise) {
       :complete(complete) => judged.complete.push(complete)
       :flawed(flaw) => judged.skipped.push(Skipped { line: stroke.press[0].line, flaw })
     }

@@ -15,6 +15,8 @@ pub type Stroke { pub readonly press: List<Reading>, pub readonly release: List<
   // The probe never rises during a press, and never sinks during a release.
   claim only_moves(@press, :down) and only_moves(@release, :up)
 
+pub fn Stroke.end(self) -> Reading { @release.last() else @press[@press.size - 1] }
+
 spec fn only_moves(readings: [Reading], direction: Direction) -> Bool {
   every i in 1..readings.size {
     match direction {

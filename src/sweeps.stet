@@ -15,7 +15,8 @@ pub const widest_gap = mm / 4
 const preload_travel = mm / 5
 
 pub type Sweep {
-  pub readonly touch: Int,       // On the rig's scale.
+  pub readonly top: Int,  // On the rig's scale, as the touch is.
+  pub readonly touch: Int,
   pub readonly zero: Int,        // The median of the forces that were read clear of the key.
   pub readonly idle: List<Int>,  // Those forces, less their median.
   pub readonly curve: Curve,
@@ -60,6 +61,7 @@ pub fn align(readings: [Reading], noise: Int) -> Sweep {
   peak = trace[foot..].max_by(point => point.force) else panic("the foot is a point")
 
   Sweep {
+    top: sweep[0].position,
     touch,
     zero,
     idle: clear.map(point => point.force - zero),
@@ -92,4 +94,12 @@ fn without_toe(key: [Point]) -> List<Point> {
 fn closing_travel(trace: [Point], open_level: Bool) -> Int? {
   closed = 1 + try landmarks.first_closed(trace[1..], open_level)
   stats.mean([trace[closed - 1].position, trace[closed].position])
+}
+
+// A light spring, or any spring on a gauge that reads low, can pass for the gauge's zero. Such a
+// sweep shows no preload, and at its top a sweep that rose higher was already pushing on the key.
+pub fn Sweep.stays_on_key(self, higher: Sweep, noise: Int) -> Bool {
+  @top > higher.touch
+    and @zero - higher.zero > landmarks.steady_tolerance(noise)
+    and curves.force_at(@curve, preload_travel) < landmarks.firm_force(noise)
 }
