@@ -170,3 +170,8 @@ test "no part of the spike is in a loop, wherever the readings fall on it" (
   expect is_near(mean.press.max(), key.force(bottom, true), 1.5)
   expect is_near(mean.release.max(), key.force(bottom, false), 1.5)
 }
+
+test "a gauge that repeats each value for 0.2 mm gives a linear switch no bump" {
+  bench = Rig { noise: 1.0, holds_for: 10 }
+  expect measure([bench.log(Key { spring: 2.0 }, [-0.19, 4.51, -0.25])]).bump is none
+}
