@@ -31,3 +31,19 @@ test "a gauge that reads whole grams is two grams noisy" {
 }
 
 expect from_idle([-100, 0, 100]) == 600
+
+type Rows = Int where 1 <= it <= 12
+
+test "the noise is measured in full, however long the gauge holds each value" (
+  holds_for: Rows,
+  seed: u16,
+) {
+  bench = Rig { noise: 1.0, holds_for, overtravel: 0.51, resolution: each(0.001, 0.1), seed }
+  log = readings.parse(bench.full_strokes(Key {}, 8))
+  expect 6000 <= from_roughness(strokes.split(log)) <= 12_000
+}
+
+test "a coarse gauge that flickers between two counts isn't taken for a noisy one" {
+  bench = Rig { resolution: 5.0, noise: each(0.0, 0.2), step: 0.01, holds_for: each(1, 3, 8) }
+  expect from_roughness(strokes.split(readings.parse(bench.full_strokes(Key {}, 3)))) == 0
+}
