@@ -54,6 +54,7 @@
   for a short log), six of the force clear of the key, two counts of the gauge, and `--noise`.
   Averaging isn't taken to reduce it. A gauge that wanders slowly can be underrated in a log of one
   stroke, which is what `--noise` is for.
+- If a slow gauge repeats its values, each counts once toward the roughness.
 - Samples weigh the same, however many strokes each has. The mean ends at the mean bottom, and a
   shorter curve keeps its last force until there.
 - The bump is the mean press's largest fall, and a second one isn't labeled. Labeled forces are read

@@ -5,12 +5,13 @@ import ./points { Point }
 import ./readings { Reading }
 import ./stats
 import ./strokes { Stroke }
+import ./sweeps
 import ./units { mm }
 
 // The band reaches three standard deviations either way.
 const deviations_in_band = 6
 
-// Closer readings may share their error, as when a slow gauge repeats itself.
+// Closer readings may share their error, as when a gauge smooths its values.
 const independent_distance = mm / 20
 
 // Leaves out what's deeper than a key can go, where a slipping motor's spikes would pass for noise.
@@ -22,8 +23,20 @@ fn within_travel(readings: [Reading]) -> List<Point> {
   sweep
 }
 
+// A gauge that's slower than the log gives nearly every value several times, which looks smooth
+// however wrong the values are. This keeps one point for each time that it really measured.
+fn without_repeats(sweep: [Point]) -> List<Point> {
+  runs = sweep.chunks_by(point => point.force).sorted_by(run => run.size)
+  short = runs.get(runs.size / 10) else return sweep
+
+  // Longer runs come from a force that's steady, or a gauge that's coarse.
+  if short[short.size - 1].position - short[0].position > sweeps.widest_gap { return sweep }
+  sweep.chunks(short.size).map(same => same[0])
+}
+
 // How far each point lies from the line through its neighbors.
-fn residuals(sweep: [Point]) -> List<Int> {
+fn residuals(readings: [Reading]) -> List<Int> {
+  sweep = without_repeats(within_travel(readings))
   highest = sweep.max_by(point => point.force)?.force
   var found = List<Int>()
   for point in sweep {
@@ -44,10 +57,7 @@ fn residuals(sweep: [Point]) -> List<Int> {
 
 // The noise that shows as roughness in the curves. The median ignores their few real corners.
 pub fn from_roughness(strokes: [Stroke]) -> Int {
-  all = strokes.flat_map(stroke => {
-    residuals(within_travel(stroke.press)) + residuals(within_travel(stroke.release))
-  })
-
+  all = strokes.flat_map(stroke => residuals(stroke.press) + residuals(stroke.release))
   typical = stats.median(all) else return 0
 
   // For normal noise, the median residual is 0.826 standard deviations.
