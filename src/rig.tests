@@ -94,6 +94,12 @@ pub fn Rig.full_strokes(self, key: Key, count: Int) -> Text {
   @log(key, turns)
 }
 
+// Logs each row `count` times, as a rig does that stops to take several readings at each step.
+pub fn with_pauses(log: Str, count: Size) -> Text {
+  lines = log.lines()
+  "{lines[0]}\n" + lines[1..].map(line => "{line}\n".repeat(count)).join("")
+}
+
 // Overwrites the force in `count` rows of a log, where the row after the header is number 0.
 pub fn with_wild_rows(log: Str, first: Int, count: Int, force: F64) -> Text {
   var lines = log.lines().map(line => Text(line))

@@ -1,5 +1,5 @@
 import ./curves
-import ./rig { Key, Rig, Stop, is_near, measure, red, with_wild_rows }
+import ./rig { Key, Rig, Stop, is_near, measure, red, with_pauses, with_wild_rows }
 
 test "a noisy rig recovers a tactile switch's true values" (seed: u16) {
   switch = measure([Rig { noise: 0.3, touch: 12.0, seed }.full_strokes(Key { bump: 20.0 }, 3)])
@@ -174,4 +174,9 @@ test "no part of the spike is in a loop, wherever the readings fall on it" (
 test "a gauge that repeats each value for 0.2 mm gives a linear switch no bump" {
   bench = Rig { noise: 1.0, holds_for: 10 }
   expect measure([bench.log(Key { spring: 2.0 }, [-0.19, 4.51, -0.25])]).bump is none
+}
+
+test "one dropped reading among five at a position makes no bump" {
+  log = with_pauses(Rig { step: 0.1 }.full_strokes(red, 1), 5)
+  expect measure([with_wild_rows(log, 122, 1, 0.0)]).bump is none
 }
