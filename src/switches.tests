@@ -180,3 +180,22 @@ test "one dropped reading among five at a position makes no bump" {
   log = with_pauses(Rig { step: 0.1 }.full_strokes(red, 1), 5)
   expect measure([with_wild_rows(log, 122, 1, 0.0)]).bump is none
 }
+
+type Pause = Int where 2 <= it <= 9
+
+test "wild readings make no bump while half of those at their position are good" (
+  pause: Pause,
+  row: u16,
+  force: i16,
+) {
+  log = with_pauses(Rig { step: 0.1, overtravel: 0.29 }.full_strokes(red, 2), pause)
+  (first, count) = (Int(row) % (96 * pause), each(1, pause / 2))
+  switch = measure([with_wild_rows(log, first, count, F64(force) / each(1.0, 100.0))])
+  expect switch.bump is none and is_near(switch.mean.bottom(), 4.0, 0.15)
+}
+
+test "a pause keeps a coarse bump's peak, and a spike that's all at one position" {
+  log = Rig { step: 0.2 }.log(Key { ..red, bump: 20.0 }, [-0.6, 4.2, -0.6])
+  expect measure([with_pauses(log, each(2, 3))]).bump == measure([log]).bump
+  expect measure([with_wild_rows(with_pauses(log, 5), 120, 4, 61.0)]).stroke_count == 1
+}
