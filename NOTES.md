@@ -25,8 +25,9 @@
 
 ## Other rules
 - A move backward of under 0.2 mm is jitter and not a turn, and its readings are left out.
-- Readings at one position in one press or release are averaged. A pause at a turn belongs to the
-  movement before it.
+- Readings at one position in one press or release are averaged. One that's over half the noise from
+  their median is replaced by it first, except at the deepest position. A pause at a turn belongs to
+  the movement before it.
 - Where readings are at most 0.05 mm apart, each is replaced by the median of three, which shaves a
   sharp peak slightly. In coarser logs that's done only to one that's off by over 75% and 10 gf.
 - Several wild readings in a row are replaced by the closer of their neighbors' forces. Within

@@ -1,6 +1,8 @@
 // Removes the readings that a gauge got wrong, before they can pass for a bump or a spike.
 import ./landmarks
 import ./points { Point }
+import ./readings { Reading }
+import ./stats
 import ./units { gf, mm }
 
 // Nothing in a switch makes the force rise and fall again within this distance.
@@ -13,6 +15,29 @@ const most_absurd = 3
 // The spikes of a slipping motor are this many or more, and follow each other this closely.
 const fewest_slips = 3
 const slip_distance = mm / 2
+
+// Mends the readings that disagree with the rest at their position, before averaging shrinks them
+// to the size of a bump. The readings on either side break a tie. At the deepest position the force
+// may really climb, against a stop that doesn't bend.
+pub fn mend_pauses(sweep: [Reading], noise: Int) -> List<Reading> {
+  deepest = sweep.max_by(reading => reading.position)?.position
+  var mended = copy sweep, end = 0
+  for pause in sweep.chunks_by(reading => reading.position) {
+    start = end
+    end += pause.size
+    if pause.size == 1 or pause[0].position == deepest { continue }
+
+    own = pause.map(reading => Int(reading.force)).sorted()
+    around = sweep[max(start - 1, 0)..min(end + 1, sweep.size)].map(reading => Int(reading.force))
+    median = stats.median(around) else panic("a pause has readings")
+    agreed = median.clamp(own[0], own[own.size - 1])
+    for edit reading in mended[start..end] {
+      if (reading.force - agreed).abs() > noise / 2 { reading.force = agreed }
+    }
+  }
+
+  mended
+}
 
 pub fn remove(sweep: [Point], noise: Int = 0) -> List<Point> {
   var cleaned = without_lone(sweep)

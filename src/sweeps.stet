@@ -41,7 +41,7 @@ pub spec fn Uncut.key_reaches(self, force: Int) -> Bool {
 pub type Unaligned = never_touches | never_clear | too_shallow | has_gap
 
 pub fn align(readings: [Reading], noise: Int) -> Sweep {
-  sweep = glitches.remove(points.merge(readings), noise)
+  sweep = glitches.remove(points.merge(glitches.mend_pauses(readings, noise)), noise)
   first = landmarks.first_touch(sweep, noise) else fail Unaligned.never_touches
   if first == 0 { fail Unaligned.never_clear }
   for at in first..sweep.size {
