@@ -140,3 +140,8 @@ test "a key with no preload counts after either of the rig's zeros is reset" {
   (_, rows) = each(Rig { offset: 12.0 }, Rig { touch: 0.6 }).full_strokes(dome, 2).cut('\n')
   expect outcome(Rig {}.full_strokes(dome, 1) + (rows else "")).0 == 3
 }
+
+test "a stroke doesn't count if the gauge fails for too long on the way up" {
+  log = with_wild_rows(Rig {}.full_strokes(red, 2), 380, 14, each(900.0, 0.0, -900.0))
+  expect outcome(log).0 == 1
+}
