@@ -34,6 +34,9 @@ pub type CompleteStroke {
   // It ran into something hard, and the key came back to where it started.
   claim @press.spike >= 10 * gf and -500 <= @press.touch - @release.touch <= 500
 
+  // Its release was measured from near the bottom, so little of its loop is filled in.
+  claim (@press.curve.size - @release.curve.size) * curves.step <= 500
+
 pub fn CompleteStroke.travel(self) -> Int { curves.length(@press.curve) }
 
 // Until the first spike, neither the press nor the release is heavier than this.

@@ -199,3 +199,22 @@ test "a pause keeps a coarse bump's peak, and a spike that's all at one position
   expect measure([with_pauses(log, each(2, 3))]).bump == measure([log]).bump
   expect measure([with_wild_rows(with_pauses(log, 5), 120, 4, 61.0)]).stroke_count == 1
 }
+
+type Outage = Int where 12 <= it <= 60
+
+test "a gauge that fails for long, anywhere in a stroke, leaves no trace in the loops" (
+  row: Row,
+  count: Outage,
+) {
+  log = Rig { noise: 0.1 }.full_strokes(red, 3)
+  switch = measure([with_wild_rows(log, 463 + row, count, each(900.0, 0.0, -900.0))])
+
+  // A failure right at the touch or the stop can move it by 0.5 mm, which is 3 gf of the spring.
+  for member in switch.members {
+    for at in 3..member.press.size {
+      travel = F64(at) / 100.0
+      expect is_near(member.press[at], red.force(min(travel, 4.0), true), 3.5)
+      expect is_near(member.release[at], red.force(min(travel, 4.0), false), 3.5)
+    }
+  }
+}
