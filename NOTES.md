@@ -46,7 +46,9 @@
 - A gauge may top out on the stop, as long as it reads 10 gf of the spike first.
 - A stroke isn't complete if it ends over 0.5 mm short of its log's longest, or if the key comes back
   over 0.5 mm from where it was touched. Nor is it if the gauge's zero moves by over 8 gf and the
-  noise during it, or if its press falls back to under 2 gf on the way down.
+  noise during it, or if the force falls back to under 2 gf partway down or up.
+- Nor is it complete if a spike ends its release over 0.5 mm short of its press, or if either has a
+  force that's over four times its bottom force, and 150 gf above it.
 - A press or release that shows no preload is taken to have stayed on the key, if the log's highest
   one had already touched the key at its top, and read a lower zero.
 - Nor is a stroke complete if it ends over 1 mm short of the longest in any of the switch's samples. That's

@@ -14,7 +14,7 @@ const stop_stiffness = 100 * gf / mm
 pub const full_travel = 4 * mm
 
 // No bump climbs this far above the rest of a press.
-const tallest_bump = 150 * gf
+pub const tallest_bump = 150 * gf
 
 // A rise in force that can't be noise, or a brush against the probe.
 pub fn firm_force(noise: Int) -> Int { max(10 * gf, noise) }

@@ -13,7 +13,7 @@ pub const same_place = mm / 2
 // A gauge's zero doesn't drift this far within one stroke.
 const largest_drift = 8 * gf
 
-// A key that a press could hold down with less than this would never come back up.
+// A key that could be held down with less than this would never come back up.
 const lightest_press = 2 * gf
 
 pub table Flaw  | reason: Str {
@@ -23,7 +23,8 @@ pub table Flaw  | reason: Str {
   not_released  | "isn't released all the way"
   has_gap       | "has a gap of over 0.25 mm between readings"
   zero_jumps    | "ends with a different zero force than it began with"
-  drops_out     | "reads no force partway down"
+  drops_out     | "reads no force partway down or up"
+  stray_spike   | "has a spike that isn't at the hard stop"
 }
 
 pub type CompleteStroke {
@@ -51,10 +52,17 @@ pub spec fn Sample.stroke_total(self) -> Int { @complete.size + @skipped.size }
 
 type Verdict = complete(CompleteStroke) | flawed(Flaw)
 
-// A dropout that's too long to be removed as a glitch would pass for the fall after a bump.
-fn drops_out(press: Curve, noise: Int) -> Bool {
-  firm = press.find_where(force => force >= landmarks.firm_force(noise)) else return false
-  press[firm..].any(force => force < lightest_press)
+// A dropout that's too long to be removed as a glitch would pass for the fall after a bump, or for
+// lost energy.
+fn drops_out(curve: Curve, noise: Int) -> Bool {
+  firm = curve.find_where(force => force >= landmarks.firm_force(noise)) else return false
+  curve[firm..].any(force => force < lightest_press)
+}
+
+// A spike that starts right at the touch passes for the preload, so the curve isn't cut there.
+fn has_absurd_peak(curve: Curve) -> Bool {
+  bottom = curve[curve.size - 1]
+  curve.any(force => force > max(4 * bottom, bottom + landmarks.tallest_bump))
 }
 
 // The press or release that rose highest is the likeliest to have come clear of the key.
@@ -95,6 +103,13 @@ fn judge(stroke: Stroke, highest: Sweep?, noise: Int) -> Verdict {
 
   bottom = press.touch + curves.length(press.curve)
   if bottom - stroke.release[0].position > sweeps.widest_gap { return :flawed(:has_gap) }
+  if drops_out(release.curve, noise) { return :flawed(:drops_out) }
+
+  is_cut_short = curves.length(press.curve) - curves.length(release.curve) > same_place
+  if is_cut_short or has_absurd_peak(press.curve) or has_absurd_peak(release.curve) {
+    return :flawed(:stray_spike)
+  }
+
   :complete(CompleteStroke { line: stroke.press[0].line, press, release })
 }
 
