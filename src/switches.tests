@@ -218,3 +218,10 @@ test "a gauge that fails for long, anywhere in a stroke, leaves no trace in the 
     }
   }
 }
+
+test "one stroke in which the motor slips twice doesn't displace nine good ones" {
+  slipped = Rig {}.full_strokes(Key { ..red, bottom: 4.8 }, 1)
+  (_, rows) = with_wild_rows(with_wild_rows(slipped, 226, 3, 280.0), 246, 3, 280.0).cut('\n')
+  switch = measure([Rig {}.full_strokes(red, 9) + (rows else "")])
+  expect switch.stroke_count == 9 and is_near(switch.mean.bottom(), 4.0, 0.02)
+}
