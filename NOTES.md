@@ -53,6 +53,8 @@
   one had already touched the key at its top, and read a lower zero.
 - Nor is a stroke complete if it ends over 1 mm short of the longest in any of the switch's samples. That's
   0.5 mm unless it pushed half again as hard as the heaviest force in any of their presses.
+- Before those comparisons, a stroke is skipped if it ends over 0.5 mm past its log's median stroke,
+  and that one pushed half again as hard as all of this one's press.
 - The noise is the largest of six standard deviations of the curves' roughness down to 4 mm (more
   for a short log), six of the force clear of the key, two counts of the gauge, and `--noise`.
   Averaging isn't taken to reduce it. A gauge that wanders slowly can be underrated in a log of one

@@ -80,11 +80,13 @@ fn heaviest_force(all: [Sample]) -> Int {
 }
 
 fn without_short(sample: Sample, longest: Int, heaviest: Int) -> Sample {
-  sample.without_short(stroke => longest - stroke.travel() > allowed_shortfall(stroke, heaviest))
+  sample.without(
+    :no_hard_stop,
+    stroke => longest - stroke.travel() > allowed_shortfall(stroke, heaviest),
+  )
 }
 
 // A sample with less travel than the rest shows it by standing up to more force than any bump.
 fn allowed_shortfall(stroke: CompleteStroke, heaviest: Int) -> Int {
-  push = stroke.press.curve[stroke.press.curve.size - 1] + stroke.press.spike
-  if 2 * push > 3 * heaviest { travel_spread } else { samples.same_place }
+  if stroke.pushes_past(heaviest) { travel_spread } else { samples.same_place }
 }

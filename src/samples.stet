@@ -3,6 +3,7 @@ import ./curves { Curve }
 import ./landmarks
 import ./noise as rig_noise
 import ./readings { Reading }
+import ./stats
 import ./strokes { Stroke }
 import ./sweeps { Sweep }
 import ./units { gf, mm }
@@ -20,6 +21,7 @@ pub table Flaw  | reason: Str {
   never_touches | "doesn't touch the key"
   starts_on_key | "doesn't start clear of the key (if the gauge wasn't zeroed, use --tare)"
   no_hard_stop  | "doesn't reach the hard stop"
+  overshoots    | "goes past the hard stop that most strokes reach"
   not_released  | "isn't released all the way"
   has_gap       | "has a gap of over 0.25 mm between readings"
   zero_jumps    | "ends with a different zero force than it began with"
@@ -39,6 +41,11 @@ pub type CompleteStroke {
   claim (@press.curve.size - @release.curve.size) * curves.step <= 500
 
 pub fn CompleteStroke.travel(self) -> Int { curves.length(@press.curve) }
+
+// A stroke shows that it met a hard stop by standing up to half again as much force as any bump.
+pub fn CompleteStroke.pushes_past(self, bump: Int) -> Bool {
+  2 * (@press.curve[@press.curve.size - 1] + @press.spike) > 3 * bump
+}
 
 // Until the first spike, neither the press nor the release is heavier than this.
 pub spec fn CompleteStroke.key_is_under(self, limit: Int) -> Bool {
@@ -113,17 +120,29 @@ fn judge(stroke: Stroke, highest: Sweep?, noise: Int) -> Verdict {
   :complete(CompleteStroke { line: stroke.press[0].line, press, release })
 }
 
-// Sets aside the strokes that a comparison with others shows to have turned back early.
-pub fn Sample.without_short(self, is_short: fn(CompleteStroke) -> Bool) -> Sample {
-  claim result.complete == @complete.filter(stroke => not is_short(stroke))
+// Sets aside the strokes that a comparison with others shows to have this flaw.
+pub fn Sample.without(self, flaw: Flaw, has_flaw: fn(CompleteStroke) -> Bool) -> Sample {
+  claim result.complete == @complete.filter(stroke => not has_flaw(stroke))
   claim result.stroke_total() == @stroke_total() and result.noise == @noise
 
-  short = @complete.filter(is_short).map(each => Skipped { line: each.line, flaw: :no_hard_stop })
+  flawed = @complete.filter(has_flaw).map(each => Skipped { line: each.line, flaw })
   Sample {
-    complete: @complete.filter(stroke => not is_short(stroke)),
-    skipped: (@skipped + short).sorted_by(skipped => skipped.line),
+    complete: @complete.filter(stroke => not has_flaw(stroke)),
+    skipped: (@skipped + flawed).sorted_by(skipped => skipped.line),
     noise: @noise,
   }
+}
+
+// If a stroke slides past the place where most of them met a hard stop, the rig slipped.
+fn Sample.without_overshoots(take self) -> Sample {
+  claim result.stroke_total() == @stroke_total()
+
+  travel = stats.median(@complete.map(stroke => stroke.travel())) else return self
+  usual = @complete.first_where(stroke => stroke.travel() == travel) else panic("it's the median")
+  @without(:overshoots, stroke => {
+    heaviest = stroke.press.curve.max() else panic("a curve has a force")
+    stroke.travel() - travel > same_place and usual.pushes_past(heaviest)
+  })
 }
 
 // `known_noise` is the least that the rig's noise is taken to be.
@@ -149,10 +168,12 @@ pub fn analyze(readings: [Reading], known_noise: Size = 0) -> Sample {
     }
   }
 
+  judged = judged.without_overshoots()
+
   // A press that turns back on a steep bump looks as if it hit the stop, until another goes
   // further.
   longest = judged.complete.map(stroke => stroke.travel()).max() else 0
-  var sample = judged.without_short(stroke => longest - stroke.travel() > same_place)
+  var sample = judged.without(:no_hard_stop, stroke => longest - stroke.travel() > same_place)
 
   // One wild reading would swamp the rest, and the glitch filter can't judge a sweep's top point.
   idle = sample.complete
