@@ -145,3 +145,7 @@ test "a stroke doesn't count if the gauge fails for too long on the way up" {
   log = with_wild_rows(Rig {}.full_strokes(red, 2), 380, 14, each(900.0, 0.0, -900.0))
   expect outcome(log).0 == 1
 }
+
+test "every stroke counts on a rig that comes back just to the top of the key" {
+  expect outcome(Rig {}.log(red, [0.0, 4.1, 0.0, 4.1, 0.0, 4.1, 0.0])) == (3, [])
+}
