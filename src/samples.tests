@@ -149,3 +149,16 @@ test "a stroke doesn't count if the gauge fails for too long on the way up" {
 test "every stroke counts on a rig that comes back just to the top of the key" {
   expect outcome(Rig {}.log(red, [0.0, 4.1, 0.0, 4.1, 0.0, 4.1, 0.0])) == (3, [])
 }
+
+type Steps = Int where 0 <= it <= 8
+
+test "a stroke that's repeated is measured alike each time, however little it clears the key" (
+  clearance: Steps,
+) {
+  step = each(0.02, 0.1, 0.25)
+  top = -step * F64(clearance)
+  log = Rig { step }.log(Key { bump: each(0.0, 20.0) }, [top, 4.5, top, 4.5, top])
+  complete = analyze(readings.parse(log)).complete
+  expect complete.size == 2
+  expect complete[1].press.curve == complete[0].press.curve
+}
