@@ -28,6 +28,7 @@
 - Readings at one position in one press or release are averaged. One that's over half the noise from
   their median is replaced by it first, except at the deepest position. A pause at a turn belongs to
   the movement before it.
+- One reading clear of the key is enough, both to end a stroke and to start the next.
 - Where readings are at most 0.05 mm apart, each is replaced by the median of three, which shaves a
   sharp peak slightly. In coarser logs that's done only to one that's off by over 75% and 10 gf.
 - Several wild readings in a row are replaced by the closer of their neighbors' forces. Within

@@ -89,7 +89,7 @@ fn align(readings: [Reading], highest: Sweep?, noise: Int) -> Sweep {
 }
 
 fn judge(stroke: Stroke, highest: Sweep?, noise: Int) -> Verdict {
-  press = align(stroke.press, highest, noise) catch problem {
+  press = align(stroke.way_down(), highest, noise) catch problem {
     return :flawed(match problem {
       :never_touches => :never_touches
       :never_clear => :starts_on_key

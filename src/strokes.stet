@@ -11,9 +11,18 @@ table Direction | sign: Int {
 }
 
 // A press and the release that follows it, either of which may be unfinished.
-pub type Stroke { pub readonly press: List<Reading>, pub readonly release: List<Reading> }
+pub type Stroke {
+  pub readonly origin: Reading?,  // The last reading of the stroke before, where the probe turned.
+  pub readonly press: List<Reading>,
+  pub readonly release: List<Reading>,
+}
   // The probe never rises during a press, and never sinks during a release.
   claim only_moves(@press, :down) and only_moves(@release, :up)
+
+// The origin may be the only reading that shows the probe clear of the key before the press.
+pub fn Stroke.way_down(self) -> List<Reading> {
+  if @origin is some(origin) { [origin] + @press } else { @press }
+}
 
 pub fn Stroke.end(self) -> Reading { @release.last() else @press[@press.size - 1] }
 
@@ -67,7 +76,7 @@ pub fn split(readings: [Reading]) -> List<Stroke> {
 
     // What's left after the last release may be only jitter.
     if start == 0 or progress(readings[start - 1], readings[turn - 1], :down) >= shortest_turn {
-      strokes.push(Stroke { press, release })
+      strokes.push(Stroke { origin: readings.get(start - 1), press, release })
     }
 
     start = end

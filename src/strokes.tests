@@ -32,6 +32,9 @@ test "no reading is used twice, or against the way that the probe was going" (st
   for stroke in split(log_of(positions)) {
     expect stroke.press.all(reading => reading.line == 0 or steps[reading.line] >= 0)
     expect stroke.release.all(reading => steps[reading.line] <= 0)
+
+    // The origin ended a release, so it mustn't share a position, and a mean, with the press.
+    if stroke.origin is some(origin) { expect origin.position < stroke.press[0].position }
     lines += (stroke.press + stroke.release).map(reading => reading.line)
   }
 
