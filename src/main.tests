@@ -1,6 +1,6 @@
 // These tests run the real main on a simulated machine.
 import server/scenarios { CommandResult, check_all_or_nothing, read_file, run_command, write_file }
-import ./rig { Key, Rig, red }
+import ./rig { Key, Rig, red, with_wild_rows }
 
 fn with_logs(scene: fn()) {
   files: List<(Text, Text)> = [
@@ -177,5 +177,12 @@ test "an earlier chart is replaced, whatever its name or its title" with scenari
     expect run_command("brown -o {out} --title a,travel,force,b").exit_code == 0
     expect run_command("red.csv -o {out}").exit_code == 0
     expect read_file(out) == run_command("red.csv -o -").stdout
+  })
+}
+
+test "a wild first reading doesn't turn a short log upside down" with scenarios {
+  with_logs(() => {
+    write_file("red.csv", with_wild_rows(Rig { step: 0.1 }.full_strokes(red, 2), 0, 1, 900.0))
+    expect run_command("red.csv").stdout.contains("red           1        2 ")
   })
 }
