@@ -186,3 +186,19 @@ test "a wild first reading doesn't turn a short log upside down" with scenarios 
     expect run_command("red.csv").stdout.contains("red           1        2 ")
   })
 }
+
+type Burst = Int where 1 <= it <= 5
+
+test "wild readings at either end of the travel cost no stroke but their own" (
+  count: Burst,
+  force: i16,
+  counts_down: Bool,
+) with scenarios {
+  with_logs(() => {
+    // The first stroke goes both highest and deepest, in rows 0 and 55.
+    log = Rig { step: 0.1, touch: 5.0 }.log(red, [-1.05, 4.45, -0.55, 4.15, -0.55])
+    wild = with_wild_rows(log, each(0, 55), count, F64(force))
+    write_file("red.csv", if counts_down { wild.replace("\n", "\n-") } else { wild })
+    expect run_command("red.csv").stdout.contains("49.0 gf at 2.00 mm")
+  })
+}
