@@ -24,6 +24,8 @@
 6. My logs are never overwritten.
 
 ## Other rules
+- Down is the end of the travel with the higher force, unless only the other way gives a complete
+  stroke.
 - A move backward of under 0.2 mm is jitter and not a turn, and its readings are left out.
 - Readings at one position in one press or release are averaged. One that's over half the noise from
   their median is replaced by it first, except at the deepest position. A pause at a turn belongs to

@@ -143,6 +143,10 @@ fn logs_height(readings: [Reading]) -> Bool {
   low_end > high_end
 }
 
+pub fn turn_over(edit readings: [Reading]) {
+  for edit reading in readings { reading.position = -reading.position }
+}
+
 // `tare` is taken off every force.
 pub fn parse(text: Str, tare: Measured = 0) -> List<Reading> fails Problem {
   var readings = read_rows(without_comments(text)) catch csv.ParseError(error) {
@@ -154,9 +158,6 @@ pub fn parse(text: Str, tare: Measured = 0) -> List<Reading> fails Problem {
       Measured.of(reading.force - tare) else fail Problem.out_of_range(reading.line, :force)
   }
 
-  if logs_height(readings) {
-    for edit reading in readings { reading.position = -reading.position }
-  }
-
+  if logs_height(readings) { turn_over(edit readings) }
   readings
 }
