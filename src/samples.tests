@@ -162,3 +162,8 @@ test "a stroke that's repeated is measured alike each time, however little it cl
   expect complete.size == 2
   expect complete[1].press.curve == complete[0].press.curve
 }
+
+test "a probe that misses the key and hits the plate makes no stroke" {
+  plate = Key { preload: 0.0, friction: 0.0, bottom: 0.0 }
+  expect outcome(Rig { overtravel: 0.31 }.full_strokes(plate, 1)).0 == 0
+}
