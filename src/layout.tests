@@ -1,4 +1,6 @@
+import ./readings
 import ./rig { Key, Rig, measure, red }
+import ./samples
 
 test "no spike sets the force axis, however tall it is or wherever the steps fall on it" {
   key = Key { stop_stiffness: each(200.0, 2000.0, 5_000_000.0), bottom: each(3.93, 3.97, 4.0) }
@@ -39,4 +41,14 @@ test "no spike sets the force axis, whatever the stop does after it" (
 test "a coarse step that lands just inside the stop doesn't set the force axis" {
   switch = measure([Rig { step: 0.25 }.log(Key { ..red, bottom: 3.99 }, [-1.0, 4.5, -1.0])])
   expect force_axis(switch.members).high == 70 * gf
+}
+
+test "no spike sets the force axis, however much of the key is lost in the noise or the zero" (
+  noise: u8,
+  too_low_by: u8,
+) {
+  bench = Rig { offset: -F64(too_low_by), overtravel: 0.49, step: each(0.02, 0.2) }
+  log = readings.parse(bench.full_strokes(red, 1))
+  complete = samples.analyze(log, Int(noise) * gf).complete
+  expect force_axis(complete.map(loops.of_stroke)).high <= 70 * gf
 }
