@@ -46,6 +46,7 @@
   and not a bump, if it passes all the force before it by 150 gf. If it starts in the last third of
   the travel, 10 gf is enough if it raises the force by half, and in the last eighth it's enough
   anyway. It always has to pass the noise too. For this the travel is taken as at most 4 mm.
+- A stroke with under 0.4 mm of travel before its spike is skipped.
 - A gauge may top out on the stop, as long as it reads 10 gf of the spike first.
 - A stroke isn't complete if it ends over 0.5 mm short of its log's longest, or if the key comes back
   over 0.5 mm from where it was touched. Nor is it if the gauge's zero moves by over 8 gf and the

@@ -20,6 +20,7 @@ const lightest_press = 2 * gf
 pub table Flaw  | reason: Str {
   never_touches | "doesn't touch the key"
   starts_on_key | "doesn't start clear of the key (if the gauge wasn't zeroed, use --tare)"
+  no_travel     | "meets something hard before the key has moved"
   no_hard_stop  | "doesn't reach the hard stop"
   overshoots    | "goes past the hard stop that most strokes reach"
   not_released  | "isn't released all the way"
@@ -94,6 +95,7 @@ fn judge(stroke: Stroke, highest: Sweep?, noise: Int) -> Verdict {
       :never_touches => :never_touches
       :never_clear => :starts_on_key
       :too_shallow => :no_hard_stop
+      :no_travel => :no_travel
       :has_gap => :has_gap
     })
   }

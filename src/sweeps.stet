@@ -14,6 +14,9 @@ pub const widest_gap = mm / 4
 // The force climbs steeply as it takes up the spring's preload, but that's not the hard stop.
 const preload_travel = mm / 5
 
+// No key is this short. What is must be the start of a spike, which passed for the preload.
+const shortest_key = 2 * preload_travel
+
 pub type Sweep {
   pub readonly top: Int,  // On the rig's scale, as the touch is.
   pub readonly touch: Int,
@@ -38,7 +41,7 @@ pub spec fn Uncut.key_reaches(self, force: Int) -> Bool {
   }
 }
 
-pub type Unaligned = never_touches | never_clear | too_shallow | has_gap
+pub type Unaligned = never_touches | never_clear | too_shallow | no_travel | has_gap
 
 pub fn align(readings: [Reading], noise: Int) -> Sweep {
   sweep = glitches.remove(points.merge(glitches.mend_pauses(readings, noise)), noise)
@@ -58,6 +61,7 @@ pub fn align(readings: [Reading], noise: Int) -> Sweep {
   preloaded =
     trace.find_where(point => point.position >= preload_travel) else fail Unaligned.too_shallow
   foot = preloaded + landmarks.hard_stop(trace[preloaded..], noise)
+  if trace[foot].position < shortest_key and foot < trace.size - 1 { fail Unaligned.no_travel }
   peak = trace[foot..].max_by(point => point.force) else panic("the foot is a point")
 
   Sweep {
