@@ -19,7 +19,15 @@ pub type Switch {
   // A switch has a bump only if its mean press falls by more than the noise.
   claim if @bump is some(bump) { bumps.is_real(bump, @mean.press, @noise) }
 
+  // It's the largest fall, and no such fall goes without one.
+  claim every valley in 0..@mean.press.size {
+    every peak in 0..valley {
+      @mean.press[peak] - @mean.press[valley] <= (@bump?.drop else @noise)
+    }
+  }
+
 fn stroke_loops(sample: Sample) -> List<Loop> {
+  claim result.size == sample.complete.size
   claim every limit: Int {
     if key_is_under(sample, limit) {
       every each in result { each.is_under(limit) }
@@ -109,6 +117,12 @@ pub fn combine(name: Str, batch: Batch) -> Switch? {
   // The mean press is made of the complete strokes' presses, and the mean release of their
   // releases.
   claim if result is some(switch) { is_mean_loop(switch.mean, counted(batch)) }
+
+  // No sample, or stroke of an only sample, is missing from the variation or the axes.
+  claim if result is some(switch) {
+    switch.members.size
+      == if counted(batch) is [only] { only.complete.size } else { switch.sample_count }
+  }
 
   // No spike gets into the loops that the force axis is chosen from.
   claim if result is some(switch) {
