@@ -15,7 +15,7 @@ pub const same_place = mm / 2
 const largest_drift = 8 * gf
 
 // A key that could be held down with less than this would never come back up.
-const lightest_press = 2 * gf
+const lightest_key = 2 * gf
 
 pub table Flaw  | reason: Str {
   never_touches | "doesn't touch the key"
@@ -64,7 +64,7 @@ type Verdict = complete(CompleteStroke) | flawed(Flaw)
 // lost energy.
 fn drops_out(curve: Curve, noise: Int) -> Bool {
   firm = curve.find_where(force => force >= landmarks.firm_force(noise)) else return false
-  curve[firm..].any(force => force < lightest_press)
+  curve[firm..].any(force => force < lightest_key)
 }
 
 // A spike that starts right at the touch passes for the preload, so the curve isn't cut there.
@@ -80,7 +80,8 @@ fn highest_sweep(all: [Stroke], noise: Int) -> Sweep? {
   sweeps.align(if is_press { stroke.press } else { stroke.release }, noise) catch _ { return none }
 }
 
-fn align(readings: [Reading], highest: Sweep?, noise: Int) -> Sweep {
+// Aligns a press or a release, unless the highest one shows that it never came clear.
+fn align_if_clear(readings: [Reading], highest: Sweep?, noise: Int) -> Sweep {
   sweep = sweeps.align(readings, noise)
   if highest is some(higher) and sweep.stays_on_key(higher, noise) {
     fail sweeps.Unaligned.never_clear
@@ -90,7 +91,7 @@ fn align(readings: [Reading], highest: Sweep?, noise: Int) -> Sweep {
 }
 
 fn judge(stroke: Stroke, highest: Sweep?, noise: Int) -> Verdict {
-  press = align(stroke.way_down(), highest, noise) catch problem {
+  press = align_if_clear(stroke.way_down(), highest, noise) catch problem {
     return :flawed(match problem {
       :never_touches => :never_touches
       :never_clear => :starts_on_key
@@ -103,7 +104,7 @@ fn judge(stroke: Stroke, highest: Sweep?, noise: Int) -> Verdict {
   if press.spike < landmarks.firm_force(noise) { return :flawed(:no_hard_stop) }
   if drops_out(press.curve, noise) { return :flawed(:drops_out) }
 
-  release = align(stroke.release, highest, noise) catch problem {
+  release = align_if_clear(stroke.release, highest, noise) catch problem {
     return :flawed(if problem is :has_gap { :has_gap } else { :not_released })
   }
 

@@ -14,12 +14,12 @@ pub const widest_gap = mm / 4
 // The force climbs steeply as it takes up the spring's preload, but that's not the hard stop.
 const preload_travel = mm / 5
 
-// No key is this short. What is must be the start of a spike, which passed for the preload.
+// A shorter travel is only the start of a spike, which passed for the preload.
 const shortest_key = 2 * preload_travel
 
 pub type Sweep {
-  pub readonly top: Int,  // On the rig's scale, as the touch is.
-  pub readonly touch: Int,
+  pub readonly top: Int,         // The highest reading, on the rig's scale.
+  pub readonly touch: Int,       // On the rig's scale.
   pub readonly zero: Int,        // The median of the forces that were read clear of the key.
   pub readonly idle: List<Int>,  // Those forces, less their median.
   pub readonly curve: Curve,
