@@ -92,17 +92,11 @@ fn warn_about(name: Str, sample: Sample) {
 
 fn load_sample(path: Path, options: Options) -> Sample {
   text = io.read(path).utf8_lossy()
-  var log = readings.parse(text, tare: force_of(options.tare)) catch problem {
+  log = readings.parse(text, tare: force_of(options.tare)) catch problem {
     fail bad_log(path.display(), problem.message())
   }
 
-  sample = samples.analyze(log, force_of(options.noise))
-  if not sample.complete.is_empty() { return sample }
-
-  // Which way is down was guessed from a few readings at each end, and those may have been wild.
-  readings.turn_over(edit log)
-  turned = samples.analyze(log, force_of(options.noise))
-  if turned.complete.is_empty() { sample } else { turned }
+  samples.analyze_either_way(log, force_of(options.noise))
 }
 
 fn load_switch(source: Source, options: Options) -> Switch {

@@ -118,6 +118,6 @@ pub fn is_near(thousandths: Int?, expected: F64, tolerance: F64) -> Bool {
 
 // Runs the program's analysis on the logs of one switch's samples.
 pub fn measure(logs: [Text], name: Str = "test") -> Switch {
-  switches.combine(name, Batch(logs.map(log => samples.analyze(readings.parse(log)))))
+  switches.combine(name, Batch(logs.map(log => samples.analyze_either_way(readings.parse(log)))))
     else panic("no stroke is complete")
 }

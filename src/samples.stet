@@ -2,7 +2,7 @@
 import ./curves { Curve }
 import ./landmarks
 import ./noise as rig_noise
-import ./readings { Reading }
+import ./readings { Reading, turn_over }
 import ./stats
 import ./strokes { Stroke }
 import ./sweeps { Sweep }
@@ -184,4 +184,16 @@ pub fn analyze(readings: [Reading], known_noise: Size = 0) -> Sample {
     .filter(force => force.abs() < landmarks.firm_force(noise))
   sample.noise = max(noise, rig_noise.from_idle(idle))
   sample
+}
+
+// Which way is down is guessed from a few readings at each end of a log, and those may be wild.
+pub fn analyze_either_way(take log: List<Reading>, known_noise: Size = 0) -> Sample {
+  claim result.noise >= known_noise
+
+  sample = analyze(log, known_noise)
+  if not sample.complete.is_empty() { return sample }
+
+  turn_over(edit log)
+  turned = analyze(log, known_noise)
+  if turned.complete.is_empty() { sample } else { turned }
 }

@@ -194,6 +194,11 @@ test "wild readings make no bump while half of those at their position are good"
   expect switch.bump is none and is_near(switch.mean.bottom(), 4.0, 0.15)
 }
 
+test "a wild reading in the first pause costs no stroke" {
+  log = with_pauses(Rig { step: 0.1, overtravel: 0.29 }.full_strokes(red, 2), 2)
+  expect measure([with_wild_rows(log, 0, 1, 642.0)]).stroke_count == 2
+}
+
 test "a pause keeps a coarse bump's peak, and a spike that's all at one position" {
   log = Rig { step: 0.2 }.log(Key { ..red, bump: 20.0 }, [-0.6, 4.2, -0.6])
   expect measure([with_pauses(log, each(2, 3))]).bump == measure([log]).bump
