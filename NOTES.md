@@ -4,16 +4,33 @@
 - **Is a stroke one way, or down and up?** Here it's a press and the release that follows, so both
   sides of a loop come from the same keystrokes. A rig that logs only presses gets no result.
 - **What is a sample?** Here it's one physical switch, with one log. The sample size is printed as
-  both numbers: complete strokes, and the samples that gave any.
+  both numbers: complete strokes, and the samples that gave any. A copy of a log, or a link to it,
+  counts as another sample.
 - **What does a log look like?** The spec gives no format, and no real log was at hand. README.md
   has the one that's read. The thresholds were only tried on simulated rigs.
 - **When is a steep climb the hard stop, and when is it a bump?** The force alone can't always tell,
   so the rule below goes by how tall and how late it is. It errs in three known cases:
   - A steep click or second spring that raises the force by half in the last third is the bottom.
+    If it does so only in the release, the stroke is skipped.
   - A stop that yields before it has climbed 150 gf can stay in the curve, and so set the axis, if the
     key is under 2.67 mm and the probe goes on by over half as far again. So can one that yields
     before it has raised the force by half, if the key is under 3.5 mm.
   - If every press of a switch turns back on the same steep bump, that's taken for the bottom.
+
+  None of these prints a warning. An option that gives the key's travel would settle all three.
+- **Should a stroke count if the motor slips?** Here it does if the key comes back within 0.5 mm of
+  where it was touched, so a motor that loses more than that gives no result. One or two narrow slips
+  look like wild readings, and move the bottom down. Most of a log's strokes outvote such a stroke,
+  but a sample that has no others displaces the rest of its folder, which are reported as short.
+  Samples could vote too, at the cost of dropping one that really is longer.
+- **May the gauge be left unzeroed?** Here any steady force up to 15 gf is taken for its zero. If it
+  reads low and the probe never once leaves the key, the spring passes for that zero, and the forces
+  come out too light. A key under 10 gf may be skipped unless the probe clears it by 0.5 mm. Always
+  trusting `--tare` would end both, and refuse more logs.
+- **What is the rig's noise?** Here it's measured from each log. That can underrate a gauge that
+  wanders slowly, above all one that snaps to zero, and so label a false bump. `--noise` mends that.
+  It can overrate a short log from a coarse or slow gauge severalfold, and so hide a real bump.
+  `--noise` could replace the measurement, where it now only raises it.
 
 ## Rules that must always hold
 1. Press and release readings are never averaged together.
@@ -37,6 +54,7 @@
   0.1 mm, that takes a jump of more than the noise. Within 0.25 mm, or three readings, they have to be
   off by 10 gf and a factor of four. Three or more such runs that go on to the end of a press, at most
   0.5 mm apart, are a slipping motor's spikes. With only one or two, the bottom is put after them.
+  A longer run at a force that a key could have is taken to be real.
 - Each press and each release gets its own zero for travel and force, which cancels backlash and
   drift. The touch and the contact's change are put halfway between the readings on either side.
 - The bottom is where the force starts to climb at 100 gf/mm, so the soft start of a silent switch's
@@ -61,8 +79,7 @@
   and that one pushed half again as hard as all of this one's press.
 - The noise is the largest of six standard deviations of the curves' roughness down to 4 mm (more
   for a short log), six of the force clear of the key, two counts of the gauge, and `--noise`.
-  Averaging isn't taken to reduce it. A gauge that wanders slowly can be underrated in a log of one
-  stroke, which is what `--noise` is for.
+  Averaging isn't taken to reduce it.
 - If a slow gauge repeats its values, each counts once toward the roughness.
 - Samples weigh the same, however many strokes each has. The mean ends at the mean bottom, and a
   shorter curve keeps its last force until there.

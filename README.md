@@ -13,10 +13,10 @@ the energy that each one loses and tints the range of its samples.
 
 ```
 switch   samples  strokes                bump     drop             trigger    reset              bottom   spread          lost   noise
-clicky         3       15  63.9 gf at 1.69 mm  25.8 gf  38.1 gf at 1.79 mm  1.19 mm  47.7 gf at 3.58 mm  ±1.6 gf  296 µJ (21%)  1.7 gf
-linear         3       15                   -        -  46.6 gf at 1.99 mm  1.85 mm  58.2 gf at 3.98 mm  ±1.9 gf  224 µJ (12%)  1.6 gf
-silent         3       15                   -        -  58.3 gf at 1.99 mm  1.85 mm  80.6 gf at 3.68 mm  ±4.1 gf  254 µJ (12%)  1.7 gf
-tactile        3       15  71.7 gf at 0.81 mm  21.9 gf  51.7 gf at 2.09 mm  1.95 mm  65.7 gf at 3.98 mm  ±2.1 gf  362 µJ (16%)  1.6 gf
+clicky         3       15  63.9 gf at 1.69 mm  25.8 gf  38.1 gf at 1.79 mm  1.19 mm  47.6 gf at 3.58 mm  ±1.6 gf  296 µJ (21%)  1.7 gf
+linear         3       15                   -        -  46.6 gf at 1.99 mm  1.85 mm  58.2 gf at 3.98 mm  ±1.9 gf  223 µJ (12%)  1.6 gf
+silent         3       15                   -        -  58.3 gf at 1.99 mm  1.85 mm  80.5 gf at 3.68 mm  ±4.1 gf  253 µJ (12%)  1.7 gf
+tactile        3       15  71.7 gf at 0.81 mm  21.9 gf  51.7 gf at 2.09 mm  1.95 mm  65.6 gf at 3.98 mm  ±2.1 gf  362 µJ (16%)  1.6 gf
 ```
 
 Each argument is a switch: either one log, or a folder with a .csv or .tsv log for each sample.
@@ -26,10 +26,10 @@ Each argument is a switch: either one log, or a folder with a .csv or .tsv log f
 | `-o FILE` | Saves the SVG. `-o -` prints it in place of the table. |
 | `--title TEXT` | Sets the chart's heading. |
 | `--noise GF` | Takes the rig's noise to be at least this. It's measured from each log in any case. |
-| `--tare GF` | Says roughly what the gauge reads with no load. It's only needed over 15 gf. |
+| `--tare GF` | Says roughly what the gauge reads with no load. Give it if that's over 15 gf from zero. |
 
 - **strokes** counts the complete ones, which start clear of the key, push at least 10 gf into the
-  hard stop and come clear again, and aren't much shorter than the switch's other strokes. The rest
+  hard stop and come clear again, and end about where the switch's other strokes do. The rest
   are reported on standard error.
 - **drop** is how far the force falls after the bump, and **reset** is where the contact opens again.
 - **spread** is the standard deviation of the bottom force between samples, or between strokes if
@@ -61,11 +61,14 @@ separate the cells. Travel may start anywhere and count up or down, and pressing
 **Presses and releases.** It's proved that the probe never rises within a press, or sinks within a
 release. At each step of travel, a switch's mean press is proved to be the mean over its samples of
 the mean of their complete strokes' presses, and its mean release the same of their releases. Finding
-the turns, making each half into a curve and drawing the mean are only tested.
+the turns, making each half into a curve and drawing the mean are only tested. The tinted range is
+proved to be given as many loops as there are samples, or strokes of an only sample. That it keeps
+the halves apart is only tested.
 
 **The sample size** is proved to be the number of strokes that were judged complete, and of the logs
 that have one. Every stroke that was found is either counted or listed as skipped. One that counts:
 - was measured to have a spike of 10 gf or more, and to lift off within 0.5 mm of where it touched
+- has a release that's at most 0.5 mm shorter than its press
 - ends at most 0.5 mm short of any other that counts in its log
 - ends at most 0.5 mm short of any that counts in the other samples, or 1 mm if it pushed over half
   again as hard as that one's whole press.
@@ -74,10 +77,11 @@ Comparing samples is proved to keep every stroke that's within 0.5 mm of the lon
 the rest of the judging, that a good stroke passes it, and printing the counts are only tested.
 
 **The bump.** It's proved that a switch has one only if its mean press falls by more than the noise of
-every log that went into it, that a log's noise is at least the floor that it's given, and that the
-search finds the largest such fall. Measuring the noise and removing wild readings are only tested.
+every log that went into it, that a log's noise is at least the floor that it's given, and that a
+switch whose mean press falls by more than its noise has the largest fall as its bump. Measuring the
+noise, removing wild readings and printing the label are only tested.
 
-**The force axis** is proved to reach every force in the loops. It's also proved to go at most half
+**The force axis** is proved to reach up to every force in the loops, and to go at most half
 as far again as the highest force that any complete stroke reads before its first spike, or to 15 gf,
 whatever the stop does after that.
 - In this proof a spike is a climb of 100 gf/mm or more, after the first 0.2 mm, that passes all the
@@ -86,8 +90,8 @@ whatever the stop does after that.
 - The travel is only ever cut where a steep climb starts. Making the last spike taller doesn't move
   the point at which its climb starts.
 - The proof starts from readings that have been cleaned and aligned on the touch, which is only
-  tested. So is finding a spike that's lower or earlier than those, keeping a steep bump, and drawing
-  the axis.
+  tested. So is finding a spike that's lower or earlier than those, keeping a steep bump, lowering
+  a last reading that's already partway up the spike, and drawing the axis.
 
 **Your logs.** It's proved that the chart is the only file that's written, and only after the check
 that it isn't a log has passed. That check is only tested.

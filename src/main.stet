@@ -23,7 +23,7 @@ data Options {
   out: cli.FileOrDash?,  // where to save the chart, as SVG
   title: Text = "Key switch force curves",  // the chart's heading
   noise: Grams = 0.0,  // take the rig's noise to be at least this
-  tare: Grams = 0.0,  // about what the gauge reads with no load, if that's over 15 gf
+  tare: Grams = 0.0,  // about what the gauge reads with no load, if that's past ±15 gf
 } where noise >= 0.0, "--noise can't be negative"
 
 Options is cli.Cli {
