@@ -202,3 +202,73 @@ test "wild readings at either end of the travel cost no stroke but their own" (
     expect run_command("red.csv").stdout.contains("49.0 gf at 2.00 mm")
   })
 }
+
+const plain = Key { preload: 40.02, reset: 1.8 }
+const two_stage = Key { ..plain, second_spring: 80.0, trigger: 3.5, reset: 3.3 }
+
+// Logs a stroke down to each depth, in steps of 0.1 mm.
+fn coarse_log(key: Key, depths: [F64] = [4.15]) -> Text {
+  Rig { step: 0.1, touch: 1.0 }.log(key, [-0.25] + depths.flat_map(depth => [depth, -0.25]))
+}
+
+test "with --travel, a late click or second spring isn't the bottom" with scenarios {
+  summary = """
+    switch  samples  strokes                 bump     drop              trigger    reset               bottom   spread          lost   noise
+    double        1        1                    -        -  139.5 gf at 3.50 mm  3.30 mm  141.8 gf at 3.95 mm        -   154 µJ (6%)  1.0 gf
+    click         1        2  102.3 gf at 3.05 mm  44.5 gf   80.0 gf at 3.10 mm  2.60 mm   61.8 gf at 3.95 mm  ±0.0 gf  242 µJ (12%)  1.0 gf
+
+    """
+  with_logs(() => {
+    click = Key {
+      ..plain,
+      click: 45.0,
+      click_at: 3.050001,
+      clicks_on_release: false,
+      trigger: 3.1,
+      reset: 2.6,
+    }
+
+    write_file("double.csv", coarse_log(two_stage))
+    write_file("click.csv", coarse_log(click, [4.15, 4.15]))
+    expect run_command("double.csv click.csv --travel 4") == CommandResult { stdout: summary }
+  })
+}
+
+test "a switch's own travel outranks the plain one, and finds a stop that yields" with scenarios {
+  summary = """
+    switch  samples  strokes  bump  drop              trigger    reset               bottom  spread         lost   noise
+    low           1        1     -     -   47.0 gf at 1.00 mm  0.80 mm   50.8 gf at 1.75 mm       -   68 µJ (9%)  1.0 gf
+    double        1        1     -     -  139.5 gf at 3.50 mm  3.30 mm  141.8 gf at 3.95 mm       -  154 µJ (6%)  1.0 gf
+
+    """
+  with_logs(() => {
+    // Its stop is at 1.8 mm, and gives way at 100 gf.
+    low = Key {
+      ..plain,
+      second_spring: 100.0,
+      second_spring_at: 1.8,
+      stop_stiffness: 3005.0,
+      trigger: 1.0,
+      reset: 0.8,
+    }
+
+    write_file("low.csv", coarse_log(low))
+    write_file("double.csv", coarse_log(two_stage))
+    travels = each("--travel low=1.8 --travel 4", "--travel double=4 --travel low=1.8")
+    expect run_command("low.csv double.csv {travels}") == CommandResult { stdout: summary }
+  })
+}
+
+test "with --travel, presses that all turn back on a click don't count" with scenarios {
+  stderr = """
+    forcecurve: early.csv: line 2: skipped a stroke that meets no hard stop within an eighth of --travel, and 1 more like it
+    forcecurve: early.csv: no stroke is complete
+
+    """
+  with_logs(() => {
+    write_file("early.csv", coarse_log(Key { ..plain, click: 45.0, click_at: 1.850001 }, [
+      1.85, 1.85,
+    ]))
+    expect run_command("early.csv --travel 4") == CommandResult { exit_code: 1, stderr }
+  })
+}

@@ -19,6 +19,9 @@ pub data Key {
   bump: F64 = 0.0,  // The height of a ridge that rises from 0.5 mm, peaks at 1 mm and ends at 1.5.
   click: F64 = 0.0,  // The height of a ramp that's 0.3 mm long, and ends in a sheer drop.
   click_at: F64 = 1.9,  // Where it drops.
+  clicks_on_release: Bool = true,
+  second_spring: F64 = 0.0,  // The force that's added all at once, and stays.
+  second_spring_at: F64 = 3.0,
   trigger: F64 = 2.0,
   reset: F64 = 1.7,
   bottom: F64 = 4.0,
@@ -44,10 +47,12 @@ fn Key.spike(self, depth: F64) -> F64 {
 pub fn Key.force(self, travel: F64, is_press: Bool) -> F64 {
   if travel <= 0.0 { return 0.0 }
   ridge = @bump * max(0.0, 1.0 - 2.0 * (travel - 1.0).abs())
-  ramp = if travel > @click_at { 0.0 } else { @click * max(0.0, 1.0 - (@click_at - travel) / 0.3) }
+  clicks = travel <= @click_at and (is_press or @clicks_on_release)
+  ramp = if clicks { @click * max(0.0, 1.0 - (@click_at - travel) / 0.3) } else { 0.0 }
+  second = if travel > @second_spring_at { @second_spring } else { 0.0 }
   spike = @spike(max(0.0, travel - @bottom))
   friction = if is_press { @friction } else { -@friction }
-  @preload + @spring * min(travel, @bottom) + ridge + ramp + spike + friction
+  @preload + @spring * min(travel, @bottom) + ridge + ramp + second + spike + friction
 }
 
 pub data Rig {
