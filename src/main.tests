@@ -1,6 +1,6 @@
 // These tests run the real main on a simulated machine.
 import server/scenarios { CommandResult, check_all_or_nothing, read_file, run_command, write_file }
-import ./rig { Key, Rig, red, with_wild_rows }
+import ./rig { Key, Rig, Stop, red, with_wild_rows }
 
 fn with_logs(scene: fn()) {
   files: List<(Text, Text)> = [
@@ -270,5 +270,72 @@ test "with --travel, presses that all turn back on a click don't count" with sce
       1.85, 1.85,
     ]))
     expect run_command("early.csv --travel 4") == CommandResult { exit_code: 1, stderr }
+  })
+}
+
+type Tenths = Int where 10 <= it <= 100  // A key's travel, in tenths of a millimeter.
+type Percent = Int where 0 <= it <= 100
+type Climb = Int where 0 <= it <= 145
+
+// A key with a click or a second spring, which is `place` of the way to its last eighth.
+fn key_with_climb(travel: Tenths, height: F64, place: Percent, is_click: Bool) -> Key {
+  key = Key { ..red, bottom: F64(travel) / 10.0 }
+  at = 0.55 + (key.bottom * 7.0 / 8.0 - 0.57) * F64(place) / 100.0
+  if is_click { return Key { ..key, click: height, click_at: at } }
+  Key { ..key, second_spring: height, second_spring_at: at }
+}
+
+test "with --travel, the bottom is at the stop, whatever climbs the key has before it" (
+  travel: Tenths,
+  height: Climb,
+  place: Percent,
+  is_click: Bool,
+) with scenarios {
+  with_logs(() => {
+    key = key_with_climb(travel, F64(height), place, is_click)
+    write_file("red.csv", Rig {}.full_strokes(key, 1))
+    last = key.bottom - 0.01
+    expect run_command("red.csv --travel {key.bottom}").stdout
+      .contains(" {key.force(last, true).to_fixed(1)} gf at {last.to_fixed(2)} mm ")
+  })
+}
+
+test "with --travel, a press that turns back before the stop never counts" (
+  travel: Tenths,
+  height: u8,
+  place: Percent,
+  is_click: Bool,
+  depth: Percent,
+) with scenarios {
+  with_logs(() => {
+    key = key_with_climb(travel, F64(height), place, is_click)
+    turn = 0.1 + (key.bottom - 0.1) * F64(depth) / 100.0
+    write_file("red.csv", Rig {}.log(key, [-0.51, turn, -0.51]))
+    result = run_command("red.csv --travel {key.bottom}")
+    expect result.exit_code == 1 and result.stderr.contains("--travel")
+  })
+}
+
+test "with --travel, neither the table nor the chart shows how the stop yields" (
+  travel: Tenths,
+  harder_by: u8,
+  distance: Percent,
+  slips: Bool,
+) with scenarios {
+  with_logs(() => {
+    key = Key { ..red, bottom: F64(travel) / 10.0 }
+    force = 10.0 + F64(harder_by)
+    stop: Stop = if slips {
+      :slips(force, 0.2, 0.4)
+    } else {
+      :gives_way(force, F64(distance) / 25.0)
+    }
+
+    write_file("solid/red.csv", Rig {}.full_strokes(key, 1))
+    write_file("red.csv", Rig { overtravel: 3.11 }.full_strokes(Key { ..key, stop }, 1))
+
+    options = "--travel {key.bottom}" + each("", " -o -")
+    solid = run_command("solid/red.csv {options}")
+    expect solid.exit_code == 0 and run_command("red.csv {options}") == solid
   })
 }
