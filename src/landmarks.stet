@@ -119,7 +119,7 @@ fn spike_force(foot: Point, highest: Int, travel: Int, noise: Int) -> Int {
 }
 
 // This falls all along a spring, and rises only where the force climbs as it does at a hard stop.
-fn leveled(point: Point) -> Int { point.force - stop_stiffness * point.position }
+pub fn leveled(point: Point) -> Int { point.force - stop_stiffness * point.position }
 
 // Returns the last point before the force starts to climb as steeply as it does at a hard stop.
 fn foot_of_spike(sweep: [Point]) -> Size {

@@ -4,8 +4,10 @@ import ./landmarks
 import ./points { Point }
 import ./readings { Reading }
 import ./stats
+import ./stops
 import ./strokes { Stroke }
 import ./sweeps
+import ./travels { Travel }
 import ./units { mm }
 
 // The band reaches three standard deviations either way.
@@ -15,10 +17,11 @@ const deviations_in_band = 6
 const independent_distance = mm / 20
 
 // Leaves out what's deeper than a key can go, where a slipping motor's spikes would pass for noise.
-fn within_travel(readings: [Reading]) -> List<Point> {
+fn within_travel(readings: [Reading], travel: Travel?) -> List<Point> {
   var sweep = points.merge(readings)
   touch = landmarks.first_touch(sweep, 0) else return sweep
-  deepest = sweep[touch].position + landmarks.full_travel
+  depth = min(travel.map(stops.latest) else landmarks.full_travel, landmarks.full_travel)
+  deepest = sweep[touch].position + depth
   sweep.retain(point => point.position <= deepest)
   sweep
 }
@@ -35,8 +38,8 @@ fn without_repeats(sweep: [Point]) -> List<Point> {
 }
 
 // How far each point lies from the line through its neighbors.
-fn residuals(readings: [Reading]) -> List<Int> {
-  sweep = without_repeats(within_travel(readings))
+fn residuals(readings: [Reading], travel: Travel?) -> List<Int> {
+  sweep = without_repeats(within_travel(readings, travel))
   highest = sweep.max_by(point => point.force)?.force
   var found = List<Int>()
   for point in sweep {
@@ -56,8 +59,10 @@ fn residuals(readings: [Reading]) -> List<Int> {
 }
 
 // The noise that shows as roughness in the curves. The median ignores their few real corners.
-pub fn from_roughness(strokes: [Stroke]) -> Int {
-  all = strokes.flat_map(stroke => residuals(stroke.press) + residuals(stroke.release))
+pub fn from_roughness(strokes: [Stroke], travel: Travel? = none) -> Int {
+  all = strokes.flat_map(
+    stroke => residuals(stroke.press, travel) + residuals(stroke.release, travel)
+  )
   typical = stats.median(all) else return 0
 
   // For normal noise, the median residual is 0.826 standard deviations.

@@ -6,6 +6,7 @@ import ./readings { Reading, turn_over }
 import ./stats
 import ./strokes { Stroke }
 import ./sweeps { Sweep }
+import ./travels { Travel }
 import ./units { gf, mm }
 
 // Two measurements of one place may differ by this much, from backlash or coarse steps.
@@ -22,6 +23,8 @@ pub table Flaw  | reason: Str {
   starts_on_key | "doesn't start clear of the key (if the gauge wasn't zeroed, use --tare)"
   no_travel     | "meets something hard before the key has moved"
   no_hard_stop  | "doesn't reach the hard stop"
+  misses_travel | "meets no hard stop within an eighth of --travel"
+  early_spike   | "has a spike too early for --travel"
   overshoots    | "goes past the hard stop that most strokes reach"
   not_released  | "isn't released all the way"
   has_gap       | "has a gap of over 0.25 mm between readings"
@@ -81,8 +84,8 @@ fn highest_sweep(all: [Stroke], noise: Int) -> Sweep? {
 }
 
 // Aligns a press or a release, unless the highest one shows that it never came clear.
-fn align_if_clear(readings: [Reading], highest: Sweep?, noise: Int) -> Sweep {
-  sweep = sweeps.align(readings, noise)
+fn align_if_clear(readings: [Reading], highest: Sweep?, noise: Int, travel: Travel?) -> Sweep {
+  sweep = sweeps.align(readings, noise, travel)
   if highest is some(higher) and sweep.stays_on_key(higher, noise) {
     fail sweeps.Unaligned.never_clear
   }
@@ -90,22 +93,28 @@ fn align_if_clear(readings: [Reading], highest: Sweep?, noise: Int) -> Sweep {
   sweep
 }
 
-fn judge(stroke: Stroke, highest: Sweep?, noise: Int) -> Verdict {
-  press = align_if_clear(stroke.way_down(), highest, noise) catch problem {
+fn judge(stroke: Stroke, highest: Sweep?, noise: Int, travel: Travel?) -> Verdict {
+  no_stop: Flaw = if travel is none { :no_hard_stop } else { :misses_travel }
+  press = align_if_clear(stroke.way_down(), highest, noise, travel) catch problem {
     return :flawed(match problem {
       :never_touches => :never_touches
       :never_clear => :starts_on_key
-      :too_shallow => :no_hard_stop
-      :no_travel => :no_travel
+      :too_shallow => no_stop
+      :no_travel => if travel is none { :no_travel } else { :misses_travel }
+      :early_spike => :early_spike
       :has_gap => :has_gap
     })
   }
 
-  if press.spike < landmarks.firm_force(noise) { return :flawed(:no_hard_stop) }
+  if press.spike < landmarks.firm_force(noise) { return :flawed(no_stop) }
   if drops_out(press.curve, noise) { return :flawed(:drops_out) }
 
-  release = align_if_clear(stroke.release, highest, noise) catch problem {
-    return :flawed(if problem is :has_gap { :has_gap } else { :not_released })
+  release = align_if_clear(stroke.release, highest, noise, travel) catch problem {
+    return :flawed(match problem {
+      :has_gap => :has_gap
+      :early_spike => :early_spike
+      else => :not_released
+    })
   }
 
   if (press.touch - release.touch).abs() > same_place { return :flawed(:not_released) }
@@ -148,8 +157,9 @@ fn Sample.without_overshoots(take self) -> Sample {
   })
 }
 
-// `known_noise` is the least that the rig's noise is taken to be.
-pub fn analyze(readings: [Reading], known_noise: Size = 0) -> Sample {
+// `known_noise` is the least that the rig's noise is taken to be. Without the key's `travel`, its
+// bottom is guessed from the force.
+pub fn analyze(readings: [Reading], known_noise: Size = 0, travel: Travel? = none) -> Sample {
   claim result.noise >= known_noise
 
   // Each stroke is either counted or reported, and none that counts is much shorter than another.
@@ -159,13 +169,13 @@ pub fn analyze(readings: [Reading], known_noise: Size = 0) -> Sample {
   }
 
   all = strokes.split(readings)
-  measured = max(rig_noise.from_roughness(all), rig_noise.from_resolution(readings))
+  measured = max(rig_noise.from_roughness(all, travel), rig_noise.from_resolution(readings))
   noise = max(known_noise, measured)
 
   highest = highest_sweep(all, noise)
   var judged = Sample { complete: [], skipped: [], noise }
   for stroke in all {
-    match judge(stroke, highest, noise) {
+    match judge(stroke, highest, noise, travel) {
       :complete(complete) => judged.complete.push(complete)
       :flawed(flaw) => judged.skipped.push(Skipped { line: stroke.press[0].line, flaw })
     }
@@ -187,13 +197,17 @@ pub fn analyze(readings: [Reading], known_noise: Size = 0) -> Sample {
 }
 
 // Which way is down is guessed from a few readings at each end of a log, and those may be wild.
-pub fn analyze_either_way(take log: List<Reading>, known_noise: Size = 0) -> Sample {
+pub fn analyze_either_way(
+  take log: List<Reading>,
+  known_noise: Size = 0,
+  travel: Travel? = none,
+) -> Sample {
   claim result.noise >= known_noise
 
-  sample = analyze(log, known_noise)
+  sample = analyze(log, known_noise, travel)
   if not sample.complete.is_empty() { return sample }
 
   turn_over(edit log)
-  turned = analyze(log, known_noise)
+  turned = analyze(log, known_noise, travel)
   if turned.complete.is_empty() { sample } else { turned }
 }

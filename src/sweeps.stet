@@ -6,6 +6,8 @@ import ./landmarks
 import ./points { Point }
 import ./readings { Reading }
 import ./stats
+import ./stops { Stop }
+import ./travels { Travel }
 import ./units { mm }
 
 // A wider gap between readings could hide a bump.
@@ -23,7 +25,7 @@ pub type Sweep {
   pub readonly zero: Int,        // The median of the forces that were read clear of the key.
   pub readonly idle: List<Int>,  // Those forces, less their median.
   pub readonly curve: Curve,
-  pub readonly spike: Int,         // How much further the force climbs, past the end of the curve.
+  pub readonly spike: Int,  // How far the force climbs on the hard stop, past the curve's end.
   pub readonly closed_from: Int?,  // The travel past which the contact is closed.
   pub readonly uncut: ProofOnly<Uncut>,
 }
@@ -41,9 +43,9 @@ pub spec fn Uncut.key_reaches(self, force: Int) -> Bool {
   }
 }
 
-pub type Unaligned = never_touches | never_clear | too_shallow | no_travel | has_gap
+pub type Unaligned = never_touches | never_clear | too_shallow | no_travel | early_spike | has_gap
 
-pub fn align(readings: [Reading], noise: Int) -> Sweep {
+pub fn align(readings: [Reading], noise: Int, travel: Travel? = none) -> Sweep {
   sweep = glitches.remove(points.merge(glitches.mend_pauses(readings, noise)), noise)
   first = landmarks.first_touch(sweep, noise) else fail Unaligned.never_touches
   if first == 0 { fail Unaligned.never_clear }
@@ -60,7 +62,13 @@ pub fn align(readings: [Reading], noise: Int) -> Sweep {
 
   preloaded =
     trace.find_where(point => point.position >= preload_travel) else fail Unaligned.too_shallow
-  foot = preloaded + landmarks.hard_stop(trace[preloaded..], noise)
+  stop = if travel is some(known) {
+    stops.find(trace[preloaded..], known, noise) else fail Unaligned.early_spike
+  } else {
+    Stop { foot: landmarks.hard_stop(trace[preloaded..], noise), has_spike: true }
+  }
+
+  foot = preloaded + stop.foot
   if trace[foot].position < shortest_key and foot < trace.size - 1 { fail Unaligned.no_travel }
   peak = trace[foot..].max_by(point => point.force) else panic("the foot is a point")
 
@@ -70,7 +78,7 @@ pub fn align(readings: [Reading], noise: Int) -> Sweep {
     zero,
     idle: clear.map(point => point.force - zero),
     curve: curves.resample(without_toe(trace[..foot + 1])),
-    spike: peak.force - trace[foot].force,
+    spike: if stop.has_spike { peak.force - trace[foot].force } else { 0 },
     closed_from: closing_travel(trace, open_level),
     uncut: proof_only(Uncut { trace, preloaded, noise }),
   }
