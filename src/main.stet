@@ -8,6 +8,7 @@ import ./readings
 import ./report
 import ./samples { Flaw, Sample }
 import ./switches { Switch }
+import ./travels { Travel }
 import ./units
 
 // The chart is all that's ever written, and only to a file that was found not to be a log.
@@ -24,10 +25,15 @@ data Options {
   title: Text = "Key switch force curves",  // the chart's heading
   noise: Grams = 0.0,  // take the rig's noise to be at least this
   tare: Grams = 0.0,  // about what the gauge reads with no load, if that's past ±15 gf
+  travel: List<Text>,  // how far every key goes down, or just the one with that name
 } where noise >= 0.0, "--noise can't be negative"
 
 Options is cli.Cli {
-  switches as "SWITCH", out as "-o --out FILE", noise as "--noise GF", tare as "--tare GF"
+  switches as "SWITCH",
+  out as "-o --out FILE",
+  noise as "--noise GF",
+  tare as "--tare GF",
+  travel as "--travel [NAME=]MM"
 }
 
 type Sources = List<cli.File> where it.size > 0
@@ -90,17 +96,17 @@ fn warn_about(name: Str, sample: Sample) {
   }
 }
 
-fn load_sample(path: Path, options: Options) -> Sample {
+fn load_sample(path: Path, travel: Travel?, options: Options) -> Sample {
   text = io.read(path).utf8_lossy()
   log = readings.parse(text, tare: force_of(options.tare)) catch problem {
     fail bad_log(path.display(), problem.message())
   }
 
-  samples.analyze_either_way(log, force_of(options.noise))
+  samples.analyze_either_way(log, force_of(options.noise), travel)
 }
 
-fn load_switch(source: Source, options: Options) -> Switch {
-  batch = Batch(source.logs.map(path => load_sample(path, options)))
+fn load_switch(source: Source, travel: Travel?, options: Options) -> Switch {
+  batch = Batch(source.logs.map(path => load_sample(path, travel, options)))
   for at, sample in batch.samples { warn_about(source.logs[at].display(), sample) }
   switches.combine(source.name, batch)
     else fail bad_log(source.path.display(), "no stroke is complete")
@@ -129,7 +135,11 @@ fn save_chart(out: Path?, svg: Str, sources: [Source]) {
 
 fn run(options: Options) {
   sources = options.switches.map(file => find_logs(file))
-  measured = sources.map(source => load_switch(source, options))
+  given = travels.parse(options.travel, sources.map(source => source.name)) catch refusal {
+    fail Failure { exit_code: 2, message: "--travel {refusal.value}: {refusal.reason.message}" }
+  }
+
+  measured = sources.map(source => load_switch(source, given.of(source.name), options))
   if options.out is some(out) {
     save_chart(out.path(), chart.draw(options.title, measured), sources)
     if out.path() is none { return }

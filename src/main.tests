@@ -312,7 +312,10 @@ test "with --travel, a press that turns back before the stop never counts" (
     turn = 0.1 + (key.bottom - 0.1) * F64(depth) / 100.0
     write_file("red.csv", Rig {}.log(key, [-0.51, turn, -0.51]))
     result = run_command("red.csv --travel {key.bottom}")
-    expect result.exit_code == 1 and result.stderr.contains("--travel")
+    expect result.exit_code == 1
+
+    // In a shallower log, the touch itself passes for noise, and the stroke is skipped for that.
+    if turn >= 0.3 { expect result.stderr.contains("--travel") }
   })
 }
 
@@ -323,7 +326,7 @@ test "with --travel, neither the table nor the chart shows how the stop yields" 
   slips: Bool,
 ) with scenarios {
   with_logs(() => {
-    key = Key { ..red, bottom: F64(travel) / 10.0 }
+    key = Key { ..red, bottom: F64(travel) / 10.0, trigger: 0.8, reset: 0.6 }
     force = 10.0 + F64(harder_by)
     stop: Stop = if slips {
       :slips(force, 0.2, 0.4)
@@ -337,5 +340,31 @@ test "with --travel, neither the table nor the chart shows how the stop yields" 
     options = "--travel {key.bottom}" + each("", " -o -")
     solid = run_command("solid/red.csv {options}")
     expect solid.exit_code == 0 and run_command("red.csv {options}") == solid
+  })
+}
+
+test "a --travel that can't be used is named" with scenarios {
+  with_logs(() => {
+    (earlier, value, reason) = each(
+      (
+        "",
+        each("0.4999", "10.0001", "-4", "NaN", "4mm", "red", "red=11", "red="),
+        "the travel has to be from 0.5 to 10 mm",
+      ),
+      ("", each("blue=4", "red.csv=4", "1=4", "=4"), "no switch has that name"),
+      ("--travel red=4 --travel 4 ", "red=4", "that switch's travel was given already"),
+      ("--travel 4 --travel red=4 ", "3.9", "the travel of every switch was given already"),
+    )
+
+    expect run_command("red.csv brown {earlier}--travel {value}")
+      == refused(2, "--travel {value}: {reason}")
+  })
+}
+
+test "a folder's travel covers all its samples, and no other switch" with scenarios {
+  with_logs(() => {
+    write_file("red.csv", Rig {}.full_strokes(Key { bottom: 2.0 }, 1))
+    expect run_command("red.csv brown/ --travel brown=4") == run_command("red.csv brown/")
+    expect run_command("red.csv brown/ --travel brown=2").stderr.count("--travel") == 2
   })
 }
