@@ -1,6 +1,9 @@
+import ./layout
+import ./loops
 import ./readings
 import ./rig { Key, Rig, is_near, red }
 import ./samples { Flaw, Sample }
+import ./units { gf }
 
 fn analyzed(log: Str, travel: Travel = 4000) -> Sample {
   samples.analyze(readings.parse(log), travel: travel)
@@ -85,4 +88,23 @@ test "a motor that slips on a short key adds no noise" {
   key = Key { ..red, bottom: 1.2, stop: :slips(280.0, 0.14, 0.14) }
   sample = analyzed(Rig { noise: 0.5, overtravel: 3.0 }.full_strokes(key, 5), 1200)
   expect sample.complete.size == 5 and is_near(sample.noise, 4.0, 1.0)
+}
+
+type Lag = Int where 0 <= it <= 25  // In steps of the rig.
+type Yield = Int where 15 <= it <= 200  // Less friction, that's 10 gf more than the press.
+
+test "a stop that yields doesn't set the axis by way of the release of a key that sticks" (
+  lag: Lag,
+  force: Yield,
+) {
+  // The key stays down by the lag, so the release meets the stop that much sooner after its touch.
+  key = Key { ..red, bottom: 1.8, stop: :gives_way(F64(force), each(0.4, 1.0)) }
+  var log = readings.parse(Rig { overtravel: 1.11, noise: 0.1 }.full_strokes(key, 1))
+  for edit reading in log[log.size / 2..] {
+    if reading.position < 20 * lag { reading.force = 0 }
+  }
+
+  complete = samples.analyze(log, travel: 1800).complete
+  expect layout.force_axis(complete.map(loops.of_stroke)).high <= 50 * gf
+  if lag <= 10 { expect complete.size == 1 }
 }
