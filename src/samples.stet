@@ -76,6 +76,14 @@ fn has_absurd_peak(curve: Curve) -> Bool {
   curve.any(force => force > max(4 * bottom, bottom + landmarks.tallest_bump))
 }
 
+// If a key sticks, its release meets the stop sooner after its own touch, which may be too early
+// for a spike. It shows by being heavier than all of the press.
+fn ends_on_stop(release: Curve, press: Curve, noise: Int) -> Bool {
+  heaviest = press.max() else panic("a curve has a force")
+  ending = release.first_items(press.size).last_items(same_place / curves.step + 1)
+  ending.any(force => force - heaviest >= landmarks.firm_force(noise))
+}
+
 // The press or release that rose highest is the likeliest to have come clear of the key.
 fn highest_sweep(all: [Stroke], noise: Int) -> Sweep? {
   stroke = try all.min_by(each => min(each.press[0].position, each.end().position))
@@ -127,6 +135,10 @@ fn judge(stroke: Stroke, highest: Sweep?, noise: Int, travel: Travel?) -> Verdic
   is_cut_short = curves.length(press.curve) - curves.length(release.curve) > same_place
   if is_cut_short or has_absurd_peak(press.curve) or has_absurd_peak(release.curve) {
     return :flawed(:stray_spike)
+  }
+
+  if travel is not none and ends_on_stop(release.curve, press.curve, noise) {
+    return :flawed(:early_spike)
   }
 
   :complete(CompleteStroke { line: stroke.press[0].line, press, release })

@@ -90,7 +90,7 @@ test "a motor that slips on a short key adds no noise" {
   expect sample.complete.size == 5 and is_near(sample.noise, 4.0, 1.0)
 }
 
-type Lag = Int where 0 <= it <= 25  // In steps of the rig.
+type Lag = Int where 0 <= it <= 25      // In steps of the rig.
 type Yield = Int where 15 <= it <= 200  // Less friction, that's 10 gf more than the press.
 
 test "a stop that yields doesn't set the axis by way of the release of a key that sticks" (
