@@ -312,10 +312,7 @@ test "with --travel, a press that turns back before the stop never counts" (
     turn = 0.1 + (key.bottom - 0.1) * F64(depth) / 100.0
     write_file("red.csv", Rig {}.log(key, [-0.51, turn, -0.51]))
     result = run_command("red.csv --travel {key.bottom}")
-    expect result.exit_code == 1
-
-    // In a shallower log, the touch itself passes for noise, and the stroke is skipped for that.
-    if turn >= 0.3 { expect result.stderr.contains("--travel") }
+    expect result.exit_code == 1 and result.stderr.contains("--travel")
   })
 }
 

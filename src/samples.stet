@@ -105,7 +105,7 @@ fn judge(stroke: Stroke, highest: Sweep?, noise: Int, travel: Travel?) -> Verdic
   no_stop: Flaw = if travel is none { :no_hard_stop } else { :misses_travel }
   press = align_if_clear(stroke.way_down(), highest, noise, travel) catch problem {
     return :flawed(match problem {
-      :never_touches => :never_touches
+      :never_touches => if travel is none { :never_touches } else { :misses_travel }
       :never_clear => :starts_on_key
       :too_shallow => no_stop
       :no_travel => if travel is none { :no_travel } else { :misses_travel }

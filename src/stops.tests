@@ -108,3 +108,9 @@ test "a stop that yields doesn't set the axis by way of the release of a key tha
   expect layout.force_axis(complete.map(loops.of_stroke)).high <= 50 * gf
   if lag <= 10 { expect complete.size == 1 }
 }
+
+test "a press that's so short that its touch passes for noise misses the travel too" {
+  key = Key { ..red, click: 45.0, click_at: 0.55 }
+  sample = analyzed(Rig {}.log(key, [-0.51, each(0.1, 0.334), -0.51]), 1000)
+  expect sample.skipped.map(skipped => skipped.flaw) == [Flaw.misses_travel]
+}
