@@ -82,7 +82,7 @@ fn find_logs(file: cli.File) -> Source {
   Source { name, path, logs }
 }
 
-fn warn_about(name: Str, sample: Sample) {
+fn warn_about(name: Str, sample: Sample, travel: Travel?) {
   for flaw in Flaw.all {
     alike = sample.skipped.filter(skipped => skipped.flaw == flaw)
     first = alike.first() else continue
@@ -93,6 +93,13 @@ fn warn_about(name: Str, sample: Sample) {
   missed = sample.complete.count(stroke => stroke.press.closed_from is none)
   if 0 < missed < sample.complete.size {
     print_problem("{name}: the contact stayed open in {missed} of {sample.complete.size} strokes")
+  }
+
+  // A bottom that was guessed may be a click or a second spring, if the probe got well past it.
+  deep = sample.complete.first_where(stroke => stroke.press.overrun > samples.same_place)
+  if travel is none and deep is some(stroke) {
+    doubt = "a press goes on {units.mm_text(stroke.press.overrun)} past its bottom"
+    print_problem("{name}: line {stroke.line}: {doubt} (if that bottom is wrong, use --travel)")
   }
 }
 
@@ -107,7 +114,7 @@ fn load_sample(path: Path, travel: Travel?, options: Options) -> Sample {
 
 fn load_switch(source: Source, travel: Travel?, options: Options) -> Switch {
   batch = Batch(source.logs.map(path => load_sample(path, travel, options)))
-  for at, sample in batch.samples { warn_about(source.logs[at].display(), sample) }
+  for at, sample in batch.samples { warn_about(source.logs[at].display(), sample, travel) }
   switches.combine(source.name, batch)
     else fail bad_log(source.path.display(), "no stroke is complete")
 }

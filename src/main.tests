@@ -18,6 +18,11 @@ fn refused(exit_code: u8, message: Str) -> CommandResult {
   CommandResult { exit_code, stderr: "forcecurve: {message}\n" }
 }
 
+fn overrun_warning(place: Str, distance: Str) -> Text {
+  "forcecurve: {place}: a press goes on {distance} mm past its bottom"
+    + " (if that bottom is wrong, use --travel)\n"
+}
+
 test "a file is one sample, and a folder is several" with scenarios {
   summary = """
     switch  samples  strokes                bump     drop             trigger    reset              bottom   spread         lost   noise
@@ -50,14 +55,16 @@ test "a stop that gives way, a motor that slips or a gauge that tops out doesn't
     (table, chart) = (run_command("red.csv"), run_command("red.csv -o -"))
     expect table.stdout.contains("60.9 gf at 3.99 mm") and chart.stdout.count(">80</text>") == 0
 
-    (bench, key) = each(
-      (Rig { overtravel: 0.91 }, Key { ..red, stop: :gives_way(60.0, 0.8) }),
-      (Rig { overtravel: 3.01 }, Key { ..red, stop: :slips(280.0, 0.2, 0.4) }),
-      (Rig { overtravel: 0.61, limit: 100.0 }, red),
+    (bench, key, distance) = each(
+      (Rig { overtravel: 0.91 }, Key { ..red, stop: :gives_way(60.0, 0.8) }, "0.92"),
+      (Rig { overtravel: 3.01 }, Key { ..red, stop: :slips(280.0, 0.2, 0.4) }, "3.02"),
+      (Rig { overtravel: 0.61, limit: 100.0 }, red, "0.62"),
     )
 
     write_file("red.csv", bench.full_strokes(key, 1))
-    expect run_command("red.csv") == table and run_command("red.csv -o -") == chart
+    stderr = overrun_warning("red.csv: line 2", distance)
+    expect run_command("red.csv") == CommandResult { stdout: table.stdout, stderr }
+    expect run_command("red.csv -o -") == CommandResult { stdout: chart.stdout, stderr }
   })
 }
 
@@ -363,5 +370,32 @@ test "a folder's travel covers all its samples, and no other switch" with scenar
     write_file("red.csv", Rig {}.full_strokes(Key { bottom: 2.0 }, 1))
     expect run_command("red.csv brown/ --travel brown=4") == run_command("red.csv brown/")
     expect run_command("red.csv brown/ --travel brown=2").stderr.count("--travel") == 2
+  })
+}
+
+test "without --travel, a log is warned of once if a press goes well past its bottom"
+    with scenarios {
+  stdout = """
+    switch  samples  strokes  bump  drop             trigger    reset              bottom  spread         lost   noise
+    deep          1        1     -     -  52.0 gf at 2.00 mm  1.80 mm  61.8 gf at 3.95 mm       -  154 µJ (8%)  1.0 gf
+
+    """
+  with_logs(() => {
+    write_file("deep.csv", coarse_log(plain, [4.75]))
+    stderr = overrun_warning("deep.csv: line 2", "0.80")
+    expect run_command("deep.csv") == CommandResult { stdout, stderr }
+    expect run_command("deep.csv --travel 4") == CommandResult { stdout }
+
+    // The bottom is at 3.95 mm.
+    write_file("deep.csv", coarse_log(plain, [4.45, 4.55, 4.75]))
+    expect run_command("deep.csv").stderr == overrun_warning("deep.csv: line 97", "0.60")
+  })
+}
+
+test "a press that doesn't count isn't warned of for going past its bottom" with scenarios {
+  with_logs(() => {
+    write_file("brown/3.csv", coarse_log(Key { ..plain, bottom: 2.0 }, [2.75]))
+    expect run_command("brown").stderr
+      == "forcecurve: brown/3.csv: line 2: skipped a stroke that doesn't reach the hard stop\n"
   })
 }

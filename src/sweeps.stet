@@ -26,6 +26,7 @@ pub type Sweep {
   pub readonly idle: List<Int>,  // Those forces, less their median.
   pub readonly curve: Curve,
   pub readonly spike: Int,  // How far the force climbs on the hard stop, past the curve's end.
+  pub readonly overrun: Int,  // How far the probe goes on past the curve's end.
   pub readonly closed_from: Int?,  // The travel past which the contact is closed.
   pub readonly uncut: ProofOnly<Uncut>,
 }
@@ -79,6 +80,7 @@ pub fn align(readings: [Reading], noise: Int, travel: Travel? = none) -> Sweep {
     idle: clear.map(point => point.force - zero),
     curve: curves.resample(without_toe(trace[..foot + 1])),
     spike: if stop.has_spike { peak.force - trace[foot].force } else { 0 },
+    overrun: trace[trace.size - 1].position - trace[foot].position,
     closed_from: closing_travel(trace, open_level),
     uncut: proof_only(Uncut { trace, preloaded, noise }),
   }
