@@ -1,5 +1,6 @@
 // A simulated switch and rig, whose true values the tests know. They work in mm and gf, and share
 // no code with the program.
+import math { tau }
 import random
 import ./batches { Batch }
 import ./readings
@@ -63,6 +64,8 @@ pub data Rig {
   offset: F64 = 0.0,  // What the gauge reads with no load.
   noise: F64 = 0.0,   // A standard deviation.
   wobble: F64 = 0.0,  // The amplitude of a slow vibration.
+  wander: F64 = 0.0,  // The amplitude of a slow error that snaps to zero when the gauge is clear.
+  wander_rows: F64 = 50.0,  // Its period.
   resolution: F64 = 0.001,
   holds_for: Int = 1,  // A slow gauge gives each of its values for this many rows.
   limit: F64 = 1e6,    // Where the gauge tops out.
@@ -82,7 +85,8 @@ pub fn Rig.log(self, key: Key, turns: [F64]) -> Text {
       is_closed = travel > if is_closed { key.reset } else { key.trigger }
       time += @step
       error = @offset + @noise * rng.normal() + @wobble * (time * 12.0).sin()
-      sensed = min(key.force(travel, to > from) + error, @limit)
+      wander = if travel > 0.0 { @wander * (tau * F64(row) / @wander_rows).sin() } else { 0.0 }
+      sensed = min(key.force(travel, to > from) + error + wander, @limit)
       if row % @holds_for == 0 { force = (sensed / @resolution).round() * @resolution }
       row += 1
       position = travel + @touch - (if to > from { 0.0 } else { @backlash })

@@ -249,3 +249,8 @@ test "presses that turn back on a click don't outvote one that reaches the stop"
   log = Rig {}.log(Key { ..red, click: 45.0 }, [-0.51, 1.85, -0.51, 1.85, -0.51, 4.11, -0.51])
   expect is_near(measure([log]).mean.bottom(), 4.0, 0.02)
 }
+
+test "a gauge that wanders, and snaps to zero, gives a linear switch no bump" {
+  switch = measure([Rig { wander: 5.0 }.log(red, [-0.5, 4.1, -0.5, 4.1, -0.5, 4.1, -0.5])])
+  expect switch.stroke_count == 3 and switch.bump is none
+}
