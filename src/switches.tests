@@ -254,3 +254,47 @@ test "a gauge that wanders, and snaps to zero, gives a linear switch no bump" {
   switch = measure([Rig { wander: 5.0 }.log(red, [-0.5, 4.1, -0.5, 4.1, -0.5, 4.1, -0.5])])
   expect switch.stroke_count == 3 and switch.bump is none
 }
+
+type Strokes = Int where 2 <= it <= 16
+type Cycles = Int where 1 <= it <= 12
+
+// Hundredths of a cycle. A wander that's in step with the strokes can't be told from the key.
+type Phase = Int where 15 <= it <= 85
+
+test "a wander that's out of step with the strokes gives a linear switch no bump" (
+  count: Strokes,
+  cycles: Cycles,
+  phase: Phase,
+  height: u8,
+) {
+  wander_rows = 462.0 / (F64(cycles) + F64(phase) / 100.0)
+  bench = Rig { wander: F64(height) / 32.0, wander_rows }
+  expect measure([bench.full_strokes(Key { spring: each(2.0, 6.0) }, count)]).bump is none
+}
+
+// One log, with a stroke of each key.
+fn strokes_of(keys: [Key], bench: Rig) -> Text {
+  header = "travel,force,contact\n"
+  header + keys.map(key => bench.full_strokes(key, 1).replace(header, "")).join("")
+}
+
+test "a press that's evenly heavier, or whose click comes a step later, adds no noise" {
+  bench = each(Rig {}, Rig { step: 0.1, overtravel: 0.19 })
+  key = Key { click: 45.0 }
+  other = each(
+    Key { ..key, preload: 48.0 },
+    Key { ..key, preload: 44.0, spring: 5.5, friction: 2.2, click: 49.5 },
+    Key { ..key, click_at: key.click_at + bench.step },
+    Key { ..key, preload: 48.0, click_at: key.click_at + bench.step },
+  )
+
+  keys: List<Key> = each([key, other], [key, other, key], [other, other, key, key])
+  expect measure([strokes_of(keys, bench)]).noise == measure([bench.full_strokes(key, 2)]).noise
+}
+
+test "an odd press among five, or one that's incomplete, adds no noise" {
+  (key, odd) = (Key { bump: 5.0 }, Key { bump: 5.0, spring: 16.0 })
+  clean = measure([Rig {}.full_strokes(key, 2)])
+  expect measure([strokes_of([key, odd, key, key, key], Rig {})]).noise == clean.noise
+  expect measure([strokes_of([key, Key { ..odd, bottom: 3.0 }], Rig {})]).noise == clean.noise
+}
