@@ -1,5 +1,7 @@
 // Measures the rig's noise, as the full height of the band in which a steady force may be read. A
 // drop in force that fits inside that band says nothing about the switch.
+import random
+import ./curves { Curve }
 import ./landmarks
 import ./points { Point }
 import ./readings { Reading }
@@ -15,6 +17,9 @@ const deviations_in_band = 6
 
 // Closer readings may share their error, as when a gauge smooths its values.
 const independent_distance = mm / 20
+
+// Comparing every pair of a long log's presses would be slow, and tell no more.
+const most_compared = 10
 
 // Leaves out what's deeper than a key can go, where a slipping motor's spikes would pass for noise.
 fn within_travel(readings: [Reading], travel: Travel?) -> List<Point> {
@@ -88,4 +93,37 @@ pub fn from_resolution(readings: [Reading]) -> Int {
 pub fn from_idle(forces: [Int]) -> Int {
   deviation = stats.deviation(forces) else return 0
   deviation * deviations_in_band
+}
+
+// How far two presses typically lie apart, once they're brought to one level. The median ignores a
+// click that has moved.
+fn typical_gap(press: [Int], other: [Int]) -> Int {
+  gaps = List.filled_by(min(press.size, other.size), at => press[at] - other[at])
+  level = stats.median(gaps) else panic("a curve has a force")
+  stats.median(gaps.map(gap => (gap - level).abs())) else panic("a curve has a force")
+}
+
+// A press may be heavier by the same force all along, or by the same share.
+fn shape_difference(press: Curve, other: Curve) -> Int {
+  size = min(press.size, other.size)
+  (mean, other_mean) = (stats.mean(press[..size]), stats.mean(other[..size]))
+  if other_mean <= 0 { return typical_gap(press, other) }
+  min(typical_gap(press, other), typical_gap(press, other.map(force => force * mean / other_mean)))
+}
+
+// The noise that shows as differences in shape between one key's presses. This sees a gauge that
+// wanders slowly, even if it snaps to zero when it's clear.
+pub fn from_shapes(presses: [Curve]) -> Int {
+  // A regular choice could fall in step with the wander. The seed is fixed, so that runs agree.
+  var rng = random.new(1)
+  chosen = rng.sample(presses, most_compared)
+
+  var differences = List<Int>()
+  for at, press in chosen {
+    for other in chosen[..at] { differences.push(shape_difference(press, other)) }
+  }
+
+  // For normal noise, two presses are typically 0.954 standard deviations apart.
+  typical = stats.median(differences) else return 0
+  typical * deviations_in_band * 1000 / 954
 }

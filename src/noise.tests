@@ -47,3 +47,15 @@ test "a coarse gauge that flickers between two counts isn't taken for a noisy on
   bench = Rig { resolution: 5.0, noise: each(0.0, 0.2), step: 0.01, holds_for: each(1, 3, 8) }
   expect from_roughness(strokes.split(readings.parse(bench.full_strokes(Key {}, 3)))) == 0
 }
+
+test "differences in shape give six deviations of the error in one press" (seed: u16) {
+  var rng = random.new(seed)
+  presses: List<Curve> = List.filled_by(each(2, 5, 40), _ => {
+    List.filled_by(4000, at => 40_000 + 5 * at + (500.0 * rng.normal()).to_int_clamped(-9999, 9999))
+  })
+
+  expect is_near(from_shapes(presses), 3.0, 0.35)
+}
+
+expect from_shapes([[0, 40_000, 50_000]]) == 0
+expect from_shapes([[0, 0, 0], [0, 0, 0]]) == 0

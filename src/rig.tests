@@ -62,7 +62,7 @@ pub data Rig {
   touch: F64 = 0.0,        // The position that's logged at the top of the key.
   backlash: F64 = 0.0,
   offset: F64 = 0.0,  // What the gauge reads with no load.
-  noise: F64 = 0.0,   // A standard deviation.
+  noise: F64 = 0.0,  // A standard deviation.
   wobble: F64 = 0.0,  // The amplitude of a slow vibration.
   wander: F64 = 0.0,  // The amplitude of a slow error that snaps to zero when the gauge is clear.
   wander_rows: F64 = 50.0,  // Its period.

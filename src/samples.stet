@@ -204,7 +204,8 @@ pub fn analyze(readings: [Reading], known_noise: Size = 0, travel: Travel? = non
   idle = sample.complete
     .flat_map(stroke => stroke.press.idle[1..] + stroke.release.idle[1..])
     .filter(force => force.abs() < landmarks.firm_force(noise))
-  sample.noise = max(noise, rig_noise.from_idle(idle))
+  presses = sample.complete.map(stroke => stroke.press.curve)
+  sample.noise = max(noise, max(rig_noise.from_idle(idle), rig_noise.from_shapes(presses)))
   sample
 }
 
