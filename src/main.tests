@@ -399,3 +399,21 @@ test "a press that doesn't count isn't warned of for going past its bottom" with
       == "forcecurve: brown/3.csv: line 2: skipped a stroke that doesn't reach the hard stop\n"
   })
 }
+
+test "one sample in which the motor slips doesn't displace three good ones" with scenarios {
+  stdout = """
+    switch  samples  strokes  bump  drop             trigger    reset              bottom   spread         lost   noise
+    red           3        3     -     -  52.7 gf at 2.00 mm  1.80 mm  62.4 gf at 3.95 mm  ±3.1 gf  154 µJ (8%)  1.0 gf
+
+    """
+  with_logs(() => {
+    for (name, preload) in [("a", 38.02), ("b", 40.02), ("c", 44.02)] {
+      write_file("red/{name}.csv", coarse_log(Key { ..plain, preload }))
+    }
+
+    slipped = coarse_log(Key { ..plain, bottom: 5.3, stop_stiffness: 2005.0 }, [5.45])
+    write_file("red/d.csv", with_wild_rows(with_wild_rows(slipped, 43, 1, 362.27), 71, 1, 358.27))
+    stderr = "forcecurve: red/d.csv: line 2: skipped a stroke that goes past the hard stop that most strokes reach\n"
+    expect run_command("red") == CommandResult { stdout, stderr }
+  })
+}
