@@ -27,3 +27,26 @@ test "one that's pushed only lightly may be up to 0.5 mm shorter" {
   expect counts([full, light.full_strokes(Key { ..red, bottom: 3.5 }, 1)]) == [1, 1]
   expect counts([full, light.full_strokes(Key { ..red, bottom: 3.48 }, 1)]) == [1, 0]
 }
+
+type Count = Int where 1 <= it <= 3
+
+test "most samples outvote the rest on a hard stop, however many strokes those have" (
+  odd: Count,
+  strokes: Count,
+  distance: u8,
+  place: u8,
+) {
+  bottom = 4.0 + each(-1.0, 1.0) * (1.04 + F64(distance) / 150.0)
+  good = List.filled(odd + 1, Rig {}.full_strokes(red, 1))
+  before = Int(place) % (good.size + 1)
+  logs = good[..before]
+    + List.filled(odd, Rig {}.full_strokes(Key { ..red, bottom }, strokes))
+    + good[before..]
+  expect counts(logs) == logs.map(log => if log == good[0] { 1 } else { 0 })
+}
+
+test "samples that turn back on a click don't outvote one that reaches the stop" (short: Count) {
+  key = Key { ..red, click: each(45.0, 120.0) }
+  logs = List.filled(short, Rig {}.log(key, [-0.51, 1.85, -0.51])) + [Rig {}.full_strokes(key, 1)]
+  expect counts(logs) == List.filled(short, 0) + [1]
+}
