@@ -1,5 +1,6 @@
 // Compares the strokes of a switch's samples. A press that turns back on a steep bump looks
-// complete in a log of its own, until another sample's goes further.
+// complete in a log of its own, until another sample's goes further. So does one in which the
+// motor slipped, until the others stop sooner.
 import ./samples { CompleteStroke, Sample }
 import ./units { mm }
 
@@ -27,9 +28,21 @@ spec fn outpushes(stroke: CompleteStroke, other: CompleteStroke) -> Bool {
   every force in other.press.curve { 2 * push > 3 * force }
 }
 
+spec fn stops_well_before(sample: Sample, stroke: CompleteStroke) -> Bool {
+  (every other in sample.complete { stroke.travel() - other.travel() > 1000 })
+    and (any other in sample.complete { outpushes(other, stroke) })
+}
+
+spec fn is_outvoted(stroke: CompleteStroke, all: [Sample]) -> Bool {
+  2 * all.count(sample => stops_well_before(sample, stroke))
+    > all.count(sample => not sample.complete.is_empty())
+}
+
 spec fn is_nearly_longest(stroke: CompleteStroke, all: [Sample]) -> Bool {
   every sample in all {
-    every other in sample.complete { other.travel() - stroke.travel() <= 500 }
+    every other in sample.complete {
+      other.travel() - stroke.travel() <= 500 or is_outvoted(other, all)
+    }
   }
 }
 
@@ -39,19 +52,25 @@ pub fn Batch.new(all: [Sample]) -> Batch {
     sample.stroke_total() == all[at].stroke_total() and sample.noise == all[at].noise
   }
 
-  // No stroke is added, and none that's within 0.5 mm of the longest is lost.
+  // No stroke is added, and none counts that went well past the stop that most samples met.
   claim every at, sample in result.samples {
-    every stroke in sample.complete { all[at].complete.has(stroke) }
-  }
-
-  claim every at, sample in result.samples {
-    every stroke in all[at].complete {
-      if is_nearly_longest(stroke, all) { sample.complete.has(stroke) }
+    every stroke in sample.complete {
+      all[at].complete.has(stroke) and not is_outvoted(stroke, all)
     }
   }
 
-  (longest, heaviest) = (longest_travel(all), heaviest_force(all))
-  kept = all.map(sample => without_short(sample, longest, heaviest))
+  // Of the rest, none that's within 0.5 mm of the longest is lost.
+  claim every at, sample in result.samples {
+    every stroke in all[at].complete {
+      if is_nearly_longest(stroke, all) and not is_outvoted(stroke, all) {
+        sample.complete.has(stroke)
+      }
+    }
+  }
+
+  agreed = all.map(sample => sample.without(:overshoots, stroke => overshoots(stroke, all)))
+  (longest, heaviest) = (longest_travel(agreed), heaviest_force(agreed))
+  kept = agreed.map(sample => without_short(sample, longest, heaviest))
   prove every sample in kept {
     every stroke in sample.complete {
       stroke.travel() <= longest and stroke.press.curve.all(force => force <= heaviest)
@@ -59,6 +78,19 @@ pub fn Batch.new(all: [Sample]) -> Batch {
   }
 
   Batch { samples: kept }
+}
+
+// If a stroke slides well past the place where most samples met a hard stop, the rig slipped.
+fn overshoots(stroke: CompleteStroke, all: [Sample]) -> Bool {
+  claim result == is_outvoted(stroke, all)
+
+  heaviest = stroke.press.curve.max() else panic("a curve has a force")
+  against = all.count(sample => {
+    sample.complete.all(other => stroke.travel() - other.travel() > travel_spread)
+      and sample.complete.any(other => other.pushes_past(heaviest))
+  })
+
+  2 * against > all.count(sample => not sample.complete.is_empty())
 }
 
 fn longest_travel(all: [Sample]) -> Int {

@@ -50,3 +50,12 @@ test "samples that turn back on a click don't outvote one that reaches the stop"
   logs = List.filled(short, Rig {}.log(key, [-0.51, 1.85, -0.51])) + [Rig {}.full_strokes(key, 1)]
   expect counts(logs) == List.filled(short, 0) + [1]
 }
+
+test "a sample is outvoted only from over 1 mm, and by over half of those that have strokes" {
+  (good, empty) = (Rig {}.full_strokes(red, 1), Rig {}.log(red, [-0.51, 2.01, -0.51]))
+  slipped = Rig {}.full_strokes(Key { ..red, bottom: 5.02 }, 1)
+  expect counts([good, good, Rig {}.full_strokes(Key { ..red, bottom: 5.0 }, 1)]) == [1, 1, 1]
+  expect counts([good, good, slipped, empty, empty]) == [1, 1, 0, 0, 0]
+  expect counts([good, slipped]) == [0, 1]
+  expect counts([good, good, slipped, slipped]) == [0, 0, 1, 1]
+}
