@@ -417,3 +417,23 @@ test "one sample in which the motor slips doesn't displace three good ones" with
     expect run_command("red") == CommandResult { stdout, stderr }
   })
 }
+
+fn copy_warning(name: Str, first: Str) -> Text {
+  "forcecurve: {name}: skipped a log that's the same as {first}\n"
+}
+
+test "a copy of a log isn't another sample" with scenarios {
+  stdout = """
+    switch  samples  strokes  bump  drop             trigger    reset              bottom   spread         lost   noise
+    red           2        2     -     -  53.0 gf at 2.00 mm  1.80 mm  62.8 gf at 3.95 mm  ±4.2 gf  154 µJ (8%)  1.0 gf
+
+    """
+  with_logs(() => {
+    for (name, preload) in [("a", 38.02), ("b", 44.02), ("b2", 44.02)] {
+      write_file("red/{name}.csv", coarse_log(Key { ..plain, preload }))
+    }
+
+    stderr = copy_warning("red/b2.csv", "red/b.csv")
+    expect run_command("red") == CommandResult { stdout, stderr }
+  })
+}
