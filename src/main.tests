@@ -437,3 +437,36 @@ test "a copy of a log isn't another sample" with scenarios {
     expect run_command("red") == CommandResult { stdout, stderr }
   })
 }
+
+type Pick = Int where 0 <= it <= 2
+
+test "each log in a folder counts once, however many copies it has" (picks: [Pick; 5])
+    with scenarios {
+  with_logs(() => {
+    var stderr = ""
+    for at in reverse 0..picks.size {
+      log = coarse_log(Key { ..plain, preload: 40.0 + F64(picks[at]) })
+      write_file("all/red/{at}.csv", log)
+      first = picks.find(picks[at]) else panic("it's one of them")
+      if first == at {
+        write_file("once/red/{at}.csv", log)
+      } else {
+        stderr = copy_warning("all/red/{at}.csv", "all/red/{first}.csv") + stderr
+      }
+    }
+
+    out = each("", " -o -")
+    stdout = run_command("once/red{out}").stdout
+    expect run_command("all/red{out}") == CommandResult { stdout, stderr }
+  })
+}
+
+test "logs that differ by a byte, or are separate arguments, all count" with scenarios {
+  with_logs(() => {
+    write_file("red/1.csv", coarse_log(plain))
+    write_file("red/2.csv", coarse_log(plain) + "\n")
+    result = run_command("red red red/1.csv")
+    expect result.stdout.count("red           2        2 ") == 2
+    expect result.stdout.count("1             1        1 ") == 1 and result.stderr.is_empty()
+  })
+}

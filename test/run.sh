@@ -34,6 +34,13 @@ for switch in linear silent; do
   cmp before logs/linear/sample-1.csv
 done
 
+ln -s sample-1.csv logs/linear/soft.csv
+ln logs/linear/sample-2.csv logs/linear/hard.csv
+expect_exit 0 "$PROGRAM" logs/linear
+grep -qE '^linear +3 +15 ' out
+expect_text err "logs/linear/soft.csv: skipped a log that's the same as logs/linear/sample-1.csv"
+expect_text err "logs/linear/sample-2.csv: skipped a log that's the same as logs/linear/hard.csv"
+
 printf 'travel,force\n0,0\n' > short.csv
 expect_exit 1 "$PROGRAM" short.csv
 expect_text err 'no stroke is complete'
