@@ -103,9 +103,8 @@ fn warn_about(name: Str, sample: Sample, travel: Travel?) {
   }
 }
 
-fn load_sample(path: Path, travel: Travel?, options: Options) -> Sample {
-  text = io.read(path).utf8_lossy()
-  log = readings.parse(text, tare: force_of(options.tare)) catch problem {
+fn load_sample(path: Path, bytes: [u8], travel: Travel?, options: Options) -> Sample {
+  log = readings.parse(bytes.utf8_lossy(), tare: force_of(options.tare)) catch problem {
     fail bad_log(path.display(), problem.message())
   }
 
@@ -113,8 +112,20 @@ fn load_sample(path: Path, travel: Travel?, options: Options) -> Sample {
 }
 
 fn load_switch(source: Source, travel: Travel?, options: Options) -> Switch {
-  batch = Batch(source.logs.map(path => load_sample(path, travel, options)))
-  for at, sample in batch.samples { warn_about(source.logs[at].display(), sample, travel) }
+  // A log is known by its bytes, so that a copy or a link isn't another sample.
+  var names = Map<List<u8>, Text>(), loaded = List<Sample>()
+  for path in source.logs {
+    bytes = io.read(path)
+    if names.get(bytes) is some(first) {
+      print_problem("{path.display()}: skipped a log that's the same as {first}")
+    } else {
+      loaded.push(load_sample(path, bytes, travel, options))
+      names[bytes] = path.display()
+    }
+  }
+
+  batch = Batch(loaded)
+  for at, name in names.values() { warn_about(name, batch.samples[at], travel) }
   switches.combine(source.name, batch)
     else fail bad_log(source.path.display(), "no stroke is complete")
 }

@@ -71,7 +71,10 @@ test "a stop that gives way, a motor that slips or a gauge that tops out doesn't
 test "a sample that turns back on a click is reported, and isn't counted" with scenarios {
   with_logs(() => {
     key = Key { ..red, click: 45.0 }
-    for name in ["1", "2"] { write_file("blue/{name}.csv", Rig {}.full_strokes(key, 3)) }
+    for at in 1..=2 {
+      write_file("blue/{at}.csv", Rig { touch: F64(at) }.full_strokes(key, 3))
+    }
+
     clean = run_command("blue")
     expect clean.stdout.contains("blue          2        6 ")
     expect clean.stdout.contains("60.9 gf at 3.99 mm")
