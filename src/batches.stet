@@ -68,7 +68,7 @@ pub fn Batch.new(all: [Sample]) -> Batch {
     }
   }
 
-  agreed = all.map(sample => sample.without(:overshoots, stroke => overshoots(stroke, all)))
+  agreed = all.map(sample => without_outvoted(sample, all))
   (longest, heaviest) = (longest_travel(agreed), heaviest_force(agreed))
   kept = agreed.map(sample => without_short(sample, longest, heaviest))
   prove every sample in kept {
@@ -78,6 +78,17 @@ pub fn Batch.new(all: [Sample]) -> Batch {
   }
 
   Batch { samples: kept }
+}
+
+fn without_outvoted(sample: Sample, all: [Sample]) -> Sample {
+  claim result.stroke_total() == sample.stroke_total() and result.noise == sample.noise
+  claim every stroke in result.complete {
+    sample.complete.has(stroke) and not is_outvoted(stroke, all)
+  }
+
+  claim every stroke in sample.complete { result.complete.has(stroke) or is_outvoted(stroke, all) }
+
+  sample.without(:overshoots, stroke => overshoots(stroke, all))
 }
 
 // If a stroke slides well past the place where most samples met a hard stop, the rig slipped.

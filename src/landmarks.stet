@@ -134,7 +134,7 @@ fn foot_of_spike(sweep: [Point]) -> Size {
 }
 
 // How much more the force rises than it would at 100 gf/mm.
-spec fn excess_rise(from: Point, to: Point) -> Int {
+pub spec fn excess_rise(from: Point, to: Point) -> Int {
   to.force - from.force - 100 * (to.position - from.position)
 }
 

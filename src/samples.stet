@@ -56,6 +56,11 @@ pub spec fn CompleteStroke.key_is_under(self, limit: Int) -> Bool {
   not @press.uncut.key_reaches(limit + 1) and not @release.uncut.key_reaches(limit + 1)
 }
 
+// Those spikes were looked for by this travel, or by the guess if it's none.
+spec fn CompleteStroke.is_cut_by(self, travel: Travel?) -> Bool {
+  @press.uncut.travel == travel and @release.uncut.travel == travel
+}
+
 pub data Skipped { line: Int, flaw: Flaw }
 pub data Sample { complete: List<CompleteStroke>, skipped: List<Skipped>, noise: Size }
 
@@ -102,6 +107,8 @@ fn align_if_clear(readings: [Reading], highest: Sweep?, noise: Int, travel: Trav
 }
 
 fn judge(stroke: Stroke, highest: Sweep?, noise: Int, travel: Travel?) -> Verdict {
+  claim if result is :complete(complete) { complete.is_cut_by(travel) }
+
   no_stop: Flaw = if travel is none { :no_hard_stop } else { :misses_travel }
   press = align_if_clear(stroke.way_down(), highest, noise, travel) catch problem {
     return :flawed(match problem {
@@ -149,17 +156,22 @@ pub fn Sample.without(self, flaw: Flaw, has_flaw: fn(CompleteStroke) -> Bool) ->
   claim result.complete == @complete.filter(stroke => not has_flaw(stroke))
   claim result.stroke_total() == @stroke_total() and result.noise == @noise
 
-  flawed = @complete.filter(has_flaw).map(each => Skipped { line: each.line, flaw })
-  Sample {
-    complete: @complete.filter(stroke => not has_flaw(stroke)),
-    skipped: (@skipped + flawed).sorted_by(skipped => skipped.line),
-    noise: @noise,
+  var complete = List<CompleteStroke>(), skipped = @skipped
+  for stroke in @complete {
+    if has_flaw(stroke) {
+      skipped.push(Skipped { line: stroke.line, flaw })
+    } else {
+      complete.push(stroke)
+    }
   }
+
+  Sample { complete, skipped: skipped.sorted_by(each => each.line), noise: @noise }
 }
 
 // If a stroke slides past the place where most of them met a hard stop, the rig slipped.
 fn Sample.without_overshoots(take self) -> Sample {
   claim result.stroke_total() == @stroke_total()
+  claim every stroke in result.complete { @complete.has(stroke) }
 
   travel = stats.median(@complete.map(stroke => stroke.travel())) else return self
   usual = @complete.first_where(stroke => stroke.travel() == travel) else panic("it's the median")
@@ -173,6 +185,7 @@ fn Sample.without_overshoots(take self) -> Sample {
 // bottom is guessed from the force.
 pub fn analyze(readings: [Reading], known_noise: Size = 0, travel: Travel? = none) -> Sample {
   claim result.noise >= known_noise
+  claim every stroke in result.complete { stroke.is_cut_by(travel) }
 
   // Each stroke is either counted or reported, and none that counts is much shorter than another.
   claim result.stroke_total() == strokes.split(readings).size
@@ -216,6 +229,7 @@ pub fn analyze_either_way(
   travel: Travel? = none,
 ) -> Sample {
   claim result.noise >= known_noise
+  claim every stroke in result.complete { stroke.is_cut_by(travel) }
 
   sample = analyze(log, known_noise, travel)
   if not sample.complete.is_empty() { return sample }

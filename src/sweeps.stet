@@ -34,19 +34,23 @@ pub type Sweep {
   claim every force in @curve { @uncut.key_reaches(force) }
 
 // All of a sweep from the touch down, with its spikes. The preload is taken up by `preloaded`.
-pub data Uncut { trace: List<Point>, preloaded: Size, noise: Int }
+pub data Uncut { trace: List<Point>, preloaded: Size, noise: Int, travel: Travel? }
 
 // Whether the force gets this high before the first spike.
 pub spec fn Uncut.key_reaches(self, force: Int) -> Bool {
   @preloaded < @trace.size and any at in 0..@trace.size {
-    @trace[at].force >= force
-      and not landmarks.is_past_spike(@trace[@preloaded..], at - @preloaded, @noise)
+    @trace[at].force >= force and not match @travel {
+      none => landmarks.is_past_spike(@trace[@preloaded..], at - @preloaded, @noise)
+      some(travel) => stops.is_past_spike(@trace[@preloaded..], at - @preloaded, travel, @noise)
+    }
   }
 }
 
 pub type Unaligned = never_touches | never_clear | too_shallow | no_travel | early_spike | has_gap
 
 pub fn align(readings: [Reading], noise: Int, travel: Travel? = none) -> Sweep {
+  claim if succeeds { result.uncut.travel == travel }
+
   sweep = glitches.remove(points.merge(glitches.mend_pauses(readings, noise)), noise)
   first = landmarks.first_touch(sweep, noise) else fail Unaligned.never_touches
   if first == 0 { fail Unaligned.never_clear }
@@ -82,7 +86,7 @@ pub fn align(readings: [Reading], noise: Int, travel: Travel? = none) -> Sweep {
     spike: if stop.has_spike { peak.force - trace[foot].force } else { 0 },
     overrun: trace[trace.size - 1].position - trace[foot].position,
     closed_from: closing_travel(trace, open_level),
-    uncut: proof_only(Uncut { trace, preloaded, noise }),
+    uncut: proof_only(Uncut { trace, preloaded, noise, travel }),
   }
 }
 
