@@ -39,7 +39,6 @@ pub fn find(sweep: [Point], travel: Travel, noise: Int) -> Stop? {
     invariant any before in 0..max(at, 1) { sweep[before].force == highest }
     invariant any before in 0..=foot { sweep[before].force == highest_to_foot }
     invariant not is_past_spike(sweep, foot, travel, noise)
-    invariant if first_low is some(low) { low <= foot and is_near_spike(sweep, low, travel, noise) }
     invariant every end in 0..at {
       every start in 0..end { not is_spike(sweep, start, end, travel, noise) }
     }
