@@ -114,3 +114,13 @@ test "a press that's so short that its touch passes for noise misses the travel 
   sample = analyzed(Rig {}.log(key, [-0.51, each(0.1, 0.334), -0.51]), 1000)
   expect sample.skipped.map(skipped => skipped.flaw) == [Flaw.misses_travel]
 }
+
+type Weak = Int where 11 <= it <= 90
+
+test "a stop that gives way under the force of a click is the bottom, however soon it holds again" (
+  force: Weak,
+  distance: u8,
+) {
+  key = Key { ..red, click: 80.0, stop: :gives_way(F64(force), F64(distance) / 250.0) }
+  expect bottom_of(key, Rig { overtravel: 1.31 }) == 3990
+}
