@@ -28,7 +28,7 @@ pub fn find(sweep: [Point], travel: Travel, noise: Int) -> Stop? {
 
   // The climb that's being followed starts at `foot`, and is steep as far as `top`.
   var foot = 0, top = 0, highest = sweep[0].force, highest_to_foot = highest
-  var first_low: Size? = none
+  var first_foot: Size? = none  // Of the first climb near the travel that's tall enough.
   for at, point in sweep {
     invariant foot == 0 and at == 0 or foot < at
     invariant every after in foot..at { excess_rise(sweep[foot], sweep[after]) >= 0 }
@@ -56,14 +56,19 @@ pub fn find(sweep: [Point], travel: Travel, noise: Int) -> Stop? {
       if point.position >= travel { break }
       if leveled(point) > leveled(sweep[top]) { top = at }
     } else if point.force - sweep[foot].force >= landmarks.firm_force(noise) {
-      if point.force > highest_to_foot { return Stop { foot, has_spike: true } }
+      first = first_foot else foot
+      first_foot = first
 
-      // A climb that stays under an earlier bump may be a second bump, if a higher one follows.
-      if first_low is none { first_low = foot }
+      // A climb that stays under an earlier bump is a second bump, if it falls back before one that
+      // goes higher.
+      if point.force > highest_to_foot {
+        has_held = sweep[foot].force - sweep[first].force >= landmarks.firm_force(noise)
+        return Stop { foot: if has_held { first } else { foot }, has_spike: true }
+      }
     }
   }
 
-  Stop { foot: first_low else foot, has_spike: first_low is not none }
+  Stop { foot: first_foot else foot, has_spike: first_foot is not none }
 }
 
 // A second spring keeps the force up, so its climb has to be ended before the stop's can start.
