@@ -1,44 +1,19 @@
 # Notes
 
 ## Open questions
-- **Is a stroke one way, or down and up?** Here it's a press and the release that follows, so both
-  sides of a loop come from the same keystrokes. A rig that logs only presses gets no result.
-- **What is a sample?** Here it's one physical switch, with one log. The sample size is printed as
-  both numbers: complete strokes, and the samples that gave any. A copy of a log, or a link to it,
-  counts as another sample.
-- **What does a log look like?** The spec gives no format, and no real log was at hand. README.md
-  has the one that's read. The thresholds were only tried on simulated rigs.
-- **When is a steep climb the hard stop, and when is it a bump?** The force alone can't always tell,
-  so the rule below goes by how tall and how late it is. It errs in three known cases:
-  - A steep click or second spring that raises the force by half in the last third is the bottom.
-    If it does so only in the release, the stroke is skipped.
-  - A stop that yields before it has climbed 150 gf can stay in the curve, and so set the axis, if the
-    key is under 2.67 mm and the probe goes on by over half as far again. So can one that yields
-    before it has raised the force by half, if the key is under 3.5 mm.
-  - If every press of a switch turns back on the same steep bump, that's taken for the bottom.
-
-  None of these prints a warning. An option that gives the key's travel would settle all three.
-- **Should a stroke count if the motor slips?** Here it does if the key comes back within 0.5 mm of
-  where it was touched, so a motor that loses more than that gives no result. One or two narrow slips
-  look like wild readings, and move the bottom down. Most of a log's strokes outvote such a stroke,
-  but a sample that has no others displaces the rest of its folder, which are reported as short.
-  Samples could vote too, at the cost of dropping one that really is longer.
-- **May the gauge be left unzeroed?** Here any steady force up to 15 gf is taken for its zero. If it
-  reads low and the probe never once leaves the key, the spring passes for that zero, and the forces
-  come out too light. A key under 10 gf may be skipped unless the probe clears it by 0.5 mm. Always
-  trusting `--tare` would end both, and refuse more logs.
-- **What is the rig's noise?** Here it's measured from each log. That can underrate a gauge that
-  wanders slowly, above all one that snaps to zero, and so label a false bump. `--noise` mends that.
-  It can overrate a short log from a coarse or slow gauge severalfold, and so hide a real bump.
-  `--noise` could replace the measurement, where it now only raises it.
+- **Should a link that leaves its folder be followed?** Here it stops the run with exit code 2, even
+  if it comes back in by `..`, since the program may read only what the command line names.
+  Following it would take leave to read any file.
 
 ## Rules that must always hold
 1. Press and release readings are never averaged together.
 2. Only complete strokes count toward the printed sample size, or shape the curves.
 3. A bump is labeled only when its drop exceeds the rig's noise.
-4. The spike at the hard stop never sets the force axis.
+4. The spike at the hard stop never sets the force axis. When I give the right travel, that holds
+   however the stop yields.
 5. Travel is measured from where the probe first touches the key, wherever my rig has its zero.
 6. My logs are never overwritten.
+7. No log counts twice toward a switch's sample size.
 
 ## Other rules
 - Down is the end of the travel with the higher force, unless only the other way gives a complete
@@ -60,10 +35,18 @@
 - The bottom is where the force starts to climb at 100 gf/mm, so the soft start of a silent switch's
   damper is part of its curve. The spike is drawn as a faint wall with no true height.
 - A curve's last reading may be partway up the spike, so it's held to the slope of the two before it.
-- If the stop gives way or the motor slips, the first spike is the bottom. A steep climb is a spike,
-  and not a bump, if it passes all the force before it by 150 gf. If it starts in the last third of
-  the travel, 10 gf is enough if it raises the force by half, and in the last eighth it's enough
-  anyway. It always has to pass the noise too. For this the travel is taken as at most 4 mm.
+- If the stop gives way or the motor slips, the first spike is the bottom. Without `--travel`, a steep
+  climb is a spike, and not a bump, if it passes all the force before it by 150 gf. If it starts in
+  the last third of the travel, 10 gf is enough if it raises the force by half, and in the last eighth
+  it's enough anyway. It always has to pass the noise too. For this the travel is taken as at most 4 mm.
+- A climb starts at the last reading before it. So with `--travel`, steps of over a twelfth of the
+  travel can put a stop's start too early, and its stroke is skipped.
+- With `--travel`, a climb near the travel that stays under an earlier bump is still the bottom, unless
+  it falls back and a higher one follows there.
+- With `--travel`, an earlier climb ends where it levels off. If it runs on to the travel itself, it
+  may hide the stop, and the stroke is skipped.
+- With `--travel`, a release needs no spike of its own. Its stroke is skipped if its last 0.5 mm is
+  heavier than all of the press by 10 gf and the noise, as when a key sticks over a stop that yields.
 - A stroke with under 0.4 mm of travel before its spike is skipped.
 - A gauge may top out on the stop, as long as it reads 10 gf of the spike first.
 - A stroke isn't complete if it ends over 0.5 mm short of its log's longest, or if the key comes back
@@ -77,9 +60,16 @@
   0.5 mm unless it pushed half again as hard as the heaviest force in any of their presses.
 - Before those comparisons, a stroke is skipped if it ends over 0.5 mm past its log's median stroke,
   and that one pushed half again as hard as all of this one's press.
-- The noise is the largest of six standard deviations of the curves' roughness down to 4 mm (more
-  for a short log), six of the force clear of the key, two counts of the gauge, and `--noise`.
-  Averaging isn't taken to reduce it.
+- Before samples are compared, a stroke is skipped if over half of the samples that have complete
+  strokes outvote it. One does if all its strokes end over 1 mm sooner, and any of them pushed half
+  again as hard as all of this one's press.
+- The noise is the largest of six standard deviations of the curves' roughness (more for a short log),
+  six of the force clear of the key, six of the differences in shape between a log's complete presses,
+  two counts of the gauge, and `--noise`. Averaging isn't taken to reduce it.
+- Roughness is measured down to 4 mm, or to an eighth past `--travel` if that's less.
+- The difference in shape is one press's share of the median gap between two, for the median pair.
+  Being heavier by the same force or the same share all along doesn't count, and nor does a click that
+  moves. Of more than ten presses, ten are compared, which are the same in each run.
 - If a slow gauge repeats its values, each counts once toward the roughness.
 - Samples weigh the same, however many strokes each has. The mean ends at the mean bottom, and a
   shorter curve keeps its last force until there.

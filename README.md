@@ -19,7 +19,10 @@ silent         3       15                   -        -  58.3 gf at 1.99 mm  1.85
 tactile        3       15  71.7 gf at 0.81 mm  21.9 gf  51.7 gf at 2.09 mm  1.95 mm  65.6 gf at 3.98 mm  ±2.1 gf  362 µJ (16%)  1.6 gf
 ```
 
-Each argument is a switch: either one log, or a folder with a .csv or .tsv log for each sample.
+Each argument is a switch: either one log, or a folder with a .csv or .tsv log for each sample. Its
+name is the folder's, or the log's without .csv or .tsv. A sample is one physical switch, and a stroke
+is a press and its release. Logs in one folder that have the same bytes, such as copies or links, count
+once: the first by name is kept, with a warning.
 
 | Option | |
 |-|-|
@@ -27,6 +30,8 @@ Each argument is a switch: either one log, or a folder with a .csv or .tsv log f
 | `--title TEXT` | Sets the chart's heading. |
 | `--noise GF` | Takes the rig's noise to be at least this. It's measured from each log in any case. |
 | `--tare GF` | Says roughly what the gauge reads with no load. Give it if that's over 15 gf from zero. |
+| `--travel MM` | Says how far every key goes down, from 0.5 to 10 mm. |
+| `--travel NAME=MM` | Says it for the switch with that name, and outranks the plain form. It may be repeated. |
 
 - **strokes** counts the complete ones, which start clear of the key, push at least 10 gf into the
   hard stop and come clear again, and end about where the switch's other strokes do. The rest
@@ -38,6 +43,25 @@ Each argument is a switch: either one log, or a folder with a .csv or .tsv log f
 
 It exits with 1 for a log that it can't use, and with 2 for a wrong option or a file that it can't
 read or write.
+
+With a travel, the bottom is the first spike of 10 gf and the noise that starts within an eighth of
+it, either way. An earlier steep climb is part of the key, unless it passes all the force before it by
+150 gf. A stroke with such a climb, or with no spike in that stretch, is skipped. Without a travel the
+bottom is guessed from the force, with a warning if a press goes on over 0.5 mm past it.
+
+## Limits
+
+- `--travel` is needed for a key with a steep click or a second spring in its last third, which can
+  pass for the bottom. It's needed for a key under 3.5 mm whose stop yields before it has climbed
+  150 gf, which can set the force axis. And it's needed if every press may have turned back on a click.
+  The guess doesn't always warn of these.
+- A gauge that wanders slowly needs `--noise` if a log has one stroke, or if it wanders nearly in step
+  with the strokes.
+- One or two narrow slips of the motor can move the bottom. A motor that loses over 0.5 mm gives no
+  result.
+- A gauge that reads low needs `--tare` if the probe never leaves the key.
+- A click under 0.1 mm wide is removed as wild readings.
+- A stop that yields before it has climbed 10 gf and the noise is part of the key, even with `--travel`.
 
 ## Logs
 
@@ -71,10 +95,13 @@ that have one. Every stroke that was found is either counted or listed as skippe
 - has a release that's at most 0.5 mm shorter than its press
 - ends at most 0.5 mm short of any other that counts in its log
 - ends at most 0.5 mm short of any that counts in the other samples, or 1 mm if it pushed over half
-  again as hard as that one's whole press.
+  again as hard as that one's whole press
+- isn't outvoted, by more than half of the samples ending over 1 mm sooner, having pushed over half
+  again as hard as its whole press.
 
-Comparing samples is proved to keep every stroke that's within 0.5 mm of the longest. The measurements,
-the rest of the judging, that a good stroke passes it, and printing the counts are only tested.
+Of the strokes that aren't outvoted, comparing samples is proved to keep every one that's within 0.5 mm
+of the longest. The measurements, the rest of the judging, that a good stroke passes it, leaving out
+copies of a log and printing the counts are only tested.
 
 **The bump.** It's proved that a switch has one only if its mean press falls by more than the noise of
 every log that went into it, that a log's noise is at least the floor that it's given, and that a
@@ -84,11 +111,16 @@ noise, removing wild readings and printing the label are only tested.
 **The force axis** is proved to reach up to every force in the loops, and to go at most half
 as far again as the highest force that any complete stroke reads before its first spike, or to 15 gf,
 whatever the stop does after that.
-- In this proof a spike is a climb of 100 gf/mm or more, after the first 0.2 mm, that passes all the
-  force before it by the noise and by 150 gf. If it starts 3.5 mm down or more, 10 gf is enough, as it
-  is from 2.67 mm if it raises the force by half.
-- The travel is only ever cut where a steep climb starts. Making the last spike taller doesn't move
-  the point at which its climb starts.
+- Without a travel, a spike in this proof is a climb of 100 gf/mm or more, after the first 0.2 mm, that
+  passes all the force before it by the noise and by 150 gf. If it starts 3.5 mm down or more, 10 gf is
+  enough, as it is from 2.67 mm if it raises the force by half. The curve is only ever cut where a
+  steep climb starts. Making the last spike taller doesn't move the point at which its climb starts.
+- With a travel, it's such a climb that passes all the force before it by the noise and by 10 gf, and
+  starts at the travel or later. So is one in the last eighth, if the force has risen by under
+  100 gf/mm from every earlier reading to its start. A spike that's found is proved to start within an
+  eighth of the travel. Reading `--travel`, keeping an earlier climb, and skipping a stroke for a tall
+  one or for having no spike are only tested.
+- The noise here leaves out what's measured afterward, clear of the key and between presses.
 - The proof starts from readings that have been cleaned and aligned on the touch, which is only
   tested. So is finding a spike that's lower or earlier than those, keeping a steep bump, lowering
   a last reading that's already partway up the spike, and drawing the axis.
