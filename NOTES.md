@@ -1,19 +1,19 @@
 # Notes
 
 ## Open questions
-- **Should a link that leaves its folder be followed?** Here it stops the run with exit code 2, even
-  if it comes back in by `..`, since the program may read only what the command line names.
-  Following it would take leave to read any file.
+None.
 
 ## Rules that must always hold
 1. Press and release readings are never averaged together.
 2. Only complete strokes count toward the printed sample size, or shape the curves.
 3. A bump is labeled only when its drop exceeds the rig's noise.
-4. The spike at the hard stop never sets the force axis. When I give the right travel, that holds
-   however the stop yields.
+4. The spike at the hard stop never sets the force axis, even if the flex is too large. When I give
+   the right travel, that holds however the stop yields.
 5. Travel is measured from where the probe first touches the key, wherever my rig has its zero.
 6. My logs are never overwritten.
 7. No log counts twice toward a switch's sample size.
+8. Taking out flex never changes a reading's force or lengthens its travel, and a flex of 0 changes
+   no figure.
 
 ## Other rules
 - Down is the end of the travel with the higher force, unless only the other way gives a complete
@@ -66,7 +66,8 @@
 - The noise is the largest of six standard deviations of the curves' roughness (more for a short log),
   six of the force clear of the key, six of the differences in shape between a log's complete presses,
   two counts of the gauge, and `--noise`. Averaging isn't taken to reduce it.
-- Roughness is measured down to 4 mm, or to an eighth past `--travel` if that's less.
+- Roughness is measured down to 4 mm, or to an eighth past `--travel` if that's less. That's by the
+  probe's positions, so that the flex can't change which readings are wild, or where the touch is.
 - The difference in shape is one press's share of the median gap between two, for the median pair.
   Being heavier by the same force or the same share all along doesn't count, and nor does a click that
   moves. Of more than ten presses, ten are compared, which are the same in each run.
@@ -77,6 +78,17 @@
   from the mean press.
 - The trigger is the mean of the strokes in which the contact closed, with a warning if a log has
   both kinds. A contact that closes only on the hard stop triggers at the bottom.
+- A force under the gauge's zero bends the rig by nothing.
+- Where the travel runs back, the key is taken to stand still until the travel has caught up. So a
+  contact that closes there triggers at the furthest travel so far.
+- A climb that runs back shows that the flex is too large, and that the key is further down than it
+  seems. So it's also a spike if it would be one with just the flex that makes it stand still. It's
+  then the bottom, or with `--travel` its stroke is skipped.
+- A block's 10 gf, 50 gf and highest force are measured from each press's own zero. Its readings at
+  one position count as one, and wild ones are left out of the fit. `--noise` and the 0.25 mm between
+  readings don't apply to it.
+- A folder that has only the block log's bytes is left out too. If that leaves no switch, the run is
+  as if none was given.
 - A bad row, or a switch with no complete stroke, stops the run before anything is saved. A sample
   with no complete stroke is left out.
 - `-o` refuses an input, any name that ends in .csv or .tsv, and any file whose header names a travel
