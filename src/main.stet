@@ -4,6 +4,7 @@ import io
 import system
 import ./batches { Batch }
 import ./chart
+import ./per_switch { Refusal }
 import ./readings
 import ./report
 import ./samples { Flaw, Sample }
@@ -43,6 +44,11 @@ type Failure { exit_code: u8, message: Text }
 
 fn bad_log(name: Str, problem: Str) -> Failure {
   Failure { exit_code: 1, message: "{name}: {problem}" }
+}
+
+fn bad_option(name: Str, range: Str, refusal: Refusal) -> Failure {
+  reason = refusal.reason.message(name, range)
+  Failure { exit_code: 2, message: "--{name} {refusal.value}: {reason}" }
 }
 
 fn print_problem(message: Str) { Log.line("forcecurve: {system.unquoted_line(message)}") }
@@ -154,7 +160,7 @@ fn save_chart(out: Path?, svg: Str, sources: [Source]) {
 fn run(options: Options) {
   sources = options.switches.map(file => find_logs(file))
   given = travels.parse(options.travel, sources.map(source => source.name)) catch refusal {
-    fail Failure { exit_code: 2, message: "--travel {refusal.value}: {refusal.reason.message}" }
+    fail bad_option("travel", travels.range, refusal)
   }
 
   measured = sources.map(source => load_switch(source, given.of(source.name), options))
