@@ -3,6 +3,7 @@
 import math { tau }
 import random
 import ./batches { Batch }
+import ./flexes { Flex }
 import ./readings
 import ./samples
 import ./switches { Switch }
@@ -61,6 +62,7 @@ pub data Rig {
   overtravel: F64 = 0.11,  // How far a full stroke goes past the bottom.
   touch: F64 = 0.0,        // The position that's logged at the top of the key.
   backlash: F64 = 0.0,
+  flex: F64 = 0.0,  // How far it bends under 100 gf.
   offset: F64 = 0.0,  // What the gauge reads with no load.
   noise: F64 = 0.0,  // A standard deviation.
   wobble: F64 = 0.0,  // The amplitude of a slow vibration.
@@ -73,23 +75,41 @@ pub data Rig {
   seed: Int = 1,
 }
 
-// Logs the probe's way through each of the `turns`, which are travels.
+// Where the probe has to be, to hold the key at this travel.
+fn Rig.reach(self, key: Key, travel: F64, is_press: Bool) -> F64 {
+  travel + @flex * key.force(travel, is_press) / 100.0
+}
+
+// Moves the key on from `travel` until it balances the bent rig, and returns its travel and force.
+// It stands still while the force climbs a sheer step, and snaps ahead where the force drops.
+fn Rig.settle(self, key: Key, travel: F64, probe: F64, is_press: Bool) -> (F64, F64) {
+  if @flex == 0.0 or probe <= 0.0 { return (probe, key.force(probe, is_press)) }
+  nudge = if is_press { 0.0005 } else { -0.0005 }
+  var at = max(travel, 0.0)
+  while (probe - @reach(key, at + nudge, is_press)) * nudge > 0.0 { at += nudge }
+  (here, next) = (key.force(at, is_press), key.force(at + nudge, is_press))
+  (at, (100.0 * (probe - at) / @flex).clamp(min(here, next), max(here, next)))
+}
+
+// Logs the probe's way through each of the `turns`, which are its distances past the touch.
 pub fn Rig.log(self, key: Key, turns: [F64]) -> Text {
   var text = "travel,force,contact\n", rng = random.new(@seed), is_closed = false, time = 0.0
-  var row = 0, force = 0.0
+  var row = 0, force = 0.0, travel = 0.0
   for leg in 1..turns.size {
     (from, to) = (turns[leg - 1], turns[leg])
     steps = ((to - from).abs() / @step).round().to_int() else panic("a leg has a length")
     for step in (if leg == 1 { 0 } else { 1 })..=steps {
-      travel = from + (to - from) * F64(step) / F64(steps)
+      probe = from + (to - from) * F64(step) / F64(steps)
+      (settled, load) = @settle(key, travel, probe, to > from)
+      travel = settled
       is_closed = travel > if is_closed { key.reset } else { key.trigger }
       time += @step
       error = @offset + @noise * rng.normal() + @wobble * (time * 12.0).sin()
       wander = if travel > 0.0 { @wander * (tau * F64(row) / @wander_rows).sin() } else { 0.0 }
-      sensed = min(key.force(travel, to > from) + error + wander, @limit)
+      sensed = min(load + error + wander, @limit)
       if row % @holds_for == 0 { force = (sensed / @resolution).round() * @resolution }
       row += 1
-      position = travel + @touch - (if to > from { 0.0 } else { @backlash })
+      position = probe + @touch - (if to > from { 0.0 } else { @backlash })
       text.add("{position.to_fixed(3)},{force.to_fixed(3)},{is_closed != @inverts_contact}\n")
     }
   }
@@ -99,7 +119,10 @@ pub fn Rig.log(self, key: Key, turns: [F64]) -> Text {
 
 pub fn Rig.full_strokes(self, key: Key, count: Int) -> Text {
   var turns: List<F64> = [-0.51]
-  for _ in 0..count { turns += [key.bottom + @overtravel, -0.51] }
+  for _ in 0..count {
+    turns += [@reach(key, key.bottom, true) + @overtravel, -0.51]
+  }
+
   @log(key, turns)
 }
 
@@ -126,7 +149,7 @@ pub fn is_near(thousandths: Int?, expected: F64, tolerance: F64) -> Bool {
 }
 
 // Runs the program's analysis on the logs of one switch's samples.
-pub fn measure(logs: [Text], name: Str = "test") -> Switch {
-  switches.combine(name, Batch(logs.map(log => samples.analyze_either_way(readings.parse(log)))))
-    else panic("no stroke is complete")
+pub fn measure(logs: [Text], name: Str = "test", flex: Flex = 0) -> Switch {
+  all = logs.map(log => samples.analyze_either_way(readings.parse(log), flex: flex))
+  switches.combine(name, Batch(all)) else panic("no stroke is complete")
 }

@@ -1,5 +1,6 @@
 // Decides which of a log's strokes are complete. A log is of one sample, or physical switch.
 import ./curves { Curve }
+import ./flexes { Flex }
 import ./landmarks
 import ./noise as rig_noise
 import ./readings { Reading, turn_over }
@@ -90,15 +91,22 @@ fn ends_on_stop(release: Curve, press: Curve, noise: Int) -> Bool {
 }
 
 // The press or release that rose highest is the likeliest to have come clear of the key.
-fn highest_sweep(all: [Stroke], noise: Int) -> Sweep? {
+fn highest_sweep(all: [Stroke], noise: Int, flex: Flex) -> Sweep? {
   stroke = try all.min_by(each => min(each.press[0].position, each.end().position))
   is_press = stroke.press[0].position <= stroke.end().position
-  sweeps.align(if is_press { stroke.press } else { stroke.release }, noise) catch _ { return none }
+  readings = if is_press { stroke.press } else { stroke.release }
+  sweeps.align(readings, noise, flex: flex) catch _ { return none }
 }
 
 // Aligns a press or a release, unless the highest one shows that it never came clear.
-fn align_if_clear(readings: [Reading], highest: Sweep?, noise: Int, travel: Travel?) -> Sweep {
-  sweep = sweeps.align(readings, noise, travel)
+fn align_if_clear(
+  readings: [Reading],
+  highest: Sweep?,
+  noise: Int,
+  travel: Travel?,
+  flex: Flex,
+) -> Sweep {
+  sweep = sweeps.align(readings, noise, travel, flex)
   if highest is some(higher) and sweep.stays_on_key(higher, noise) {
     fail sweeps.Unaligned.never_clear
   }
@@ -106,11 +114,11 @@ fn align_if_clear(readings: [Reading], highest: Sweep?, noise: Int, travel: Trav
   sweep
 }
 
-fn judge(stroke: Stroke, highest: Sweep?, noise: Int, travel: Travel?) -> Verdict {
+fn judge(stroke: Stroke, highest: Sweep?, noise: Int, travel: Travel?, flex: Flex) -> Verdict {
   claim if result is :complete(complete) { complete.is_cut_by(travel) }
 
   no_stop: Flaw = if travel is none { :no_hard_stop } else { :misses_travel }
-  press = align_if_clear(stroke.way_down(), highest, noise, travel) catch problem {
+  press = align_if_clear(stroke.way_down(), highest, noise, travel, flex) catch problem {
     return :flawed(match problem {
       :never_touches => if travel is none { :never_touches } else { :misses_travel }
       :never_clear => :starts_on_key
@@ -124,7 +132,7 @@ fn judge(stroke: Stroke, highest: Sweep?, noise: Int, travel: Travel?) -> Verdic
   if press.spike < landmarks.firm_force(noise) { return :flawed(no_stop) }
   if drops_out(press.curve, noise) { return :flawed(:drops_out) }
 
-  release = align_if_clear(stroke.release, highest, noise, travel) catch problem {
+  release = align_if_clear(stroke.release, highest, noise, travel, flex) catch problem {
     return :flawed(match problem {
       :has_gap => :has_gap
       :early_spike => :early_spike
@@ -135,7 +143,7 @@ fn judge(stroke: Stroke, highest: Sweep?, noise: Int, travel: Travel?) -> Verdic
   if (press.touch - release.touch).abs() > same_place { return :flawed(:not_released) }
   if (press.zero - release.zero).abs() > max(largest_drift, noise) { return :flawed(:zero_jumps) }
 
-  bottom = press.touch + curves.length(press.curve)
+  bottom = press.touch + curves.length(press.curve) + press.bending
   if bottom - stroke.release[0].position > sweeps.widest_gap { return :flawed(:has_gap) }
   if drops_out(release.curve, noise) { return :flawed(:drops_out) }
 
@@ -183,7 +191,12 @@ fn Sample.without_overshoots(take self) -> Sample {
 
 // `known_noise` is the least that the rig's noise is taken to be. Without the key's `travel`, its
 // bottom is guessed from the force.
-pub fn analyze(readings: [Reading], known_noise: Size = 0, travel: Travel? = none) -> Sample {
+pub fn analyze(
+  readings: [Reading],
+  known_noise: Size = 0,
+  travel: Travel? = none,
+  flex: Flex = 0,
+) -> Sample {
   claim result.noise >= known_noise
   claim every stroke in result.complete { stroke.is_cut_by(travel) }
 
@@ -197,10 +210,10 @@ pub fn analyze(readings: [Reading], known_noise: Size = 0, travel: Travel? = non
   measured = max(rig_noise.from_roughness(all, travel), rig_noise.from_resolution(readings))
   noise = max(known_noise, measured)
 
-  highest = highest_sweep(all, noise)
+  highest = highest_sweep(all, noise, flex)
   var judged = Sample { complete: [], skipped: [], noise }
   for stroke in all {
-    match judge(stroke, highest, noise, travel) {
+    match judge(stroke, highest, noise, travel, flex) {
       :complete(complete) => judged.complete.push(complete)
       :flawed(flaw) => judged.skipped.push(Skipped { line: stroke.press[0].line, flaw })
     }
@@ -227,14 +240,15 @@ pub fn analyze_either_way(
   take log: List<Reading>,
   known_noise: Size = 0,
   travel: Travel? = none,
+  flex: Flex = 0,
 ) -> Sample {
   claim result.noise >= known_noise
   claim every stroke in result.complete { stroke.is_cut_by(travel) }
 
-  sample = analyze(log, known_noise, travel)
+  sample = analyze(log, known_noise, travel, flex)
   if not sample.complete.is_empty() { return sample }
 
   turn_over(edit log)
-  turned = analyze(log, known_noise, travel)
+  turned = analyze(log, known_noise, travel, flex)
   if turned.complete.is_empty() { sample } else { turned }
 }

@@ -1,6 +1,7 @@
 // Aligns one press or release. Each has its own zero for travel and force, which cancels the rig's
 // backlash and drift.
 import ./curves { Curve }
+import ./flexes { Flex }
 import ./glitches
 import ./landmarks
 import ./points { Point }
@@ -25,8 +26,9 @@ pub type Sweep {
   pub readonly zero: Int,        // The median of the forces that were read clear of the key.
   pub readonly idle: List<Int>,  // Those forces, less their median.
   pub readonly curve: Curve,
+  pub readonly bending: Int,  // How far the rig has bent at the curve's end.
   pub readonly spike: Int,  // How far the force climbs on the hard stop, past the curve's end.
-  pub readonly overrun: Int,  // How far the probe goes on past the curve's end.
+  pub readonly overrun: Int,  // How far the travel goes on past the curve's end.
   pub readonly closed_from: Int?,  // The travel past which the contact is closed.
   pub readonly uncut: ProofOnly<Uncut>,
 }
@@ -48,7 +50,7 @@ pub spec fn Uncut.key_reaches(self, force: Int) -> Bool {
 
 pub type Unaligned = never_touches | never_clear | too_shallow | no_travel | early_spike | has_gap
 
-pub fn align(readings: [Reading], noise: Int, travel: Travel? = none) -> Sweep {
+pub fn align(readings: [Reading], noise: Int, travel: Travel? = none, flex: Flex = 0) -> Sweep {
   claim if succeeds { result.uncut.travel == travel }
 
   sweep = glitches.remove(points.merge(glitches.mend_pauses(readings, noise)), noise)
@@ -62,8 +64,9 @@ pub fn align(readings: [Reading], noise: Int, travel: Travel? = none) -> Sweep {
   zero = stats.median(clear.map(point => point.force)) else panic("a point is clear of the key")
   open_level = clear.count(point => point.contact) * 2 > clear.size
   touch = stats.mean([sweep[first - 1].position, sweep[first].position])
-  trace = [Point { position: 0, force: 0, contact: open_level }]
+  probe = [Point { position: 0, force: 0, contact: open_level }]
     + sweep[first..].map(p => Point { ..p, position: p.position - touch, force: p.force - zero })
+  trace = flexes.take_out(probe, flex)
 
   preloaded =
     trace.find_where(point => point.position >= preload_travel) else fail Unaligned.too_shallow
@@ -83,6 +86,7 @@ pub fn align(readings: [Reading], noise: Int, travel: Travel? = none) -> Sweep {
     zero,
     idle: clear.map(point => point.force - zero),
     curve: curves.resample(without_toe(trace[..foot + 1])),
+    bending: probe[foot].position - trace[foot].position,
     spike: if stop.has_spike { peak.force - trace[foot].force } else { 0 },
     overrun: trace[trace.size - 1].position - trace[foot].position,
     closed_from: closing_travel(trace, open_level),
@@ -99,7 +103,8 @@ fn without_toe(key: [Point]) -> List<Point> {
   claim every at in 0..key.size { result[at].force <= key[at].force }
 
   // The first point is the touch, which isn't a reading, and may round to the position of one.
-  changes = key[1..].chunks_by(point => point.force).map(same => same[0])
+  var changes = key[1..].chunks_by(point => point.force).map(same => same[0])
+  changes.dedup_by(point => point.position)  // A travel that stands still gives no slope.
   [.., earlier, before, toe] = changes else return key
   if key[key.size - 1].position - toe.position > widest_gap { return key }
 

@@ -1,0 +1,28 @@
+// Takes the rig's own bending out of the travel.
+import ./points { Point }
+import ./units { gf, mm }
+
+// How far the rig bends under `rated_force`.
+pub type Flex = Int where 0 <= it <= 2 * mm
+
+pub const rated_force = 100 * gf
+
+// `force` is measured from the gauge's zero. Noise that dips under that is no load.
+fn bending(flex: Flex, force: Int) -> Int { (flex * max(force, 0) + rated_force / 2) / rated_force }
+
+// The key's travel, where the point's position is the probe's distance past the touch.
+fn travel_at(point: Point, flex: Flex) -> Int {
+  max(point.position - bending(flex, point.force), 0)
+}
+
+// Turns the probe's distances past the touch into the key's travels. Where the travel runs back,
+// the key is taken to stand still, so a climb there is as steep as a climb can be.
+pub fn take_out(probe: [Point], flex: Flex) -> List<Point> {
+  var trace = copy probe, furthest = 0
+  for edit point in trace {
+    furthest = max(furthest, travel_at(point, flex))
+    point.position = furthest
+  }
+
+  trace
+}
