@@ -4,6 +4,7 @@ import printf
 import unicode
 import ./batches { Batch }
 import ./curves
+import ./flexes
 import ./layout { Axis }
 import ./plots { Plot, px, text }
 import ./report
@@ -118,6 +119,11 @@ fn footnote(switch: Switch) -> Text {
   ].join(" · ")
 }
 
+fn flex_note(switch: Switch, plot: Plot) -> Html {
+  flex = switch.flex else return ""
+  text(plot.right, 46.0, "note end", "{flexes.text(flex)} taken out")
+}
+
 fn card(index: Int, switch: Switch, width: F64, travel: Axis, force: Axis) -> Html {
   plot = Plot {
     left: 52.0,
@@ -136,6 +142,7 @@ fn card(index: Int, switch: Switch, width: F64, travel: Axis, force: Axis) -> Ht
     frame(width, card_height),
     text(24.0, 32.0, "name", fitted(switch.name, 32)),
     text(plot.right, 31.0, "note end", "n = {strokes}, {samples}"),
+    flex_note(switch, plot),
     plot.axes(),
     hatched("{index}", plot.outline(mean.press, mean.release)),
     plot.band(switch.members.map(member => member.press), mean.press.size),
@@ -214,7 +221,10 @@ fn force_axis(all: [Switch]) -> Axis { layout.force_axis(all.flat_map(switch => 
 // again.
 pub proof fn no_spike_sets_the_force_axis(batches: [Batch], all: [Switch], limit: Int) {
   require batches.size == all.size
-  require every at in 0..all.size { switches.combine(all[at].name, batches[at]) == all[at] }
+  require every at in 0..all.size {
+    switches.combine(all[at].name, batches[at], all[at].flex) == all[at]
+  }
+
   require every batch in batches {
     batch.samples.all(each => switches.key_is_under(each, limit))
   }

@@ -1,11 +1,25 @@
 // Takes the rig's own bending out of the travel.
+import ./per_switch { PerSwitch }
 import ./points { Point }
 import ./units { gf, mm }
 
 // How far the rig bends under `rated_force`.
 pub type Flex = Int where 0 <= it <= 2 * mm
 
-pub const rated_force = 100 * gf
+const rated_force = 100 * gf
+
+pub const range = "from 0 to 2 mm"
+
+fn parse_flex(text: Str) -> Flex? {
+  millimeters = try text.to_float()
+  if 0.0 <= millimeters <= 2.0 { Flex.of(try units.measure(millimeters, F64(mm))) } else { none }
+}
+
+pub fn parse(values: [Text], names: [Text]) -> PerSwitch<Flex> {
+  per_switch.parse(values, names, parse_flex)
+}
+
+pub fn text(flex: Flex) -> Text { "flex {units.mm_text(flex)} per 100 gf" }
 
 // `force` is measured from the gauge's zero. Noise that dips under that is no load.
 fn bending(flex: Flex, force: Int) -> Int { (flex * max(force, 0) + rated_force / 2) / rated_force }

@@ -4,6 +4,7 @@ import io
 import system
 import ./batches { Batch }
 import ./chart
+import ./flexes { Flex }
 import ./per_switch { Refusal }
 import ./readings
 import ./report
@@ -27,6 +28,7 @@ data Options {
   noise: Grams = 0.0,  // take the rig's noise to be at least this
   tare: Grams = 0.0,  // about what the gauge reads with no load, if that's past ±15 gf
   travel: List<Text>,  // how far every key goes down, or just the one with that name
+  flex: List<Text>,  // how far the rig bends under 100 gf, for every switch or the one named
 } where noise >= 0.0, "--noise can't be negative"
 
 Options is cli.Cli {
@@ -34,7 +36,8 @@ Options is cli.Cli {
   out as "-o --out FILE",
   noise as "--noise GF",
   tare as "--tare GF",
-  travel as "--travel [NAME=]MM"
+  travel as "--travel [NAME=]MM",
+  flex as "--flex [NAME=]MM"
 }
 
 type Sources = List<cli.File> where it.size > 0
@@ -109,15 +112,15 @@ fn warn_about(name: Str, sample: Sample, travel: Travel?) {
   }
 }
 
-fn load_sample(path: Path, bytes: [u8], travel: Travel?, options: Options) -> Sample {
+fn load_sample(path: Path, bytes: [u8], travel: Travel?, flex: Flex, options: Options) -> Sample {
   log = readings.parse(bytes.utf8_lossy(), tare: force_of(options.tare)) catch problem {
     fail bad_log(path.display(), problem.message())
   }
 
-  samples.analyze_either_way(log, force_of(options.noise), travel)
+  samples.analyze_either_way(log, force_of(options.noise), travel, flex)
 }
 
-fn load_switch(source: Source, travel: Travel?, options: Options) -> Switch {
+fn load_switch(source: Source, travel: Travel?, flex: Flex?, options: Options) -> Switch {
   // A log is known by its bytes, so that a copy or a link isn't another sample.
   var names = Map<List<u8>, Text>(), loaded = List<Sample>()
   for path in source.logs {
@@ -125,14 +128,14 @@ fn load_switch(source: Source, travel: Travel?, options: Options) -> Switch {
     if names.get(bytes) is some(first) {
       print_problem("{path.display()}: skipped a log that's the same as {first}")
     } else {
-      loaded.push(load_sample(path, bytes, travel, options))
+      loaded.push(load_sample(path, bytes, travel, flex else 0, options))
       names[bytes] = path.display()
     }
   }
 
   batch = Batch(loaded)
   for at, name in names.values() { warn_about(name, batch.samples[at], travel) }
-  switches.combine(source.name, batch)
+  switches.combine(source.name, batch, flex)
     else fail bad_log(source.path.display(), "no stroke is complete")
 }
 
@@ -159,11 +162,19 @@ fn save_chart(out: Path?, svg: Str, sources: [Source]) {
 
 fn run(options: Options) {
   sources = options.switches.map(file => find_logs(file))
-  given = travels.parse(options.travel, sources.map(source => source.name)) catch refusal {
+  names = sources.map(source => source.name)
+  travel = travels.parse(options.travel, names) catch refusal {
     fail bad_option("travel", travels.range, refusal)
   }
 
-  measured = sources.map(source => load_switch(source, given.of(source.name), options))
+  flex = flexes.parse(options.flex, names) catch refusal {
+    fail bad_option("flex", flexes.range, refusal)
+  }
+
+  measured = sources.map(source => {
+    load_switch(source, travel.of(source.name), flex.of(source.name), options)
+  })
+
   if options.out is some(out) {
     save_chart(out.path(), chart.draw(options.title, measured), sources)
     if out.path() is none { return }

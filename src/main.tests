@@ -473,3 +473,113 @@ test "logs that differ by a byte, or are separate arguments, all count" with sce
     expect result.stdout.count("1             1        1 ") == 1 and result.stderr.is_empty()
   })
 }
+
+// A stretch of a key's curve, as the count of its readings and each one's step in mm and gf.
+type Stretch = (Int, F64, F64)
+
+// The travel and force at each reading. The first four take up the preload, over 0.1 mm.
+fn path_of(preload: F64, stretches: [Stretch]) -> List<(F64, F64)> {
+  var path = List.filled_by(4, at => (0.025 * F64(at + 1), preload * F64(at + 1) / 4.0))
+  for (count, step, rise) in stretches {
+    for _ in 0..count {
+      (travel, force) = path[path.size - 1]
+      path.push((travel + step, force + rise))
+    }
+  }
+
+  path
+}
+
+// A key's true curves. The readings on its `stop` are taken both ways.
+data Exact {
+  press: List<(F64, F64)>,
+  release: List<(F64, F64)>,
+  stop: List<Stretch> = [(4, 0.0, 15.0)],
+  trigger: F64 = 2.05,
+  reset: F64 = 1.85,
+}
+
+fn exact_rows(path: [(F64, F64)], flex: F64, closed_from: F64) -> List<Text> {
+  rows = path.map(((travel, force)) => {
+    "{(1.0 + travel + flex * force / 100.0).to_fixed(3)},{force},{travel > closed_from}\n"
+  })
+
+  // The touch is halfway between the readings on either side of it.
+  ["{(1.0 - path[0].0 - flex * path[0].1 / 100.0).to_fixed(3)},0,false\n"] + rows
+}
+
+// Logs this many strokes on a rig that bends by `flex`, and has no other flaw.
+fn Exact.log(self, flex: F64, count: Size = 1) -> Text {
+  (bottom, force) = @press[@press.size - 1]
+  stop = path_of(0.0, @stop)[4..].map(((depth, rise)) => (bottom + depth - 0.1, force + rise))
+  down = exact_rows(@press + stop, flex, @trigger)
+  up = exact_rows(@release + stop[..stop.size - 1], flex, @reset).reversed()
+  top = "0.750,0,false\n"
+  "travel,force,contact\n{top}" + "{(down + up).join("")}{top}".repeat(count)
+}
+
+fn exact_linear(preload: F64 = 30.0, steps: Int = 39) -> Exact {
+  Exact {
+    press: path_of(preload, [(steps, 0.1, 1.0)]),
+    release: path_of(preload - 4.0, [(steps, 0.1, 1.0)]),
+  }
+}
+
+fn exact_tactile(preload: F64) -> Exact {
+  Exact {
+    press: path_of(preload, [(2, 0.1, 1.0), (6, 0.1, 5.0), (6, 0.1, -3.0), (25, 0.1, 1.0)]),
+    release: path_of(preload - 4.0, [(2, 0.1, 1.0), (6, 0.1, 3.0), (6, 0.1, -1.0), (25, 0.1, 1.0)]),
+    stop: [(4, 0.01, 20.0)],
+  }
+}
+
+test "--flex takes the rig's bending out of every figure" with scenarios {
+  stdout = """
+    switch   samples  strokes                bump     drop             trigger    reset              bottom   spread          lost   noise     flex
+    tactile        2        3  64.0 gf at 0.90 mm  18.0 gf  51.5 gf at 2.05 mm  1.85 mm  71.0 gf at 4.00 mm  ±5.7 gf  226 µJ (11%)  2.0 gf  0.40 mm
+
+    """
+  with_logs(() => {
+    write_file("tactile/a.csv", exact_tactile(28.0).log(0.4, 2))
+    write_file("tactile/b.csv", exact_tactile(36.0).log(0.4))
+    flexes = each("--flex 0.4", "--flex tactile=0.4", "--flex tactile=0.4 --flex 2")
+    expect run_command("tactile {flexes}") == CommandResult { stdout }
+  })
+}
+
+test "a flex of 0 changes no figure" (seed: u16, noise: Percent) with scenarios {
+  with_logs(() => {
+    bench = Rig { noise: F64(noise) / 50.0, step: each(0.02, 0.1), overtravel: 0.71, seed }
+    write_file("red.csv", bench.full_strokes(Key { click: 45.0, stop: :gives_way(60.0, 0.4) }, 2))
+    (without, zero) = (run_command("red.csv brown"), run_command("red.csv brown --flex 0"))
+    expect zero.stdout.replace("     flex\n", "\n").replace("  0.00 mm\n", "\n") == without.stdout
+    expect zero.stderr == without.stderr and zero.stdout.count("  0.00 mm\n") == 2
+  })
+}
+
+test "only a corrected switch's panel states a flex" with scenarios {
+  with_logs(() => {
+    expect not run_command("red.csv brown -o -").stdout.contains("flex")
+    svg = run_command("red.csv brown --flex brown=0.05 -o -").stdout
+    expect svg.count("flex") == 1 and svg.contains(">flex 0.05 mm per 100 gf taken out</text>")
+    expect svg.cut_text("n = 3 strokes").0.count("flex") == 0
+  })
+}
+
+test "a --flex that can't be used is named" with scenarios {
+  with_logs(() => {
+    (earlier, value, reason) = each(
+      (
+        "",
+        each("2.5", "2.0001", "-0.0001", "NaN", "1mm", "red", "red=3", "red="),
+        "the flex has to be from 0 to 2 mm",
+      ),
+      ("", each("blue=1", "red.csv=1", "=1"), "no switch has that name"),
+      ("--flex red=2 --flex 0 ", "red=2", "that switch's flex was given already"),
+      ("--flex 0 --flex red=0 ", "0.4", "the flex of every switch was given already"),
+    )
+
+    expect run_command("red.csv brown {earlier}--flex {value}")
+      == refused(2, "--flex {value}: {reason}")
+  })
+}

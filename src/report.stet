@@ -45,7 +45,14 @@ fn row(switch: Switch) -> List<Text> {
 }
 
 pub fn summary(all: [Switch]) -> Text {
-  alignments =
-    List.filled_by(headings.size, at => if at == 0 { unicode.Align.left } else { :right })
-  unicode.format_table([headings] + all.map(row), alignments)
+  var rows = [headings] + all.map(row)
+  if all.any(switch => switch.flex is not none) {
+    rows[0].push("flex")
+    for at, switch in all {
+      rows[at + 1].push(switch.flex.map(flex => mm_text(flex)) else "-")
+    }
+  }
+
+  alignments = List.filled_by(rows[0].size, at => if at == 0 { unicode.Align.left } else { :right })
+  unicode.format_table(rows, alignments)
 }

@@ -2,6 +2,7 @@
 import ./batches { Batch }
 import ./bumps { Bump }
 import ./curves
+import ./flexes { Flex }
 import ./loops { Loop }
 import ./samples { CompleteStroke, Sample }
 import ./stats
@@ -11,6 +12,7 @@ pub type Switch {
   pub readonly sample_count: Int,
   pub readonly stroke_count: Int,
   pub readonly noise: Size,
+  pub readonly flex: Flex?,  // What was taken out of its travel, if the user gave one.
   pub readonly mean: Loop,
   // What was averaged: a loop for each sample, or for each stroke if there's only one sample.
   pub readonly members: List<Loop>,
@@ -103,7 +105,7 @@ fn mean_loop(used: [Sample]) -> Loop {
 }
 
 // Each sample has the same weight, however many times it was pressed.
-pub fn combine(name: Str, batch: Batch) -> Switch? {
+pub fn combine(name: Str, batch: Batch, flex: Flex? = none) -> Switch? {
   claim (result is none) == batch.samples.all(sample => sample.complete.is_empty())
   claim if result is some(switch) {
     switch.stroke_count == batch.samples.sum(sample => sample.complete.size)
@@ -144,6 +146,7 @@ pub fn combine(name: Str, batch: Batch) -> Switch? {
     sample_count: used.size,
     stroke_count: batch.samples.sum(sample => sample.complete.size),
     noise: noisiest.noise,
+    flex,
     mean,
     members,
     bump,
