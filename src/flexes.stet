@@ -8,6 +8,9 @@ pub type Flex = Int where 0 <= it <= 2 * mm
 
 const rated_force = 100 * gf
 
+// A key can't rise while it's being pushed, so if it seems to by more, the flex is too large.
+pub const most_run_back = mm / 4
+
 pub const range = "from 0 to 2 mm"
 
 fn parse_flex(text: Str) -> Flex? {
@@ -39,4 +42,16 @@ pub fn take_out(probe: [Point], flex: Flex) -> List<Point> {
   }
 
   trace
+}
+
+// The most that the travel ever falls short of the furthest that it has been.
+pub fn run_back(probe: [Point], flex: Flex) -> Int {
+  var furthest = 0, most = 0
+  for point in probe {
+    travel = travel_at(point, flex)
+    furthest = max(furthest, travel)
+    most = max(most, furthest - travel)
+  }
+
+  most
 }

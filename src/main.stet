@@ -110,6 +110,14 @@ fn warn_about(name: Str, sample: Sample, travel: Travel?) {
     doubt = "a press goes on {units.mm_text(stroke.press.overrun)} past its bottom"
     print_problem("{name}: line {stroke.line}: {doubt} (if that bottom is wrong, use --travel)")
   }
+
+  backward = sample.complete.first_where(stroke => stroke.press.run_back > flexes.most_run_back)
+  if backward is some(stroke) {
+    doubt = "a press runs back by {units.mm_text(stroke.press.run_back)}"
+    print_problem(
+      "{name}: line {stroke.line}: {doubt} (the flex is probably too large: see --flex)"
+    )
+  }
 }
 
 fn load_sample(path: Path, bytes: [u8], travel: Travel?, flex: Flex, options: Options) -> Sample {

@@ -29,6 +29,7 @@ pub type Sweep {
   pub readonly bending: Int,  // How far the rig has bent at the curve's end.
   pub readonly spike: Int,  // How far the force climbs on the hard stop, past the curve's end.
   pub readonly overrun: Int,  // How far the travel goes on past the curve's end.
+  pub readonly run_back: Int,  // How far the travel ever goes backward, with the flex taken out.
   pub readonly closed_from: Int?,  // The travel past which the contact is closed.
   pub readonly uncut: ProofOnly<Uncut>,
 }
@@ -89,6 +90,7 @@ pub fn align(readings: [Reading], noise: Int, travel: Travel? = none, flex: Flex
     bending: probe[foot].position - trace[foot].position,
     spike: if stop.has_spike { peak.force - trace[foot].force } else { 0 },
     overrun: trace[trace.size - 1].position - trace[foot].position,
+    run_back: flexes.run_back(probe, flex),
     closed_from: closing_travel(trace, open_level),
     uncut: proof_only(Uncut { trace, preloaded, noise, travel }),
   }
