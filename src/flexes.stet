@@ -25,7 +25,9 @@ pub fn parse(values: [Text], names: [Text]) -> PerSwitch<Flex> {
 pub fn text(flex: Flex) -> Text { "flex {units.mm_text(flex)} per 100 gf" }
 
 // `force` is measured from the gauge's zero. Noise that dips under that is no load.
-fn bending(flex: Flex, force: Int) -> Int { (flex * max(force, 0) + rated_force / 2) / rated_force }
+pub fn bending(flex: Flex, force: Int) -> Int {
+  (flex * max(force, 0) + rated_force / 2) / rated_force
+}
 
 // The key's travel, where the point's position is the probe's distance past the touch.
 fn travel_at(point: Point, flex: Flex) -> Int {

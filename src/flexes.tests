@@ -1,8 +1,6 @@
 import ./curves
-import ./readings
-import ./rig { Key, Rig, is_near, measure, red }
-import ./samples { Flaw, Sample }
-import ./travels { Travel }
+import ./rig { Key, Rig, analyzed, bent, is_near, measure, red }
+import ./samples { Flaw }
 
 // The travels of points that are given in micrometers and gf.
 fn travels_of(probe: [(Int, Int)], flex: Flex) -> List<Int> {
@@ -13,15 +11,6 @@ fn travels_of(probe: [(Int, Int)], flex: Flex) -> List<Int> {
 expect travels_of([(0, 0), (100, 40), (1000, 50), (4280, 70)], 400) == [0, 0, 800, 4000]
 expect travels_of([(100, -50)], 2000) == [100]
 expect travels_of([(4280, 70), (4300, 170), (4700, 170)], 400) == [4000, 4000, 4020]
-
-// A rig with this flex, which pushes 100 gf or more into a solid stop.
-fn bent(flex: Flex, bench: Rig = Rig {}) -> Rig {
-  Rig { ..bench, flex: F64(flex) / 1000.0, overtravel: bench.overtravel + F64(flex) / 1000.0 }
-}
-
-fn analyzed(log: Str, flex: Flex, travel: Travel? = none) -> Sample {
-  samples.analyze(readings.parse(log), travel: travel, flex: flex)
-}
 
 test "with its flex taken out, any rig recovers a tactile switch's true values" (flex: Flex) {
   bench = bent(flex, Rig { touch: 7.0, backlash: each(0.0, 0.1), offset: each(0.0, 12.0) })

@@ -112,7 +112,7 @@ fn foot_of_first_spike(sweep: [Point], travel: Int, noise: Int) -> Size? {
 
 // The force that a steep climb from `foot` has to reach to be a spike, where `highest` is the most
 // that came before the climb. The further down it is, the less likely a bump is.
-fn spike_force(foot: Point, highest: Int, travel: Int, noise: Int) -> Int {
+pub fn spike_force(foot: Point, highest: Int, travel: Int, noise: Int) -> Int {
   (least, most) = (highest + firm_force(noise), highest + max(tallest_bump, noise))
   if 8 * foot.position >= 7 * travel { return least }
   if 3 * foot.position >= 2 * travel { (foot.force * 3 / 2).clamp(least, most) } else { most }

@@ -5,8 +5,9 @@ import random
 import ./batches { Batch }
 import ./flexes { Flex }
 import ./readings
-import ./samples
+import ./samples { Sample }
 import ./switches { Switch }
+import ./travels { Travel }
 
 // What happens past the bottom. Each `force` is how far the spike climbs before something yields.
 pub type Stop =
@@ -152,4 +153,13 @@ pub fn is_near(thousandths: Int?, expected: F64, tolerance: F64) -> Bool {
 pub fn measure(logs: [Text], name: Str = "test", flex: Flex = 0) -> Switch {
   all = logs.map(log => samples.analyze_either_way(readings.parse(log), flex: flex))
   switches.combine(name, Batch(all)) else panic("no stroke is complete")
+}
+
+// A rig with this flex, which pushes 100 gf or more into a solid stop.
+pub fn bent(flex: Flex, bench: Rig = Rig {}) -> Rig {
+  Rig { ..bench, flex: F64(flex) / 1000.0, overtravel: bench.overtravel + F64(flex) / 1000.0 }
+}
+
+pub fn analyzed(log: Str, flex: Flex, travel: Travel? = none) -> Sample {
+  samples.analyze(readings.parse(log), travel: travel, flex: flex)
 }

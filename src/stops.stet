@@ -11,7 +11,7 @@ const longest_repeat = mm / 4
 pub data Stop { foot: Size, has_spike: Bool }
 
 // A hard stop starts within an eighth of the travel, either way.
-fn earliest(travel: Travel) -> Int { travel - travel / 8 }
+pub fn earliest(travel: Travel) -> Int { travel - travel / 8 }
 pub fn latest(travel: Travel) -> Int { travel + travel / 8 }
 
 // Finds the first spike that starts about where the travel ends. Returns none if a climb that's too
@@ -73,8 +73,11 @@ pub fn find(sweep: [Point], travel: Travel, noise: Int) -> Stop? {
 
 // A second spring keeps the force up, so its climb has to be ended before the stop's can start.
 fn ends_climb(top: Point, point: Point, noise: Int) -> Bool {
-  is_repeat = point.force == top.force and point.position - top.position <= longest_repeat
-  leveled(top) - leveled(point) > noise and not is_repeat
+  leveled(top) - leveled(point) > noise and not is_repeat(top, point)
+}
+
+pub fn is_repeat(earlier: Point, point: Point) -> Bool {
+  point.force == earlier.force and point.position - earlier.position <= longest_repeat
 }
 
 // A climb that has to be cut off. It keeps up 100 gf/mm, and passes all the force before it by 10

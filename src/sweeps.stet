@@ -1,5 +1,6 @@
 // Aligns one press or release. Each has its own zero for travel and force, which cancels the rig's
 // backlash and drift.
+import ./backward
 import ./curves { Curve }
 import ./flexes { Flex }
 import ./glitches
@@ -15,10 +16,10 @@ import ./units { mm }
 pub const widest_gap = mm / 4
 
 // The force climbs steeply as it takes up the spring's preload, but that's not the hard stop.
-const preload_travel = mm / 5
+pub const preload_travel = mm / 5
 
 // A shorter travel is only the start of a spike, which passed for the preload.
-const shortest_key = 2 * preload_travel
+pub const shortest_key = 2 * preload_travel
 
 pub type Sweep {
   pub readonly top: Int,         // The highest reading, on the rig's scale.
@@ -77,7 +78,12 @@ pub fn align(readings: [Reading], noise: Int, travel: Travel? = none, flex: Flex
     Stop { foot: landmarks.hard_stop(trace[preloaded..], noise), has_spike: true }
   }
 
-  foot = preloaded + stop.foot
+  var foot = preloaded + stop.foot
+  if backward.find_spike(probe[..foot + 1], flex, travel, noise) is some(earlier) {
+    if travel is not none { fail Unaligned.early_spike }
+    foot = earlier
+  }
+
   if trace[foot].position < shortest_key and foot < trace.size - 1 { fail Unaligned.no_travel }
   peak = trace[foot..].max_by(point => point.force) else panic("the foot is a point")
 

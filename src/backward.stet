@@ -1,0 +1,49 @@
+// Finds a stop that too large a flex has moved up the key, where it would pass for a bump if it
+// yields. It gives itself away by running back, which no key does while it's being pushed.
+import ./flexes { Flex, bending }
+import ./landmarks
+import ./points { Point }
+import ./stops
+import ./sweeps
+import ./travels { Travel }
+
+// Returns the foot of the first climb that runs back, and that would be a spike with just the flex
+// that makes it stand still. The positions of `probe` are the probe's distances past the touch.
+pub fn find_spike(probe: [Point], flex: Flex, travel: Travel?, noise: Int) -> Size? {
+  claim if result is some(foot) { foot < probe.size }
+
+  if flex == 0 { return none }
+  start = try probe.find_where(point => point.position >= sweeps.preload_travel)
+  var foot = start, fresh = start, highest = probe[start].force, highest_to_foot = highest
+  for at in start + 1..probe.size {
+    // A slow gauge's stale force makes the travel run ahead, and then back, with any flex.
+    point = probe[at]
+    if stops.is_repeat(probe[fresh], point) { continue }
+    (fresh, highest) = (at, max(highest, point.force))
+
+    back = unbent(probe[foot], flex) - unbent(point, flex)
+    if back <= 0 {
+      (foot, highest_to_foot) = (at, highest)
+    } else if back > bending(flex, noise) {
+      // The flex took out as much too much for each gram before the climb as it does on it.
+      excess = (back - bending(flex, noise)) * probe[foot].force / (point.force - probe[foot].force)
+      real_foot = Point { ..probe[foot], position: unbent(probe[foot], flex) + excess }
+      if is_spike(real_foot, point.force, highest_to_foot, travel, noise) { return foot }
+    }
+  }
+
+  none
+}
+
+// Unlike a travel, this may be negative, as it is for all of a short key with far too much flex.
+fn unbent(point: Point, flex: Flex) -> Int { point.position - bending(flex, point.force) }
+
+// Whether a climb from `foot` to `force` is the stop, where `highest` is the most that came before.
+fn is_spike(foot: Point, force: Int, highest: Int, travel: Travel?, noise: Int) -> Bool {
+  if travel is some(known) {
+    foot.position >= stops.earliest(known) and force - highest >= landmarks.firm_force(noise)
+  } else {
+    foot.position >= sweeps.shortest_key
+      and force >= landmarks.spike_force(foot, highest, landmarks.full_travel, noise)
+  }
+}
