@@ -6,7 +6,7 @@ import ./units { gf, mm }
 // How far the rig bends under `rated_force`.
 pub type Flex = Int where 0 <= it <= 2 * mm
 
-const rated_force = 100 * gf
+pub const rated_force = 100 * gf
 
 // A key can't rise while it's being pushed, so if it seems to by more, the flex is too large.
 pub const most_run_back = mm / 4
