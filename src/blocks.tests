@@ -1,4 +1,4 @@
-import ./rig { Key, Rig, is_near, red, with_pauses, with_wild_rows }
+import ./rig { Key, Rig, block, is_near, red, with_pauses, with_wild_rows }
 
 fn flex_of(log: Str) -> Flex? { measure(readings.parse(log)) }
 
@@ -23,8 +23,6 @@ fn press_of(flex: F64, forces: [F64]) -> List<(F64, F64)> {
 fn ramp(flex: F64) -> List<(F64, F64)> {
   press_of(flex, List.filled_by(12, at => 10.0 * F64(at + 1)))
 }
-
-const block = Key { preload: 0.0, spring: 0.0, friction: 0.0, bottom: 0.0, stop_stiffness: 1e9 }
 
 type Hundredths = Int where 5 <= it <= 195
 

@@ -3,10 +3,11 @@ import cli
 import io
 import system
 import ./batches { Batch }
+import ./blocks
 import ./chart
 import ./flexes { Flex }
 import ./per_switch { Refusal }
-import ./readings
+import ./readings { Reading }
 import ./report
 import ./samples { Flaw, Sample }
 import ./switches { Switch }
@@ -22,14 +23,17 @@ claim before io.save_or_print(out, _) {
 
 // Measures keyboard switches from logs of force, travel and contact.
 data Options {
-  switches: Sources,  // a log, or a folder with a log for each sample of the switch
+  switches: List<cli.File>,  // a log, or a folder with a log for each sample of the switch
   out: cli.FileOrDash?,  // where to save the chart, as SVG
   title: Text = "Key switch force curves",  // the chart's heading
   noise: Grams = 0.0,  // take the rig's noise to be at least this
   tare: Grams = 0.0,  // about what the gauge reads with no load, if that's past ±15 gf
   travel: List<Text>,  // how far every key goes down, or just the one with that name
   flex: List<Text>,  // how far the rig bends under 100 gf, for every switch or the one named
-} where noise >= 0.0, "--noise can't be negative"
+  block: cli.File?,  // measure the flex from this log of a solid block, or with no SWITCH print it
+}
+  where noise >= 0.0, "--noise can't be negative",
+    switches.size > 0 or block is not none, "too few arguments for SWITCH...: expected at least 1"
 
 Options is cli.Cli {
   switches as "SWITCH",
@@ -37,10 +41,10 @@ Options is cli.Cli {
   noise as "--noise GF",
   tare as "--tare GF",
   travel as "--travel [NAME=]MM",
-  flex as "--flex [NAME=]MM"
+  flex as "--flex [NAME=]MM",
+  block as "--block LOG"
 }
 
-type Sources = List<cli.File> where it.size > 0
 type Grams = F64 where -1e6 <= it <= 1e6, "has to be within a million gf of zero"
 
 type Failure { exit_code: u8, message: Text }
@@ -52,6 +56,10 @@ fn bad_log(name: Str, problem: Str) -> Failure {
 fn bad_option(name: Str, range: Str, refusal: Refusal) -> Failure {
   reason = refusal.reason.message(name, range)
   Failure { exit_code: 2, message: "--{name} {refusal.value}: {reason}" }
+}
+
+fn nothing_to_draw() -> Failure {
+  Failure { exit_code: 2, message: "-o needs a switch to draw" }
 }
 
 fn print_problem(message: Str) { Log.line("forcecurve: {system.unquoted_line(message)}") }
@@ -120,27 +128,49 @@ fn warn_about(name: Str, sample: Sample, travel: Travel?) {
   }
 }
 
-fn load_sample(path: Path, bytes: [u8], travel: Travel?, flex: Flex, options: Options) -> Sample {
-  log = readings.parse(bytes.utf8_lossy(), tare: force_of(options.tare)) catch problem {
+fn parse_log(path: Path, bytes: [u8], options: Options) -> List<Reading> {
+  readings.parse(bytes.utf8_lossy(), tare: force_of(options.tare)) catch problem {
     fail bad_log(path.display(), problem.message())
   }
-
-  samples.analyze_either_way(log, force_of(options.noise), travel, flex)
 }
 
-fn load_switch(source: Source, travel: Travel?, flex: Flex?, options: Options) -> Switch {
+// The log of a solid block, and the flex that it shows.
+data Block { path: Path, bytes: List<u8>, flex: Flex }
+
+fn load_block(path: Path, options: Options) -> Block {
+  bytes = io.read(path)
+  flex = blocks.measure(parse_log(path, bytes, options)) else {
+    problem = "no press starts clear, and climbs to 50 gf in a straight line as on a solid block"
+    fail bad_log(path.display(), "{problem}, with a flex {flexes.range}")
+  }
+
+  Block { path, bytes, flex }
+}
+
+// Returns none if the switch has no log but the block's.
+fn load_switch(
+  source: Source,
+  travel: Travel?,
+  flex: Flex?,
+  block: Block?,
+  options: Options,
+) -> Switch? {
   // A log is known by its bytes, so that a copy or a link isn't another sample.
   var names = Map<List<u8>, Text>(), loaded = List<Sample>()
   for path in source.logs {
     bytes = io.read(path)
-    if names.get(bytes) is some(first) {
+    if block is some(solid) and bytes == solid.bytes {
+      print_problem("{path.display()}: skipped a log that's the same as the block log")
+    } else if names.get(bytes) is some(first) {
       print_problem("{path.display()}: skipped a log that's the same as {first}")
     } else {
-      loaded.push(load_sample(path, bytes, travel, flex else 0, options))
+      log = parse_log(path, bytes, options)
+      loaded.push(samples.analyze_either_way(log, force_of(options.noise), travel, flex else 0))
       names[bytes] = path.display()
     }
   }
 
+  if loaded.is_empty() { return none }
   batch = Batch(loaded)
   for at, name in names.values() { warn_about(name, batch.samples[at], travel) }
   switches.combine(source.name, batch, flex)
@@ -154,14 +184,14 @@ fn holds_log(path: Path) -> Bool {
 }
 
 // A log needn't be one of the inputs, since `-o *.txt` makes the first log the output.
-fn is_log(path: Path, sources: [Source]) -> Bool {
+fn is_log(path: Path, inputs: [Path]) -> Bool {
   log_stem(last_name(path.display())) is not none
-    or sources.any(source => source.logs.any(log => io.is_same_file(log, path)))
+    or inputs.any(log => io.is_same_file(log, path))
     or holds_log(path)
 }
 
-fn save_chart(out: Path?, svg: Str, sources: [Source]) {
-  if out is some(path) and is_log(path, sources) {
+fn save_chart(out: Path?, svg: Str, inputs: [Path]) {
+  if out is some(path) and is_log(path, inputs) {
     fail Failure { exit_code: 2, message: "{path.display()}: the chart would replace a log" }
   }
 
@@ -179,12 +209,27 @@ fn run(options: Options) {
     fail bad_option("flex", flexes.range, refusal)
   }
 
-  measured = sources.map(source => {
-    load_switch(source, travel.of(source.name), flex.of(source.name), options)
+  if options.block is not none and flex.plain is not none {
+    fail Failure { exit_code: 2, message: "--block and a plain --flex can't both give every flex" }
+  }
+
+  if sources.is_empty() and options.out is not none { fail nothing_to_draw() }
+  block = options.block.map(file => load_block(file.path(), options))
+  measured = sources.filter_map(source => {
+    its_flex = flex.of(source.name) else block?.flex
+    load_switch(source, travel.of(source.name), its_flex, block, options)
   })
 
+  if measured.is_empty() and block is some(solid) {
+    if options.out is not none { fail nothing_to_draw() }
+    io.with_stdout(add => add("{flexes.text(solid.flex)}\n"))
+    return
+  }
+
   if options.out is some(out) {
-    save_chart(out.path(), chart.draw(options.title, measured), sources)
+    var inputs = sources.flat_map(source => source.logs)
+    if block is some(solid) { inputs.push(solid.path) }
+    save_chart(out.path(), chart.draw(options.title, measured), inputs)
     if out.path() is none { return }
   }
 

@@ -1,7 +1,7 @@
 // Reads an option that's given for every switch, or for some of them by name.
 
 // `plain` covers every switch that isn't named.
-pub type PerSwitch<T: Plain> { plain: T? = none, named: Map<Text, T> = Map() }
+pub type PerSwitch<T: Plain> { pub readonly plain: T? = none, named: Map<Text, T> = Map() }
 
 // `value` is what the user gave.
 pub data Refusal { value: Text, reason: Reason }

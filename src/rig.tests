@@ -35,6 +35,8 @@ pub data Key {
 // Its press starts at 37 gf, and bottoms out at 4 mm and 61 gf.
 pub const red = Key { preload: 35.0, spring: 6.0 }
 
+pub const block = Key { preload: 0.0, spring: 0.0, friction: 0.0, bottom: 0.0, stop_stiffness: 1e9 }
+
 fn Key.spike(self, depth: F64) -> F64 {
   match @stop {
     :solid => @stop_stiffness * depth
