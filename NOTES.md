@@ -82,8 +82,9 @@ None.
 - Where the travel runs back, the key is taken to stand still until the travel has caught up. So a
   contact that closes there triggers at the furthest travel so far.
 - A climb that runs back shows that the flex is too large, and that the key is further down than it
-  seems. So it's also a spike if it would be one with just the flex that makes it stand still. It's
-  then the bottom, or with `--travel` its stroke is skipped.
+  seems. So it's also a spike if it would be one with just the flex that makes it stand still, or at
+  the probe's own position if it runs back by over 0.25 mm. It's then the bottom, or with `--travel`
+  its stroke is skipped.
 - A block's 10 gf, 50 gf and highest force are measured from each press's own zero. Its readings at
   one position count as one, and wild ones are left out of the fit. `--noise` and the 0.25 mm between
   readings don't apply to it.

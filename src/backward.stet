@@ -7,8 +7,8 @@ import ./stops
 import ./sweeps
 import ./travels { Travel }
 
-// Returns the foot of the first climb that runs back, and that would be a spike with just the flex
-// that makes it stand still. The positions of `probe` are the probe's distances past the touch.
+// Returns the foot of the first climb that runs back, and that would be a spike where it may really
+// start. The positions of `probe` are the probe's distances past the touch.
 pub fn find_spike(probe: [Point], flex: Flex, travel: Travel?, noise: Int) -> Size? {
   claim if result is some(foot) { foot < probe.size }
 
@@ -25,9 +25,7 @@ pub fn find_spike(probe: [Point], flex: Flex, travel: Travel?, noise: Int) -> Si
     if back <= 0 {
       (foot, highest_to_foot) = (at, highest)
     } else if back > bending(flex, noise) {
-      // The flex took out as much too much for each gram before the climb as it does on it.
-      excess = (back - bending(flex, noise)) * probe[foot].force / (point.force - probe[foot].force)
-      real_foot = Point { ..probe[foot], position: unbent(probe[foot], flex) + excess }
+      real_foot = Point { ..probe[foot], position: real_travel(probe[foot], point, flex, noise) }
       if is_spike(real_foot, point.force, highest_to_foot, travel, noise) { return foot }
     }
   }
@@ -37,6 +35,17 @@ pub fn find_spike(probe: [Point], flex: Flex, travel: Travel?, noise: Int) -> Si
 
 // Unlike a travel, this may be negative, as it is for all of a short key with far too much flex.
 fn unbent(point: Point, flex: Flex) -> Int { point.position - bending(flex, point.force) }
+
+// How far down the key may be, at the foot of a climb that runs back by more than the noise can.
+fn real_travel(foot: Point, top: Point, flex: Flex, noise: Int) -> Int {
+  back = unbent(foot, flex) - unbent(top, flex)
+
+  // A flex that's plainly too large says nothing about where the key is.
+  if back > flexes.most_run_back { return foot.position }
+
+  // Each gram before the climb was overcorrected by as much as each gram on it.
+  unbent(foot, flex) + (back - bending(flex, noise)) * foot.force / (top.force - foot.force)
+}
 
 // Whether a climb from `foot` to `force` is the stop, where `highest` is the most that came before.
 fn is_spike(foot: Point, force: Int, highest: Int, travel: Travel?, noise: Int) -> Bool {

@@ -41,6 +41,12 @@ test "a stop that's moved up the key is the bottom, or is too early for the trav
   expect analyzed(log, given, 4000).complete.is_empty()
 }
 
+test "a stop that runs back by over 0.25 mm is found, though coarse steps hide its place" {
+  key = Key { ..red, bottom: 3.7, stop: :slips(25.0, 0.25, 0.5) }
+  log = Rig { step: 0.1, overtravel: 2.11 }.full_strokes(key, 1)
+  expect axis_top(analyzed(log, 2000)) == 70 * gf
+}
+
 test "a stop that yields isn't the preload of a short key that the flex has taken all of" {
   key = Key { ..red, preload: 60.0, bottom: 1.2, stop: :gives_way(40.0, 2.0) }
   sample = analyzed(Rig { overtravel: 2.11 }.full_strokes(key, 1), 2000, 1200)

@@ -88,7 +88,7 @@ fn Rig.reach(self, key: Key, travel: F64, is_press: Bool) -> F64 {
 fn Rig.settle(self, key: Key, travel: F64, probe: F64, is_press: Bool) -> (F64, F64) {
   if @flex == 0.0 or probe <= 0.0 { return (probe, key.force(probe, is_press)) }
   nudge = if is_press { 0.0005 } else { -0.0005 }
-  var at = max(travel, 0.0)
+  var at = max(travel, 0.0) + if is_press { 0.0 } else { -nudge }  // A press stops short of it.
   while (probe - @reach(key, at + nudge, is_press)) * nudge > 0.0 { at += nudge }
   (here, next) = (key.force(at, is_press), key.force(at + nudge, is_press))
   (at, (100.0 * (probe - at) / @flex).clamp(min(here, next), max(here, next)))
