@@ -73,6 +73,8 @@ fn mean_flex(log: [Reading]) -> Flex? {
 
 // Returns none if no press counts. As in any log, the guess of which way is down may be wrong.
 pub fn measure(take log: List<Reading>) -> Flex? {
+  claim if result is some(flex) { flex % 10 == 0 }
+
   if mean_flex(log) is some(flex) { return flex }
   turn_over(edit log)
   mean_flex(log)

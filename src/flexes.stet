@@ -37,13 +37,39 @@ fn travel_at(point: Point, flex: Flex) -> Int {
 // Turns the probe's distances past the touch into the key's travels. Where the travel runs back,
 // the key is taken to stand still, so a climb there is as steep as a climb can be.
 pub fn take_out(probe: [Point], flex: Flex) -> List<Point> {
-  var trace = copy probe, furthest = 0
-  for edit point in trace {
+  require every at in 0..probe.size {
+    probe[at].position >= if at == 0 { 0 } else { probe[at - 1].position }
+  }
+
+  // No reading is lost, changed in force or given a longer travel, and no flex changes nothing.
+  claim result.size == probe.size
+  claim every at in 0..probe.size {
+    result[at].force == probe[at].force
+      and result[at].contact == probe[at].contact
+      and 0 <= result[at].position <= probe[at].position
+  }
+
+  claim if flex == 0 { result == probe }
+
+  // A reading's travel is its own, or that of the reading before it if that's further.
+  claim every at in 0..probe.size {
+    result[at].position
+      == max(own_travel(probe[at], flex), if at == 0 { 0 } else { result[at - 1].position })
+  }
+
+  var trace = List<Point>(), furthest = 0
+  for point in probe {
     furthest = max(furthest, travel_at(point, flex))
-    point.position = furthest
+    trace.push(Point { ..point, position: furthest })
   }
 
   trace
+}
+
+// The distance past the touch, less the bending to the nearest micrometer.
+spec fn own_travel(point: Point, flex: Int) -> Int {
+  if point.force <= 0 { return point.position }
+  point.position - (2 * flex * point.force + 100_000) / 200_000
 }
 
 // The most that the travel ever falls short of the furthest that it has been.
