@@ -8,3 +8,17 @@ cat out err
 [ "$(grep -cE '^[a-z]+ +3 +1500 ' out)" = 4 ]
 [ "$(grep -c '>Bump<' chart.svg)" = 2 ]
 [ "$(wc -c < chart.svg)" -lt 500000 ]
+
+# A million readings of a block, on a rig that bends by 0.02 mm under 100 gf.
+LC_ALL=C awk 'BEGIN {
+  print "travel_um,force"
+  for (row = 0; row < 1000000; row++) {
+    depth = 30 - (row % 500 < 250 ? 250 - row % 500 : row % 500 - 250)
+    print depth "," (depth > 0 ? 5 * depth : 0)
+  }
+}' > block.csv
+
+"$PROGRAM" logs/* --block block.csv -o chart.svg > out 2> err
+cat out err
+[ "$(grep -cE '^[a-z]+ +3 +1500 .* 0\.02 mm$' out)" = 4 ]
+[ "$(grep -c '>flex 0.02 mm per 100 gf taken out<' chart.svg)" = 4 ]
