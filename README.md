@@ -32,6 +32,9 @@ once: the first by name is kept, with a warning.
 | `--tare GF` | Says roughly what the gauge reads with no load. Give it if that's over 15 gf from zero. |
 | `--travel MM` | Says how far every key goes down, from 0.5 to 10 mm. |
 | `--travel NAME=MM` | Says it for the switch with that name, and outranks the plain form. It may be repeated. |
+| `--flex MM` | Says how far the rig bends under 100 gf, from 0 to 2 mm, and takes that out of the travel. |
+| `--flex NAME=MM` | Says it for one switch, and outranks the plain form and `--block`. It may be repeated. |
+| `--block LOG` | Measures the flex from a log of a solid block, in place of a plain `--flex`. With no switch, it just prints it. |
 
 - **strokes** counts the complete ones, which start clear of the key, push at least 10 gf into the
   hard stop and come clear again, and end about where the switch's other strokes do. The rest
@@ -40,6 +43,7 @@ once: the first by name is kept, with a warning.
 - **spread** is the standard deviation of the bottom force between samples, or between strokes if
   there's one sample.
 - **lost** is the work of the press that the release doesn't give back.
+- **flex** is what was taken out, for each 100 gf. It's only there with `--flex` or `--block`.
 
 It exits with 1 for a log that it can't use, and with 2 for a wrong option or a file that it can't
 read or write.
@@ -48,6 +52,27 @@ With a travel, the bottom is the first spike of 10 gf and the noise that starts 
 it, either way. An earlier steep climb is part of the key, unless it passes all the force before it by
 150 gf. A stroke with such a climb, or with no spike in that stretch, is skipped. Without a travel the
 bottom is guessed from the force, with a warning if a press goes on over 0.5 mm past it.
+
+## The rig's flex
+
+A load cell bends under load, which a log counts as travel. To measure that, put something solid, such
+as a steel block, where the switch would be, and log it as you would a switch. Start clear of the block,
+and press to at least 50 gf, but no harder than the gauge can bear. Take steps that are small enough
+for several readings on the way there. A few presses are better than one.
+
+    tmp/main --block block.csv                    # flex 0.40 mm per 100 gf
+    tmp/main red brown --block block.csv
+    tmp/main red brown theirs.csv --flex 0.4 --flex theirs=0
+
+A line of position against force is fitted to each press, from 10 gf up to nine tenths of its highest
+force. A press counts if it starts clear, reaches 50 gf and has three such readings, all within 0.1 mm
+of the line, and its flex is in range. The flex is their mean, to 0.01 mm. A switch or a sample with
+the block log's bytes is left out, with a warning.
+
+A reading's travel is then its distance past the touch, less the rig's bending at its force. Every
+curve and figure uses that travel, and so do `--travel` and the search for the bottom. The 0.25 mm
+between rows is still the probe's. There's a warning if a counted press runs back by over 0.25 mm,
+since the flex is then probably too large.
 
 ## Limits
 
@@ -62,6 +87,10 @@ bottom is guessed from the force, with a warning if a press goes on over 0.5 mm 
 - A gauge that reads low needs `--tare` if the probe never leaves the key.
 - A click under 0.1 mm wide is removed as wild readings.
 - A stop that yields before it has climbed 10 gf and the noise is part of the key, even with `--travel`.
+- Bending that isn't in proportion to the force is only partly removed.
+- Too large a flex makes a key look short. A stop that yields is then known by its running back. If
+  coarse steps, noise or a slow gauge hide that, it can set the force axis, even with `--travel`.
+- A link in a folder can't lead out of it, even to come back in by `..`. One that does exits with 2.
 
 ## Logs
 
@@ -108,18 +137,29 @@ every log that went into it, that a log's noise is at least the floor that it's 
 switch whose mean press falls by more than its noise has the largest fall as its bump. Measuring the
 noise, removing wild readings and printing the label are only tested.
 
+**The flex.** It's proved that the step that takes it out keeps every reading with its force and its
+contact, never lengthens a travel or makes one negative, and changes nothing if the flex is 0. Each
+travel is proved to be the distance past the touch less the bending, or the furthest travel before it
+if that's more. A block's flex is proved to be a whole number of hundredths. Fitting it, reading the
+options, giving each switch its flex, the warning, and that a flex of 0 leaves the table's figures as
+they were are only tested.
+
 **The force axis** is proved to reach up to every force in the loops, and to go at most half
 as far again as the highest force that any complete stroke reads before its first spike, or to 15 gf,
 whatever the stop does after that.
 - Without a travel, a spike in this proof is a climb of 100 gf/mm or more, after the first 0.2 mm, that
   passes all the force before it by the noise and by 150 gf. If it starts 3.5 mm down or more, 10 gf is
-  enough, as it is from 2.67 mm if it raises the force by half. The curve is only ever cut where a
-  steep climb starts. Making the last spike taller doesn't move the point at which its climb starts.
+  enough, as it is from 2.67 mm if it raises the force by half. The guess only ever cuts the curve
+  where a steep climb starts. Making the last spike taller doesn't move the point at which its climb
+  starts.
 - With a travel, it's such a climb that passes all the force before it by the noise and by 10 gf, and
   starts at the travel or later. So is one in the last eighth, if the force has risen by under
   100 gf/mm from every earlier reading to its start. A spike that's found is proved to start within an
   eighth of the travel. Reading `--travel`, keeping an earlier climb, and skipping a stroke for a tall
   one or for having no spike are only tested.
+- That holds for any flex, with distances in the travel that's left, where a climb that stands still
+  or runs back is steep. Finding a stop that too large a flex has moved earlier than those distances
+  is only tested.
 - The noise here leaves out what's measured afterward, clear of the key and between presses.
 - The proof starts from readings that have been cleaned and aligned on the touch, which is only
   tested. So is finding a spike that's lower or earlier than those, keeping a steep bump, lowering
