@@ -1,7 +1,12 @@
 # Notes
 
 ## Open questions
-None.
+- `--curves` is to replace a file that's there already, but logs are never overwritten, and
+  `red.csv --curves .` asks for both. The log wins, and the run exits with 2. Should such a switch's
+  curves be saved under another name?
+- Curves that are saved in a switch's own folder are a .csv file among its logs. Other output was to
+  stay as it is, so a run that doesn't save there again stops at that file, as at any that isn't a
+  log. Should every run pass over saved curves?
 
 ## Rules that must always hold
 1. Press and release readings are never averaged together.
@@ -14,6 +19,8 @@ None.
 7. No log counts twice toward a switch's sample size.
 8. Taking out flex never changes a reading's force or lengthens its travel, and a flex of 0 changes
    no figure.
+9. The saved curves agree with the table: the last row has the bottom's travel and force, and the row
+   at a bump has the bump's force.
 
 ## Other rules
 - Down is the end of the travel with the higher force, unless only the other way gives a complete
@@ -94,4 +101,11 @@ None.
   with no complete stroke is left out.
 - `-o` refuses an input, any name that ends in .csv or .tsv, and any file whose header names a travel
   and a force.
+- `--curves` refuses to replace an input, or any file whose header names a travel and a force. If it
+  or `-o` refuses a file, neither saves anything.
+- A switch that's left out as the block log doesn't count toward `--curves -`'s one switch, or as a
+  second switch with the same name.
+- Where the folder for `--curves` is also a switch, the curves that were saved there aren't samples.
+- On a disk that takes two switches' names for one, such as Red and red, the first one's curves are
+  saved, and the run then exits with 2.
 - Colors repeat after eight switches, and long names are cut short in the chart.
