@@ -1,9 +1,10 @@
-// Words a switch's results, for the table and for the chart's labels.
+// Words a switch's results, for the table, the chart's labels and a spreadsheet.
 import unicode
 import ./curves
+import ./loops { Loop }
 import ./stats
 import ./switches { Switch }
-import ./units { gf_text, mm_text }
+import ./units { gf_number, gf_text, mm_number, mm_text }
 
 // The force of the mean press at this travel, as in "52.0 gf at 2.00 mm".
 pub fn press_at(switch: Switch, travel: Int) -> Text {
@@ -55,4 +56,23 @@ pub fn summary(all: [Switch]) -> Text {
 
   alignments = List.filled_by(rows[0].size, at => if at == 0 { unicode.Align.left } else { :right })
   unicode.format_table(rows, alignments)
+}
+
+const sheet_header = "travel_mm,press_gf,release_gf\n"
+
+data SheetRow { travel: Text, press: Text, release: Text }
+
+fn SheetRow.line(self) -> Text { "{@travel},{@press},{@release}\n" }
+
+fn sheet_rows(mean: Loop) -> List<SheetRow> {
+  List.filled_by(mean.press.size, at => SheetRow {
+    travel: mm_number(at * curves.step),
+    press: gf_number(mean.press[at]),
+    release: gf_number(mean.release[at]),
+  })
+}
+
+// A loop as CSV, with a row for each step of travel.
+pub fn sheet(mean: Loop) -> Text {
+  sheet_header + sheet_rows(mean).map(each => each.line()).join("")
 }

@@ -16,8 +16,11 @@ pub fn measure(number: F64, scale: F64) -> Measured? {
 expect measure(1.2346, 1000.0) == 1235
 expect measure(1e300, 1000.0) is none
 
-pub fn mm_text(length: Int) -> Text { "{(F64(length) / F64(mm)).round_to(2).to_fixed(2)} mm" }
-pub fn gf_text(force: Int) -> Text { "{(F64(force) / F64(gf)).round_to(1).to_fixed(1)} gf" }
+pub fn mm_number(length: Int) -> Text { (F64(length) / F64(mm)).round_to(2).to_fixed(2) }
+pub fn gf_number(force: Int) -> Text { (F64(force) / F64(gf)).round_to(1).to_fixed(1) }
+
+pub fn mm_text(length: Int) -> Text { "{mm_number(length)} mm" }
+pub fn gf_text(force: Int) -> Text { "{gf_number(force)} gf" }
 
 expect mm_text(1996) == "2.00 mm"
 expect gf_text(-4) == "0.0 gf"
