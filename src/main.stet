@@ -1,4 +1,4 @@
-// The command: it reads the logs, prints what they show and saves the chart.
+// The command: it reads the logs, prints what they show and saves the chart and the curves.
 import cli
 import io
 import system
@@ -14,8 +14,11 @@ import ./switches { Switch }
 import ./travels { Travel }
 import ./units
 
-// The chart is all that's ever written, and only to a file that was found not to be a log.
-claim never uses files except [files.read, io.save_or_print]
+// The chart and the curves are all that's ever written, and only to files that were found not to be
+// logs.
+claim never uses files except [files.read, io.save_or_print, io.save]
+
+claim before io.save(path, _, _) { is_input_or_log(path, _) returned false }
 
 claim before io.save_or_print(out, _) {
   if out is some(path) { is_log(path, _) returned false }
@@ -25,6 +28,7 @@ claim before io.save_or_print(out, _) {
 data Options {
   switches: List<cli.File>,  // a log, or a folder with a log for each sample of the switch
   out: cli.FileOrDash?,  // where to save the chart, as SVG
+  curves: cli.FileOrDash?,  // the folder in which to save each switch's mean curves, as CSV
   title: Text = "Key switch force curves",  // the chart's heading
   noise: Grams = 0.0,  // take the rig's noise to be at least this
   tare: Grams = 0.0,  // about what the gauge reads with no load, if that's past ±15 gf
@@ -38,6 +42,7 @@ data Options {
 Options is cli.Cli {
   switches as "SWITCH",
   out as "-o --out FILE",
+  curves as "--curves FOLDER",
   noise as "--noise GF",
   tare as "--tare GF",
   travel as "--travel [NAME=]MM",
@@ -58,8 +63,15 @@ fn bad_option(name: Str, range: Str, refusal: Refusal) -> Failure {
   Failure { exit_code: 2, message: "--{name} {refusal.value}: {reason}" }
 }
 
-fn nothing_to_draw() -> Failure {
-  Failure { exit_code: 2, message: "-o needs a switch to draw" }
+fn bad_curves(curves: cli.FileOrDash, problem: Str) -> Failure {
+  Failure { exit_code: 2, message: "--curves {curves.text()}: {problem}" }
+}
+
+fn check_no_switch_is_needed(options: Options) {
+  if options.curves is some(curves) { fail bad_curves(curves, "there's no switch") }
+  if options.out is not none {
+    fail Failure { exit_code: 2, message: "-o needs a switch to draw" }
+  }
 }
 
 fn print_problem(message: Str) { Log.line("forcecurve: {system.unquoted_line(message)}") }
@@ -184,18 +196,72 @@ fn holds_log(path: Path) -> Bool {
 }
 
 // A log needn't be one of the inputs, since `-o *.txt` makes the first log the output.
-fn is_log(path: Path, inputs: [Path]) -> Bool {
-  log_stem(last_name(path.display())) is not none
-    or inputs.any(log => io.is_same_file(log, path))
-    or holds_log(path)
+fn is_input_or_log(path: Path, inputs: [Path]) -> Bool {
+  inputs.any(log => io.is_same_file(log, path)) or holds_log(path)
 }
 
-fn save_chart(out: Path?, svg: Str, inputs: [Path]) {
-  if out is some(path) and is_log(path, inputs) {
-    fail Failure { exit_code: 2, message: "{path.display()}: the chart would replace a log" }
+// A chart isn't given a log's kind of name either.
+fn is_log(path: Path, inputs: [Path]) -> Bool {
+  log_stem(last_name(path.display())) is not none or is_input_or_log(path, inputs)
+}
+
+fn would_replace_log(path: Path, output: Str) -> Failure {
+  Failure { exit_code: 2, message: "{path.display()}: the {output} would replace a log" }
+}
+
+// Only a regular file is read, since a pipe can be read just once.
+fn is_only_block(source: Source, block: Block?) -> Bool {
+  block is some(solid)
+    and source.logs.all(path => io.stat(path)?.kind == :file and io.read(path) == solid.bytes)
+}
+
+// This comes before any switch is measured, so that a refusal has no warnings beside it.
+fn check_curves(curves: cli.FileOrDash, names: [Text], out: cli.FileOrDash?) {
+  if names.is_empty() { fail bad_curves(curves, "there's no switch") }
+  if curves.path() is some(folder) {
+    if io.stat(folder)?.kind != :folder { fail bad_curves(curves, "no such folder") }
+    for at, name in names {
+      if names[..at].has(name) {
+        fail bad_curves(curves, "two switches are named {name}, so they would share a file")
+      }
+    }
+  } else if names.size > 1 {
+    fail bad_curves(curves, "only one switch can be printed")
+  } else if out is some(chart_file) and chart_file.path() is none {
+    fail bad_curves(curves, "-o - prints the chart, and only one of them can be printed")
+  }
+}
+
+fn sheet_path(folder: Path, switch: Switch) -> Path {
+  name = "{switch.name}.csv"  // A switch may be named . or .., which a path can't take by itself.
+  "{folder}/{name}"
+}
+
+fn save_curves(folder: Path, all: [Switch], inputs: [Path]) {
+  paths = all.map(switch => sheet_path(folder, switch))
+  for path in paths {
+    if is_input_or_log(path, inputs) { fail would_replace_log(path, "curves") }
   }
 
-  io.save_or_print(out, add => add(svg))
+  for at, path in paths { io.save(path, report.sheet(all[at].mean)) }
+}
+
+// Nothing is saved until every file has been found not to be a log.
+fn write_results(options: Options, all: [Switch], inputs: [Path]) {
+  if options.out?.path() is some(path) and is_log(path, inputs) {
+    fail would_replace_log(path, "chart")
+  }
+
+  if options.curves?.path() is some(folder) { save_curves(folder, all, inputs) }
+  if options.out is some(out) {
+    svg = chart.draw(options.title, all)
+    io.save_or_print(out.path(), add => add(svg))
+    if out.path() is none { return }
+  }
+
+  prints_curves = options.curves is some(curves) and curves.path() is none
+  text = if prints_curves { report.sheet(all[0].mean) } else { report.summary(all) }
+  io.with_stdout(add => add(text))
 }
 
 fn run(options: Options) {
@@ -213,27 +279,27 @@ fn run(options: Options) {
     fail Failure { exit_code: 2, message: "--block and a plain --flex can't both give every flex" }
   }
 
-  if sources.is_empty() and options.out is not none { fail nothing_to_draw() }
+  if sources.is_empty() { check_no_switch_is_needed(options) }
   block = options.block.map(file => load_block(file.path(), options))
+  if options.curves is some(curves) {
+    kept = sources.filter(source => not is_only_block(source, block))
+    check_curves(curves, kept.map(source => source.name), options.out)
+  }
+
   measured = sources.filter_map(source => {
     its_flex = flex.of(source.name) else block?.flex
     load_switch(source, travel.of(source.name), its_flex, block, options)
   })
 
   if measured.is_empty() and block is some(solid) {
-    if options.out is not none { fail nothing_to_draw() }
+    check_no_switch_is_needed(options)
     io.with_stdout(add => add("{flexes.text(solid.flex)}\n"))
     return
   }
 
-  if options.out is some(out) {
-    var inputs = sources.flat_map(source => source.logs)
-    if block is some(solid) { inputs.push(solid.path) }
-    save_chart(out.path(), chart.draw(options.title, measured), inputs)
-    if out.path() is none { return }
-  }
-
-  io.with_stdout(add => add(report.summary(measured)))
+  var inputs = sources.flat_map(source => source.logs)
+  if block is some(solid) { inputs.push(solid.path) }
+  write_results(options, measured, inputs)
 }
 
 fn main() -> u8 {

@@ -762,3 +762,167 @@ test "the block log is never overwritten" with scenarios {
     expect read_file("block.svg") == block_log(0.1)
   })
 }
+
+// The sheet for a key whose corners are all on whole steps, worked out from its true curves.
+fn Exact.sheet(self) -> Text {
+  var text = "travel_mm,press_gf,release_gf\n0.00,0.0,0.0\n"
+  last = (100.0 * @press[@press.size - 1].0).round().to_int() else panic("it has a bottom")
+  for step in 1..=last {
+    travel = F64(step) / 100.0
+    text.add("{travel.to_fixed(2)},{force_on(@press, travel)},{force_on(@release, travel)}\n")
+  }
+
+  text
+}
+
+fn force_on(path: [(F64, F64)], travel: F64) -> Text {
+  next = path.find_where(point => point.0 > travel - 1e-6) else panic("it's above the bottom")
+  (from, to) = (if next == 0 { (0.0, 0.0) } else { path[next - 1] }, path[next])
+  (from.1 + (to.1 - from.1) * (travel - from.0) / (to.0 - from.0)).to_fixed(1)
+}
+
+// Its stop gives a little, so that even a rig with no flex moves between readings there.
+fn firm_linear(preload: F64 = 30.0, steps: Int = 39) -> Exact {
+  Exact { ..exact_linear(preload, steps), stop: [(2, 0.1, 100.0)] }
+}
+
+const old_sheet = "travel_mm,press_gf,release_gf\n0.00,0.0,0.0\n0.01,3.2,2.8\n"
+
+// Has the switches red.csv and brown, and a folder, out, with an earlier run's red.csv.
+fn with_sheets(scene: fn()) {
+  files: List<(Text, Text)> = [
+    ("red.csv", firm_linear().log(0.0)),
+    ("brown/a.csv", exact_tactile(28.0).log(0.0, 2)),
+    ("brown/b.csv", exact_tactile(36.0).log(0.0)),
+    ("block.csv", block_log(0.4)),
+    ("out/red.csv", old_sheet),
+  ]
+  scenarios.run(main, autostart: false, files: files.map(file => (file.0[..], file.1.bytes)), scene)
+}
+
+fn nothing_is_saved() -> Bool {
+  read_file("out/red.csv") == old_sheet
+    and ["out/brown.csv", "chart.svg"].all(path => read_file(path) is none)
+}
+
+test "--curves - prints the curves in place of the table" with scenarios {
+  with_sheets(() => {
+    low = Exact { ..firm_linear(32.0, 17), trigger: 1.05, reset: 0.85 }
+    write_file("low.csv", low.log(0.0))
+    stdout = low.sheet()
+    expect stdout.starts_with(old_sheet) and stdout.ends_with("\n1.80,49.0,45.0\n")
+    expect run_command("low.csv --curves -") == CommandResult { stdout }
+    expect run_command("low.csv --curves - -o chart.svg") == CommandResult { stdout }
+    expect read_file("chart.svg") == run_command("low.csv -o -").stdout
+  })
+}
+
+test "the curves are the mean of the samples, with the flex taken out" with scenarios {
+  with_sheets(() => {
+    write_file("brown/a.csv", exact_tactile(28.0).log(0.4, 2))
+    write_file("brown/b.csv", exact_tactile(36.0).log(0.4))
+    stdout = exact_tactile(32.0).sheet()
+    expect stdout.contains("\n0.90,64.0,48.0\n") and stdout.ends_with("\n4.00,71.0,67.0\n")
+    flex = each("--flex 0.4", "--block block.csv")
+    expect run_command("brown {flex} --curves -") == CommandResult { stdout }
+  })
+}
+
+test "--curves saves a file for each switch, beside the table and the chart" with scenarios {
+  stdout = """
+    switch  samples  strokes                bump     drop             trigger    reset              bottom   spread          lost   noise
+    red           1        1                   -        -  49.5 gf at 2.05 mm  1.85 mm  69.0 gf at 4.00 mm        -   155 µJ (8%)  2.0 gf
+    brown         2        3  64.0 gf at 0.90 mm  18.0 gf  51.5 gf at 2.05 mm  1.85 mm  71.0 gf at 4.00 mm  ±5.7 gf  226 µJ (11%)  2.0 gf
+
+    """
+  with_sheets(() => {
+    write_file("out/red.csv", each(old_sheet, "", "anything else"))
+    svg = run_command("red.csv brown -o -").stdout
+    if each(true, false) {
+      expect run_command("red.csv brown --curves out -o chart.svg") == CommandResult { stdout }
+      expect read_file("chart.svg") == svg
+    } else {
+      expect run_command("red.csv brown/ --curves out/ -o -") == CommandResult { stdout: svg }
+    }
+
+    sheet = firm_linear().sheet()
+    expect sheet.lines().size == 1 + 401 and sheet.ends_with("\n4.00,69.0,65.0\n")
+    expect read_file("out/red.csv") == sheet
+    expect read_file("out/brown.csv") == exact_tactile(32.0).sheet()
+  })
+}
+
+test "a --curves that can't be used prints and saves nothing but its message" with scenarios {
+  with_sheets(() => {
+    // Measuring brown would warn of this copy.
+    write_file("brown/c.csv", exact_tactile(36.0).log(0.0))
+    write_file("worn/red.tsv", firm_linear(28.0).log(0.0))
+    (others, curves, problem) = each(
+      ("red.csv brown -o chart.svg", each("nowhere", "red.csv", "red.csv/out"), "no such folder"),
+      (
+        "brown red.csv {each("worn/red.tsv", "red.csv")} -o chart.svg",
+        "out",
+        "two switches are named red, so they would share a file",
+      ),
+      (
+        each("", "block.csv ") + "--block block.csv" + each("", " -o chart.svg"),
+        each("-", "out"),
+        "there's no switch",
+      ),
+      ("red.csv brown" + each("", " -o chart.svg"), "-", "only one switch can be printed"),
+      ("brown -o -", "-", "-o - prints the chart, and only one of them can be printed"),
+    )
+
+    expect run_command("{others} --curves {curves}") == refused(2, "--curves {curves}: {problem}")
+    expect nothing_is_saved()
+  })
+}
+
+test "the block log isn't a second switch for --curves, and gets no file" with scenarios {
+  with_sheets(() => {
+    write_file("red.csv", exact_linear().log(0.4))
+    write_file("rig/red.csv", block_log(0.4))
+    command = "block.csv rig/red.csv red.csv --block block.csv --curves"
+    stderr = block_warning("block.csv") + block_warning("rig/red.csv")
+    expect run_command("{command} -") == CommandResult { stdout: firm_linear().sheet(), stderr }
+    expect run_command("{command} out").exit_code == 0
+    expect read_file("out/red.csv") == firm_linear().sheet() and read_file("out/block.csv") is none
+  })
+}
+
+test "the curves never replace a log, and then nothing is saved" with scenarios {
+  with_sheets(() => {
+    write_file("out/blue.csv", each(block_log(0.4), "# rig 2\nZ [um];Load (N)\nunreadable"))
+    write_file("blue.tsv", firm_linear().log(0.0))
+    write_file("rig/block.csv", firm_linear().log(0.0))
+    (others, folder, log) = each(
+      ("red.csv", ".", "red.csv"),
+      ("red.csv", "out/..", "red.csv"),
+      ("red.csv blue.tsv", "out", "blue.csv"),
+      ("rig/block.csv --block block.csv", ".", "block.csv"),
+    )
+
+    path = "{folder}/{log}"
+    before = read_file(path)
+    result = run_command("brown {others} --curves {folder} -o chart.svg")
+    expect result.exit_code == 2 and result.stdout.is_empty()
+    expect result.stderr.ends_with("{log}: the curves would replace a log\n")
+    expect before is not none and read_file(path) == before
+    expect nothing_is_saved() and read_file("brown.csv") is none
+  })
+}
+
+test "no curves are saved if the chart is refused, or a log can't be used" with scenarios {
+  with_sheets(() => {
+    write_file("blank.csv", "travel,force\n")
+    expect run_command("red.csv brown --curves out -o out/brown.csv")
+      == refused(2, "out/brown.csv: the chart would replace a log")
+    expect run_command("red.csv brown blank.csv --curves out")
+      == refused(1, "blank.csv: no stroke is complete")
+    expect nothing_is_saved()
+  })
+}
+
+test "whatever fails, a switch's curves are the old ones or the new ones" with scenarios {
+  with_sheets(() => check_all_or_nothing("red.csv --curves out"))
+}
