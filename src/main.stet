@@ -92,7 +92,11 @@ fn log_stem(name: Str) -> Str? {
   if extension.lower_ascii() is "csv" | "tsv" { stem } else { none }
 }
 
-fn find_logs(file: cli.File) -> Source {
+fn holds_sheet(path: Path) -> Bool {
+  io.stat(path)?.kind == :file and io.read(path).starts_with(report.sheet_header)
+}
+
+fn find_logs(file: cli.File, curves_folder: Path?) -> Source {
   path = file.path()
   name = last_name(file.text())
   if io.stat(path)?.kind != :folder {
@@ -102,6 +106,11 @@ fn find_logs(file: cli.File) -> Source {
   var logs = List<Path>()
   for entry in io.list_names(path) {
     if log_stem(entry) is not none and not entry.starts_with(".") { logs.push("{path}/{entry}") }
+  }
+
+  // What an earlier run saved among the samples isn't one of them.
+  if curves_folder is some(folder) and io.is_same_file(folder, path) {
+    logs.retain(log => not holds_sheet(log))
   }
 
   if logs.is_empty() {
@@ -265,7 +274,7 @@ fn write_results(options: Options, all: [Switch], inputs: [Path]) {
 }
 
 fn run(options: Options) {
-  sources = options.switches.map(file => find_logs(file))
+  sources = options.switches.map(file => find_logs(file, options.curves?.path()))
   names = sources.map(source => source.name)
   travel = travels.parse(options.travel, names) catch refusal {
     fail bad_option("travel", travels.range, refusal)

@@ -926,3 +926,24 @@ test "no curves are saved if the chart is refused, or a log can't be used" with 
 test "whatever fails, a switch's curves are the old ones or the new ones" with scenarios {
   with_sheets(() => check_all_or_nothing("red.csv --curves out"))
 }
+
+test "curves that are saved among a switch's logs are replaced after a sample is added"
+    with scenarios {
+  with_sheets(() => {
+    command = "blue --curves " + each("blue", "out/../blue/")
+    write_file("blue/a.csv", exact_tactile(28.0).log(0.0))
+    expect run_command(command).exit_code == 0
+    expect read_file("blue/blue.csv") == exact_tactile(28.0).sheet()
+
+    write_file("blue/b.csv", exact_tactile(36.0).log(0.0))
+    result = run_command(command)
+    expect result.stdout.contains("blue          2        2 ") and result.stderr.is_empty()
+    expect read_file("blue/blue.csv") == exact_tactile(32.0).sheet()
+    expect run_command("blue") == refused(1, "blue/blue.csv: the header has no force column")
+
+    // A sample may have the switch's own name.
+    write_file("blue/blue.csv", exact_tactile(32.0).log(0.0))
+    expect run_command(command).stderr.ends_with("blue.csv: the curves would replace a log\n")
+    expect read_file("blue/blue.csv") == exact_tactile(32.0).log(0.0)
+  })
+}

@@ -58,7 +58,7 @@ pub fn summary(all: [Switch]) -> Text {
   unicode.format_table(rows, alignments)
 }
 
-const sheet_header = "travel_mm,press_gf,release_gf\n"
+pub const sheet_header = "travel_mm,press_gf,release_gf\n"
 
 data SheetRow { travel: Text, press: Text, release: Text }
 
