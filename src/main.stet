@@ -204,14 +204,20 @@ fn holds_log(path: Path) -> Bool {
   stat.kind == :file and stat.size > 0 and readings.has_header(io.read(path).utf8_lossy())
 }
 
+fn stats_of(paths: [Path]) -> List<io.Stat> { paths.filter_map(path => io.stat(path)) }
+
+fn is_one_of(path: Path, files: [io.Stat]) -> Bool {
+  io.stat(path) is some(stat) and files.any(file => file.is_same_file(stat))
+}
+
 // A log needn't be one of the inputs, since `-o *.txt` makes the first log the output.
-fn is_input_or_log(path: Path, inputs: [Path]) -> Bool {
-  inputs.any(log => io.is_same_file(log, path)) or holds_log(path)
+fn is_input_or_log(path: Path, inputs: [io.Stat]) -> Bool {
+  is_one_of(path, inputs) or holds_log(path)
 }
 
 // A chart isn't given a log's kind of name either.
 fn is_log(path: Path, inputs: [Path]) -> Bool {
-  log_stem(last_name(path.display())) is not none or is_input_or_log(path, inputs)
+  log_stem(last_name(path.display())) is not none or is_input_or_log(path, stats_of(inputs))
 }
 
 fn would_replace_log(path: Path, output: Str) -> Failure {
@@ -246,13 +252,22 @@ fn sheet_path(folder: Path, switch: Switch) -> Path {
   "{folder}/{name}"
 }
 
-fn save_curves(folder: Path, all: [Switch], inputs: [Path]) {
+fn save_curves(folder: Path, all: [Switch], inputs: [io.Stat]) {
   paths = all.map(switch => sheet_path(folder, switch))
   for path in paths {
     if is_input_or_log(path, inputs) { fail would_replace_log(path, "curves") }
   }
 
-  for at, path in paths { io.save(path, report.sheet(all[at].mean)) }
+  var saved = List<io.Stat>()
+  for at, path in paths {
+    // Some disks take Red and red for one name, which only shows once the first is there.
+    if is_one_of(path, saved) {
+      fail Failure { exit_code: 2, message: "{path.display()}: two switches would share this file" }
+    }
+
+    io.save(path, report.sheet(all[at].mean))
+    saved += stats_of([path])
+  }
 }
 
 // Nothing is saved until every file has been found not to be a log.
@@ -261,7 +276,7 @@ fn write_results(options: Options, all: [Switch], inputs: [Path]) {
     fail would_replace_log(path, "chart")
   }
 
-  if options.curves?.path() is some(folder) { save_curves(folder, all, inputs) }
+  if options.curves?.path() is some(folder) { save_curves(folder, all, stats_of(inputs)) }
   if options.out is some(out) {
     svg = chart.draw(options.title, all)
     io.save_or_print(out.path(), add => add(svg))

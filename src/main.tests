@@ -1,5 +1,7 @@
 // These tests run the real main on a simulated machine.
-import server/scenarios { CommandResult, check_all_or_nothing, read_file, run_command, write_file }
+import server/scenarios {
+  CommandResult, check_all_or_nothing, main_host, read_file, run_command, write_file,
+}
 import ./rig { Key, Rig, Stop, red, with_wild_rows }
 
 fn with_logs(scene: fn()) {
@@ -945,5 +947,21 @@ test "curves that are saved among a switch's logs are replaced after a sample is
     write_file("blue/blue.csv", exact_tactile(32.0).log(0.0))
     expect run_command(command).stderr.ends_with("blue.csv: the curves would replace a log\n")
     expect read_file("blue/blue.csv") == exact_tactile(32.0).log(0.0)
+  })
+}
+
+test "names that differ in case get a file each, unless the disk takes them for one"
+    with scenarios {
+  with_sheets(() => {
+    write_file("Brown.csv", firm_linear().log(0.0))
+    ignores_case = each(false, true)
+    main_host().edit_disk(disk => { disk.ignores_case = ignores_case })
+    result = run_command("brown Brown.csv --curves out")
+    expect read_file("out/brown.csv") == exact_tactile(32.0).sheet()
+    if ignores_case {
+      expect result == refused(2, "out/Brown.csv: two switches would share this file")
+    } else {
+      expect result.exit_code == 0 and read_file("out/Brown.csv") == firm_linear().sheet()
+    }
   })
 }
