@@ -65,6 +65,14 @@ data SheetRow { travel: Text, press: Text, release: Text }
 fn SheetRow.line(self) -> Text { "{@travel},{@press},{@release}\n" }
 
 fn sheet_rows(mean: Loop) -> List<SheetRow> {
+  // There's a row for every 0.01 mm up to the bottom, with the press and the release kept apart.
+  claim 10 * (result.size - 1) == mean.bottom()
+  claim every at, each in result {
+    each.travel == mm_number(10 * at)
+      and each.press == gf_number(mean.press[at])
+      and each.release == gf_number(mean.release[at])
+  }
+
   List.filled_by(mean.press.size, at => SheetRow {
     travel: mm_number(at * curves.step),
     press: gf_number(mean.press[at]),
@@ -75,4 +83,16 @@ fn sheet_rows(mean: Loop) -> List<SheetRow> {
 // A loop as CSV, with a row for each step of travel.
 pub fn sheet(mean: Loop) -> Text {
   sheet_header + sheet_rows(mean).map(each => each.line()).join("")
+}
+
+fn SheetRow.as_in_table(self) -> Text { "{@press} gf at {@travel} mm" }
+
+// The last row reads as the table's bottom does, and the row at a bump as its bump.
+pub proof fn sheet_agrees_with_table(switch: Switch, cells: List<Text>) {
+  require cells == row(switch)
+  claim headings[3] == "bump" and headings[7] == "bottom"
+  claim sheet_rows(switch.mean)[sheet_rows(switch.mean).size - 1].as_in_table() == cells[7]
+  claim if switch.bump is some(bump) {
+    sheet_rows(switch.mean)[bump.peak].as_in_table() == cells[3]
+  }
 }
