@@ -3,11 +3,16 @@
 set -eu
 
 sh "$(dirname "$0")/../examples/simulate.sh" logs 500
-"$PROGRAM" logs/* -o chart.svg > out 2> err
+mkdir curves
+"$PROGRAM" logs/* -o chart.svg --curves curves > out 2> err
 cat out err
 [ "$(grep -cE '^[a-z]+ +3 +1500 ' out)" = 4 ]
 [ "$(grep -c '>Bump<' chart.svg)" = 2 ]
 [ "$(wc -c < chart.svg)" -lt 500000 ]
+for switch in clicky linear silent tactile; do
+  bottom=$(awk -F, 'END { print $2 " gf at " $1 " mm" }' "curves/$switch.csv")
+  grep -qE "^$switch .* $bottom +±" out
+done
 
 # A million readings of a block, on a rig that bends by 0.02 mm under 100 gf.
 LC_ALL=C awk 'BEGIN {

@@ -34,6 +34,23 @@ for switch in linear silent; do
   cmp before logs/linear/sample-1.csv
 done
 
+mkdir curves
+expect_exit 0 "$PROGRAM" logs/linear --curves curves
+expect_exit 0 "$PROGRAM" logs/linear --curves -
+cmp out curves/linear.csv
+expect_exit 2 "$PROGRAM" logs/linear --curves nowhere
+expect_text err 'nowhere: no such folder'
+
+# Neither kind of link lets the curves replace a log.
+ln logs/linear/sample-1.csv curves/silent.csv
+ln -s ../logs/linear/sample-1.csv curves/clicky.csv
+for switch in silent clicky; do
+  expect_exit 2 "$PROGRAM" logs/tactile "logs/$switch" --curves curves
+  expect_text err "curves/$switch.csv"
+  cmp before "curves/$switch.csv"
+  [ ! -e curves/tactile.csv ]
+done
+
 ln -s sample-1.csv logs/linear/soft.csv
 ln logs/linear/sample-2.csv logs/linear/hard.csv
 expect_exit 0 "$PROGRAM" logs/linear
