@@ -27,6 +27,7 @@ once: the first by name is kept, with a warning.
 | Option | |
 |-|-|
 | `-o FILE` | Saves the SVG. `-o -` prints it in place of the table. |
+| `--curves FOLDER` | Saves each switch's mean curves there, as NAME.csv. `--curves -` prints one switch's in place of the table. |
 | `--title TEXT` | Sets the chart's heading. |
 | `--noise GF` | Takes the rig's noise to be at least this. It's measured from each log in any case. |
 | `--tare GF` | Says roughly what the gauge reads with no load. Give it if that's over 15 gf from zero. |
@@ -52,6 +53,25 @@ With a travel, the bottom is the first spike of 10 gf and the noise that starts 
 it, either way. An earlier steep climb is part of the key, unless it passes all the force before it by
 150 gf. A stroke with such a climb, or with no spike in that stretch, is skipped. Without a travel the
 bottom is guessed from the force, with a warning if a press goes on over 0.5 mm past it.
+
+## Curves for a spreadsheet
+
+    mkdir curves
+    tmp/main red.csv brown --curves curves    # curves/red.csv and curves/brown.csv
+
+These are the mean curves that the chart draws, with any flex taken out. There's a row for every
+0.01 mm, from 0 up to and including the bottom, rounded as in the table:
+
+    travel_mm,press_gf,release_gf
+    0.00,0.0,0.0
+    0.01,3.2,2.8
+
+A file that's there already is replaced, unless it's a log, as with `red.csv --curves .`. That exits
+with 2 and saves nothing. So does a folder that isn't there, two switches with the same name, no
+switch at all, or `--curves -` with more than one switch or with `-o -`.
+
+Give the curves a folder of their own. If they're saved among a switch's logs, a later run that
+doesn't save there too stops at that file, since it isn't a log.
 
 ## The rig's flex
 
@@ -91,6 +111,9 @@ since the flex is then probably too large.
 - Too large a flex makes a key look short. A stop that yields is then known by its running back. If
   coarse steps, noise or a slow gauge hide that, it can set the force axis, even with `--travel`.
 - A link in a folder can't lead out of it, even to come back in by `..`. One that does exits with 2.
+  That goes for a log that's named on the command line too, if it's a link in the folder for `--curves`.
+- `--curves` doesn't save through a symbolic link at NAME.csv, and exits with 2.
+- Each file is saved whole or not at all. If one can't be written, those before it stay saved.
 
 ## Logs
 
@@ -165,8 +188,13 @@ whatever the stop does after that.
   tested. So is finding a spike that's lower or earlier than those, keeping a steep bump, lowering
   a last reading that's already partway up the spike, and drawing the axis.
 
-**Your logs.** It's proved that the chart is the only file that's written, and only after the check
-that it isn't a log has passed. That check is only tested.
+**The saved curves.** It's proved that there's a row for every 0.01 mm from 0 to the bottom, with the
+mean press and the mean release there. The last row is proved to have the table's figures for the
+bottom, and the row at a bump those for the bump. Rounding, joining the rows into text and giving each
+switch its file are only tested.
+
+**Your logs.** It's proved that a file is written only after the check that it isn't a log has passed.
+That check is only tested, and so is saving nothing if any file is refused.
 
 Everything else is only tested, on simulated rigs whose true values are known: reading logs, the
 first touch, the trigger, the energy, the table and the SVG. The proofs are about runs that finish,
