@@ -134,68 +134,75 @@ separate the cells. Travel may start anywhere and count up or down, and pressing
 
 ## What's proved, and what's tested
 
-**Presses and releases.** It's proved that the probe never rises within a press, or sinks within a
-release. At each step of travel, a switch's mean press is proved to be the mean over its samples of
-the mean of their complete strokes' presses, and its mean release the same of their releases. Finding
-the turns, making each half into a curve and drawing the mean are only tested. The tinted range is
-proved to be given as many loops as there are samples, or strokes of an only sample. That it keeps
-the halves apart is only tested.
+The proofs are about what's done with the measurements, and don't show that those are right. Reading
+the logs and the options, removing wild readings, finding the turns and the first touch, and measuring
+the noise are only tested. So are the trigger, the energy, printing the table and drawing the chart.
+The tests use simulated rigs whose true values are known. No proof rules out a crash. REVIEWS.md lists
+the wrong answers that have been seen.
 
-**The sample size** is proved to be the number of strokes that were judged complete, and of the logs
-that have one. Every stroke that was found is either counted or listed as skipped. One that counts:
+**Presses and releases are never averaged together.** It's proved that the probe never rises within a
+press, or sinks within a release. A switch's mean press is proved to be the mean of its samples', each
+of which is the mean of its complete strokes' presses. The same goes for releases. It's proved that
+every sample, or every stroke of an only sample, is handed to the tinted range. Making each press or
+release into a curve, and keeping them apart in that range, are only tested.
+
+**Only complete strokes count.** The sample size is proved to be the number of strokes that were judged
+complete, and of the logs that have one. Every other stroke that was found is listed as skipped.
+Below, one stroke *outpushes* another if it pushed over half again as hard as any force in the other's
+press, up to its bottom. It's proved that a stroke that counts:
 - was measured to have a spike of 10 gf or more, and to lift off within 0.5 mm of where it touched
 - has a release that's at most 0.5 mm shorter than its press
 - ends at most 0.5 mm short of any other that counts in its log
-- ends at most 0.5 mm short of any that counts in the other samples, or 1 mm if it pushed over half
-  again as hard as that one's whole press
-- isn't outvoted, by more than half of the samples ending over 1 mm sooner, having pushed over half
-  again as hard as its whole press.
+- ends at most 0.5 mm short of any that counts in another sample, or 1 mm if it outpushes that one
+- isn't outvoted, which is when most samples end over 1 mm sooner and outpush it.
 
-Of the strokes that aren't outvoted, comparing samples is proved to keep every one that's within 0.5 mm
-of the longest. The measurements, the rest of the judging, that a good stroke passes it, leaving out
-copies of a log and printing the counts are only tested.
+Comparing samples is proved to keep every stroke that's within 0.5 mm of the longest, leaving aside
+those that are outvoted. The rest of the judging, that a good stroke passes it, and leaving out copies
+of a log are only tested.
 
-**The bump.** It's proved that a switch has one only if its mean press falls by more than the noise of
-every log that went into it, that a log's noise is at least the floor that it's given, and that a
-switch whose mean press falls by more than its noise has the largest fall as its bump. Measuring the
-noise, removing wild readings and printing the label are only tested.
+**A bump has to exceed the noise.** It's proved that a switch has a bump exactly when its mean press
+falls by more than the noise in the table, and that the bump is the largest fall. That noise is proved
+to be at least that of every log that counts, and a log's to be at least `--noise`. It isn't proved to
+be the rig's real noise. If it's measured too low, a bump can be false, and if too high, one is missed.
 
-**The flex.** It's proved that the step that takes it out keeps every reading with its force and its
-contact, never lengthens a travel or makes one negative, and changes nothing if the flex is 0. Each
-travel is proved to be the distance past the touch less the bending, or the furthest travel before it
-if that's more. A block's flex is proved to be a whole number of hundredths. Fitting it, reading the
-options, giving each switch its flex, the warning, and that a flex of 0 leaves the table's figures as
-they were are only tested.
+**Taking out flex changes no force, and lengthens no travel.** It's proved that this step keeps every
+reading with its force and its contact, and changes none if the flex is 0. Each travel is proved to be
+the distance past the touch less the bending, but never less than the travel before it, or than zero.
+Measuring a block's flex, giving each switch its own, the warning, and that a flex of 0 leaves the
+table's figures as they were are only tested.
 
-**The force axis** is proved to reach up to every force in the loops, and to go at most half
-as far again as the highest force that any complete stroke reads before its first spike, or to 15 gf,
-whatever the stop does after that.
-- Without a travel, a spike in this proof is a climb of 100 gf/mm or more, after the first 0.2 mm, that
-  passes all the force before it by the noise and by 150 gf. If it starts 3.5 mm down or more, 10 gf is
-  enough, as it is from 2.67 mm if it raises the force by half. The guess only ever cuts the curve
-  where a steep climb starts. Making the last spike taller doesn't move the point at which its climb
-  starts.
-- With a travel, it's such a climb that passes all the force before it by the noise and by 10 gf, and
-  starts at the travel or later. So is one in the last eighth, if the force has risen by under
-  100 gf/mm from every earlier reading to its start. A spike that's found is proved to start within an
-  eighth of the travel. Reading `--travel`, keeping an earlier climb, and skipping a stroke for a tall
-  one or for having no spike are only tested.
-- That holds for any flex, with distances in the travel that's left, where a climb that stands still
-  or runs back is steep. Finding a stop that too large a flex has moved earlier than those distances
-  is only tested.
-- The noise here leaves out what's measured afterward, clear of the key and between presses.
-- The proof starts from readings that have been cleaned and aligned on the touch, which is only
-  tested. So is finding a spike that's lower or earlier than those, keeping a steep bump, lowering
-  a last reading that's already partway up the spike, and drawing the axis.
+**The spike never sets the force axis.** This is proved for the spikes below, whatever the stop does
+after them. The axis reaches up to every force in the loops. It goes at most half as far again as the
+highest force that any complete stroke reads before its first such spike, or to 15 gf.
 
-**The saved curves.** It's proved that there's a row for every 0.01 mm from 0 to the bottom, with the
-mean press and the mean release there. The last row is proved to have the table's figures for the
-bottom, and the row at a bump those for the bump. Rounding, joining the rows into text and giving each
-switch its file are only tested.
+Such a spike is a climb of 100 gf/mm or more, after the first 0.2 mm. It has to pass all the force
+before it by the noise, and by this much:
 
-**Your logs.** It's proved that a file is written only after the check that it isn't a log has passed.
-That check is only tested, and so is saving nothing if any file is refused.
+| | Where it starts | By |
+|-|-|-|
+| Without `--travel` | anywhere | 150 gf |
+| | from 2.67 mm down, if it raises the force by half | 10 gf |
+| | from 3.5 mm down | 10 gf |
+| With `--travel` | from seven eighths of the travel down | 10 gf |
 
-Everything else is only tested, on simulated rigs whose true values are known: reading logs, the
-first touch, the trigger, the energy, the table and the SVG. The proofs are about runs that finish,
-and don't rule out a crash, since overflow and indexes are checked at run time.
+- If the force has risen by 100 gf/mm on average since some earlier reading, as it may after a second
+  spring, the climb counts as starting back there. So a stop that follows a strong second spring may
+  not be covered, unless it starts at or past a travel that you gave.
+- The distances are with the flex taken out, so too large a flex can move a stop out of them.
+- The noise here may be less than the table's, which adds what shows clear of the key and between
+  presses.
+- Finding any other spike, not taking a steep bump for one, and lowering a last reading that's already
+  partway up the spike are only tested.
+
+With `--travel`, the search for the stop is also proved to accept only a spike that starts within an
+eighth of the travel. Skipping a stroke that has none, or a tall climb before it, is only tested.
+
+**The saved curves agree with the table.** It's proved that there's a row for every 0.01 mm from 0 to
+the bottom, with the mean press and the mean release there. The last row is proved to have the table's
+figures for the bottom, and the row at a bump those for the bump. Rounding, joining the rows into text
+and giving each switch its file are only tested.
+
+**Your logs are never overwritten.** It's proved only that each file is checked before it's written.
+The check itself is only tested, and so is saving nothing if any file is refused. It knows the run's
+own logs, and any file whose first line, after comments, names a travel and a force. `-o` also refuses
+any .csv or .tsv name. Any other log can be replaced, such as one with a title above its header.
