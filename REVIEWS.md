@@ -103,3 +103,110 @@ These are as README.md or NOTES.md has them, but can hurt. None gives a warning,
   gives a bottom of 21.5 gf, for 61. One narrow slip moves the bottom to 4.39 mm. A wander of ±5 gf gives
   one stroke a drop of 7.1 gf. Presses that all turn on a click count, and a click of 0.06 mm is lost.
   A late click that's taken for the bottom did give a warning, and so did too large a flex.
+
+## 2027-01-08, at cd681c5
+
+The code is the same as above, so I looked at other things: the contact, light and short keys, rubber
+domes, samples that differ, logs cut within a row, more forms of CSV and of file names, and the chart
+in a browser. I ran 15,000 simulated rigs, of which 3,000 log by the clock, with pauses, tremor, drift,
+ringing or a late position. 8,000 logs of nonsense gave no panic, and 1.9 million rows took 1 s. No
+real rig was tried.
+
+The inputs use `stroke` and red.csv from above, and this function, which adds a contact column:
+
+```sh
+contact() { awk -F, 'NR == 1 { print $0 ",contact"; next } { x = $1; print $0 "," ('"$1"') }'; }
+```
+
+### More bugs, worst first
+
+All but the last exit with 0, and give no warning.
+
+**7. A log that's cut within its last number counts an unfinished stroke,** as when a logger is killed
+or is still writing. It takes a cut in the release's last 0.5 mm, with the force as the last column.
+
+    head -n 93 red.csv | head -c -4 > cut.csv    # the last row, 0.001,33.0, is now 0.001,3
+
+- Right: the stroke is skipped, as it is if that row is whole, since the probe never comes clear. Only
+  complete strokes count (SPEC.md).
+- Got: one stroke, and 253 µJ lost, where red.csv has 158. At 0.02 mm steps, each of the last 25 rows
+  on the key does it, and gives 164 to 269 µJ. With the force in newtons, it's as little as 46 µJ.
+
+**8. One wrong contact reading moves or loses the trigger, if the contact reads 1 when it's open.**
+
+    stroke 0.25 0.5 | contact 'x < 2.4 && NR > 2' > low.csv    # only the first row's contact is wrong
+
+- Right: a trigger at 2.50 mm. README.md takes the levels "either way around", and the same log with
+  its levels swapped does give that.
+- Got: a trigger of 17.8 gf at 0.06 mm, with the reset at 2.50 mm. With `x < 2`, there's no trigger.
+- This log has two readings clear of the key. With one, which NOTES.md allows, the other wiring fails
+  too: `stroke 0.02 0.01 | contact 'x > 2.4 || NR == 2'` triggers at 0.01 mm.
+
+**9. A contact that closes, and opens again further down, gets no trigger or a late one,** as a worn
+switch's may.
+
+    contact 'x > 2 && x < 3' < red.csv > opens.csv
+    contact 'x > 2 && (x < 2.4 || x > 2.9)' < red.csv > worn.csv
+
+- Right: a trigger at 2.00 mm for both, or at least a warning. The contact closes there for 1 mm or
+  0.4 mm, which is no bounce. NOTES.md takes the trigger from "the strokes in which the contact closed".
+- Got: no trigger for opens.csv, as if it had no contact column, and 2.90 mm for worn.csv. A contact
+  that chatters from 2 mm on, and is closed in two rows of five, triggers at the bottom.
+
+**10. `--noise` lowers a light key's whole release,** if the probe clears the key by 0.2 mm or less.
+
+    stroke 0.02 0.2 'x > 0 ? -24 - 4 * x : 0' > light.csv    # 13 to 21 gf down, and 4 gf less back up
+    tmp/main light.csv --noise 10
+
+- Right: 156 µJ lost, and a release of 11.0 gf at 1 mm, as the same command gives from 1 mm above the
+  key. The log has ten readings of exactly 0 at each end, and NOTES.md says that one is enough.
+- Got: 484 µJ (73%), a release of 2.7 gf at 1 mm, and a noise of 23.5 gf. Without `--noise`, the stroke
+  is skipped for ending "with a different zero force", which it doesn't.
+
+**11. A linear key gets a bump if some positions have many readings, and others few,** as on a rig
+that's turned by hand. Here the gauge is off by up to 3 gf, and the probe hurries from 1 to 2.4 mm.
+
+    awk -F, -v r=40 'NR == 1 { print; next } { for (j = NR > 16 && NR < 32 ? 1 : 20; j > 0; j--) {
+      r = r * 48271 % 2147483647; printf "%s,%.1f\n", $1, $2 + 6 * r / 2147483647 - 3 } }' red.csv > hand.csv
+
+- Right: no bump, since the force is read within a band of 6 gf. NOTES.md says that averaging isn't
+  taken to reduce the noise.
+- Got: a bump of 46.0 gf at 1.15 mm, with a drop of 5.3 gf and a noise of 4.0 gf. With one reading at
+  each position, the noise is about 18 gf. Of the seeds `r=1` to `r=40`, two give a bump.
+
+**12. The trigger's force can be that of 0.01 mm before its printed travel,** which matters on a click.
+
+    stroke 0.025 0.5 'i <= n && x > 1 && x < 2.02 ? 30 * (x - 1) : 0' | contact 'x > 2.02' > click.csv
+
+- Right: the mean press's force at the printed travel (NOTES.md), so that the saved curves agree.
+- Got: a trigger of 68.9 gf at 2.03 mm, while `--curves -` has 57.4 gf at 2.03 mm, and 68.9 at 2.02.
+
+**13. Two other columns with the same name stop the run.**
+
+    sed '1s/$/,note,note/; 2,$s/$/,,/' red.csv > notes.csv
+
+- Right: red.csv's figures. README.md says that other columns are ignored.
+- Got: exit 1, "two columns have the same name".
+
+Bug 4 also shows at finer steps on a short key. A dome with 1 mm of travel and a drop of 27 gf, logged
+without noise at 0.1 mm steps, gets no bump and a noise of 40.9 gf.
+
+### More for the owner to decide
+
+None of these gives a warning, unless it says so.
+
+- **A switch's figures can be unlike those of any of its samples,** since they're read from the mean
+  press. Three clicks at 1.7, 1.9 and 2.1 mm each peak at 71 to 74 gf and drop 24.2 gf, but together
+  they give 61.3 gf and 11.7 gf. Three silent samples that each bottom out at 75.6 gf, from 3.5 to
+  3.9 mm, give 72.1 gf with a spread of ±0.0 gf. Should the table average the samples' own figures?
+- **A sample whose contact never closes isn't reported.** With two dead samples of three, the table has
+  3 samples, and the trigger of one. There's a warning only if a single log has both kinds of stroke.
+- **A very light key can need 0.5 mm of clearance.** One that comes back up at 8 gf is skipped, as not
+  "released all the way", if the probe clears it by 0.3 mm. NOTES.md once had this limit, but README.md
+  doesn't, and NOTES.md now says that one clear reading is enough.
+- **Skipped strokes count toward the noise.** Four shaky passes in the air before three good strokes
+  raised it from 1.4 to 4.6 gf, which would hide a small bump. The skips were reported.
+- **A log with its newest row first swaps the press and the release,** and gives a loss of -156 µJ.
+  README.md asks for the rows in order. Should a negative loss get a warning?
+- **Names that differ only at the end look the same in the chart,** such as "Gateron Oil King 55g lubed
+  and filmed batch 1" and "… batch 2". A long title in capitals runs off the page.
