@@ -1,6 +1,7 @@
 // These tests run the real main on a simulated machine.
 import server/scenarios {
-  CommandResult, check_all_or_nothing, main_host, read_file, run_command, write_file,
+  CommandResult, check_all_or_nothing, main_host, read_file, read_file_bytes, run_command,
+  write_file,
 }
 import ./rig { Key, Rig, Stop, red, with_wild_rows }
 
@@ -963,5 +964,30 @@ test "names that differ in case get a file each, unless the disk takes them for 
     } else {
       expect result.exit_code == 0 and read_file("out/Brown.csv") == firm_linear().sheet()
     }
+  })
+}
+
+fn utf16(ascii: Str) -> List<u8> {
+  var bytes: List<u8> = [0xff, 0xfe]
+  for byte in ascii.bytes { bytes += [byte, 0] }
+  bytes
+}
+
+test "a log isn't overwritten, even if its first line isn't a header" with scenarios {
+  with_sheets(() => {
+    log = coarse_log(plain)
+    rows = log.lines()[1..].map(row => "0,{row}\n").join("")
+    raw = each(
+      concat(["HX711 ready\n", log]),
+      concat([rows]),
+      utf16(log),
+      concat(["\"Time\n(s)\",travel,force,contact\n", rows]),
+    )
+
+    (option, path) = each(("--curves raw", "raw/red.csv"), ("-o raw.txt", "raw.txt"))
+    write_file(path, raw)
+    result = run_command("red.csv {option}")
+    expect result.exit_code == 2 and result.stdout.is_empty() and result.stderr.contains(path)
+    expect read_file_bytes(path) == raw
   })
 }
