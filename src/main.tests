@@ -991,3 +991,45 @@ test "a log isn't overwritten, even if its first line isn't a header" with scena
     expect read_file_bytes(path) == raw
   })
 }
+
+// The first line of a file, and whether that makes it saved curves or a chart.
+table Opening    | text: Str                              | is_sheet: Bool | is_chart: Bool {
+  any_text       | ""                                     | false          | false
+  sheet          | "travel_mm,press_gf,release_gf\n"      | true           | false
+  sheet_with_cr  | "travel_mm,press_gf,release_gf\r\n"    | true           | false
+  longer_header  | "travel_mm,press_gf,release_gf,load\n" | false          | false
+  later_header   | "\ntravel_mm,press_gf,release_gf\n"    | false          | false
+  chart          | "<svg>\n"                              | false          | true
+  later_chart    | " <svg>\n"                             | false          | false
+  log_like_chart | "<svg,travel,force\n"                  | false          | false
+}
+
+test "a run replaces only what's empty or its own kind of output, or else saves nothing" (
+  rest: List<u8>,
+) with scenarios {
+  with_sheets(() => {
+    opening = each(Opening.all)
+    bytes = concat([opening.text, rest])
+    (path, is_own) = each(("out/brown.csv", opening.is_sheet), ("chart.svg", opening.is_chart))
+    write_file(path, bytes)
+    result = run_command("red.csv brown --curves out -o chart.svg")
+    if is_own or bytes.is_empty() {
+      expect result.exit_code == 0 and read_file("out/brown.csv") == exact_tactile(32.0).sheet()
+      expect read_file("chart.svg") == run_command("red.csv brown -o -").stdout
+    } else {
+      expect result.exit_code == 2 and result.stdout.is_empty() and result.stderr.contains(path)
+      expect read_file_bytes(path) == bytes and read_file("out/red.csv") == old_sheet
+      expect ["out/brown.csv", "chart.svg"].count(saved => read_file_bytes(saved) is none) == 1
+    }
+  })
+}
+
+test "a folder in the place of an output is refused before anything is saved" with scenarios {
+  with_sheets(() => {
+    path = each("out/brown.csv", "chart.svg")
+    write_file("{path}/notes.txt", "")
+    result = run_command("red.csv brown --curves out -o chart.svg")
+    expect result.exit_code == 2 and result.stderr.contains(path)
+    expect read_file("out/red.csv") == old_sheet
+  })
+}
