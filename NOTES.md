@@ -1,9 +1,6 @@
 # Notes
 
 ## Open questions
-- `--curves` is to replace a file that's there already, but logs are never overwritten, and
-  `red.csv --curves .` asks for both. The log wins, and the run exits with 2. Should such a switch's
-  curves be saved under another name?
 - Curves that are saved in a switch's own folder are a .csv file among its logs. Other output was to
   stay as it is, so a run that doesn't save there again stops at that file, as at any that isn't a
   log. Should every run pass over saved curves?
@@ -15,7 +12,7 @@
 4. The spike at the hard stop never sets the force axis, even if the flex is too large. When I give
    the right travel, that holds however the stop yields.
 5. Travel is measured from where the probe first touches the key, wherever my rig has its zero.
-6. My logs are never overwritten.
+6. My logs are never overwritten, even those that the program can't read.
 7. No log counts twice toward a switch's sample size.
 8. Taking out flex never changes a reading's force or lengthens its travel, and a flex of 0 changes
    no figure.
@@ -100,9 +97,9 @@
 - A bad row, or a switch with no complete stroke, stops the run before anything is saved. A sample
   with no complete stroke is left out.
 - `-o` refuses an input, any name that ends in .csv or .tsv, and any file whose header names a travel
-  and a force.
-- `--curves` refuses to replace an input, or any file whose header names a travel and a force. If it
-  or `-o` refuses a file, neither saves anything.
+  and a force, even if it's empty or starts as a chart does. It writes to a pipe or a terminal.
+- The first line of saved curves may end in CR LF, but a byte-order mark makes them another file.
+- If `--curves` or `-o` refuses a file, neither saves anything.
 - A switch that's left out as the block log doesn't count toward `--curves -`'s one switch, or as a
   second switch with the same name.
 - Where the folder for `--curves` is also a switch, the curves that were saved there aren't samples.

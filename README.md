@@ -26,7 +26,7 @@ once: the first by name is kept, with a warning.
 
 | Option | |
 |-|-|
-| `-o FILE` | Saves the SVG. `-o -` prints it in place of the table. |
+| `-o FILE` | Saves the SVG. It replaces only an empty file, or a chart, which starts with `<svg`. `-o -` prints it in place of the table. |
 | `--curves FOLDER` | Saves each switch's mean curves there, as NAME.csv. `--curves -` prints one switch's in place of the table. |
 | `--title TEXT` | Sets the chart's heading. |
 | `--noise GF` | Takes the rig's noise to be at least this. It's measured from each log in any case. |
@@ -66,9 +66,10 @@ These are the mean curves that the chart draws, with any flex taken out. There's
     0.00,0.0,0.0
     0.01,3.2,2.8
 
-A file that's there already is replaced, unless it's a log, as with `red.csv --curves .`. That exits
-with 2 and saves nothing. So does a folder that isn't there, two switches with the same name, no
-switch at all, or `--curves -` with more than one switch or with `-o -`.
+A file that's there already is replaced only if it's empty, or is saved curves, which have that first
+line. Anything else, such as the log in `red.csv --curves .`, exits with 2 and saves nothing. So does a
+folder that isn't there, two switches with the same name, no switch at all, or `--curves -` with more
+than one switch or with `-o -`.
 
 Give the curves a folder of their own. If they're saved among a switch's logs, a later run that
 doesn't save there too stops at that file, since it isn't a log.
@@ -203,6 +204,6 @@ figures for the bottom, and the row at a bump those for the bump. Rounding, join
 and giving each switch its file are only tested.
 
 **Your logs are never overwritten.** It's proved only that each file is checked before it's written.
-The check itself is only tested, and so is saving nothing if any file is refused. It knows the run's
-own logs, and any file whose first line, after comments, names a travel and a force. `-o` also refuses
-any .csv or .tsv name. Any other log can be replaced, such as one with a title above its header.
+The check itself is only tested, and so is saving nothing if any file is refused. It passes only a file
+that's empty or starts as that kind of output does. `-o` also refuses the run's own logs, and any .csv
+or .tsv name.

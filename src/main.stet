@@ -14,14 +14,16 @@ import ./switches { Switch }
 import ./travels { Travel }
 import ./units
 
-// The chart and the curves are all that's ever written, and only to files that were found not to be
-// logs.
+// The chart and the curves are all that's ever written, and only where it was found that they can
+// replace no log.
 claim never uses files except [files.read, io.save_or_print, io.save]
 
-claim before io.save(path, _, _) { is_input_or_log(path, _) returned false }
+claim before io.save(path, _, _) { can_take_curves(path) returned true }
 
 claim before io.save_or_print(out, _) {
-  if out is some(path) { is_log(path, _) returned false }
+  if out is some(path) {
+    is_log(path, _) returned false and can_take_chart(path) returned true
+  }
 }
 
 // Measures keyboard switches from logs of force, travel and contact.
@@ -93,7 +95,7 @@ fn log_stem(name: Str) -> Str? {
 }
 
 fn holds_sheet(path: Path) -> Bool {
-  io.stat(path)?.kind == :file and io.read(path).starts_with(report.sheet_header)
+  io.stat(path)?.kind == :file and report.is_sheet(io.read(path))
 }
 
 fn find_logs(file: cli.File, curves_folder: Path?) -> Source {
@@ -210,18 +212,28 @@ fn is_one_of(path: Path, files: [io.Stat]) -> Bool {
   io.stat(path) is some(stat) and files.any(file => file.is_same_file(stat))
 }
 
-// A log needn't be one of the inputs, since `-o *.txt` makes the first log the output.
-fn is_input_or_log(path: Path, inputs: [io.Stat]) -> Bool {
-  is_one_of(path, inputs) or holds_log(path)
-}
-
-// A chart isn't given a log's kind of name either.
+// A chart isn't given a log's kind of name, and doesn't replace a log that starts as a chart does.
 fn is_log(path: Path, inputs: [Path]) -> Bool {
-  log_stem(last_name(path.display())) is not none or is_input_or_log(path, stats_of(inputs))
+  log_stem(last_name(path.display())) is not none
+    or is_one_of(path, stats_of(inputs))
+    or holds_log(path)
 }
 
-fn would_replace_log(path: Path, output: Str) -> Failure {
-  Failure { exit_code: 2, message: "{path.display()}: the {output} would replace a log" }
+// A log can look like anything, so a file is only replaced if it's known to be earlier output.
+fn can_take_curves(path: Path) -> Bool {
+  stat = io.stat(path) else return true
+  stat.kind == :file and (stat.size == 0 or report.is_sheet(io.read(path)))
+}
+
+// A pipe or a terminal takes a chart too, since writing there replaces nothing.
+fn can_take_chart(path: Path) -> Bool {
+  stat = io.stat(path) else return true
+  if stat.kind is :pipe | :socket | :char_device { return true }
+  stat.kind == :file and (stat.size == 0 or io.read(path).starts_with("<svg"))
+}
+
+fn would_replace(path: Path, output: Str, occupant: Str) -> Failure {
+  Failure { exit_code: 2, message: "{path.display()}: the {output} would replace {occupant}" }
 }
 
 // Only a regular file is read, since a pipe can be read just once.
@@ -252,10 +264,13 @@ fn sheet_path(folder: Path, switch: Switch) -> Path {
   "{folder}/{name}"
 }
 
-fn save_curves(folder: Path, all: [Switch], inputs: [io.Stat]) {
+fn save_curves(folder: Path, all: [Switch]) {
   paths = all.map(switch => sheet_path(folder, switch))
   for path in paths {
-    if is_input_or_log(path, inputs) { fail would_replace_log(path, "curves") }
+    if not can_take_curves(path) {
+      occupant = if holds_log(path) { "a log" } else { "something that isn't saved curves" }
+      fail would_replace(path, "curves", occupant)
+    }
   }
 
   var saved = List<io.Stat>()
@@ -270,13 +285,16 @@ fn save_curves(folder: Path, all: [Switch], inputs: [io.Stat]) {
   }
 }
 
-// Nothing is saved until every file has been found not to be a log.
+// Nothing is saved until every file has been checked.
 fn write_results(options: Options, all: [Switch], inputs: [Path]) {
-  if options.out?.path() is some(path) and is_log(path, inputs) {
-    fail would_replace_log(path, "chart")
+  if options.out?.path() is some(path) {
+    if is_log(path, inputs) { fail would_replace(path, "chart", "a log") }
+    if not can_take_chart(path) {
+      fail would_replace(path, "chart", "something that isn't a chart")
+    }
   }
 
-  if options.curves?.path() is some(folder) { save_curves(folder, all, stats_of(inputs)) }
+  if options.curves?.path() is some(folder) { save_curves(folder, all) }
   if options.out is some(out) {
     svg = chart.draw(options.title, all)
     io.save_or_print(out.path(), add => add(svg))

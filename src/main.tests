@@ -157,7 +157,7 @@ test "a log isn't overwritten under another name, or from inside its folder" wit
 
 test "whatever fails, the chart is the old one or the new one" with scenarios {
   with_logs(() => {
-    write_file("red.svg", "old")
+    write_file("red.svg", "<svg>old</svg>")
     check_all_or_nothing("red.csv -o red.svg")
   })
 }
@@ -839,7 +839,7 @@ test "--curves saves a file for each switch, beside the table and the chart" wit
 
     """
   with_sheets(() => {
-    write_file("out/red.csv", each(old_sheet, "", "anything else"))
+    write_file("out/red.csv", each(old_sheet, "", old_sheet.cut('\n').0))
     svg = run_command("red.csv brown -o -").stdout
     if each(true, false) {
       expect run_command("red.csv brown --curves out -o chart.svg") == CommandResult { stdout }

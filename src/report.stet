@@ -58,7 +58,13 @@ pub fn summary(all: [Switch]) -> Text {
   unicode.format_table(rows, alignments)
 }
 
-pub const sheet_header = "travel_mm,press_gf,release_gf\n"
+const sheet_header = "travel_mm,press_gf,release_gf"
+
+// Whether a file holds saved curves. A spreadsheet may have changed their line ends.
+pub fn is_sheet(file: [u8]) -> Bool {
+  first_line = file.cut('\n').0
+  (first_line.strip_suffix("\r") else first_line) == sheet_header.bytes
+}
 
 data SheetRow { travel: Text, press: Text, release: Text }
 
@@ -82,7 +88,7 @@ fn sheet_rows(mean: Loop) -> List<SheetRow> {
 
 // A loop as CSV, with a row for each step of travel.
 pub fn sheet(mean: Loop) -> Text {
-  sheet_header + sheet_rows(mean).map(each => each.line()).join("")
+  "{sheet_header}\n" + sheet_rows(mean).map(each => each.line()).join("")
 }
 
 fn SheetRow.as_in_table(self) -> Text { "{@press} gf at {@travel} mm" }

@@ -34,6 +34,11 @@ for switch in linear silent; do
   cmp before logs/linear/sample-1.csv
 done
 
+# A stream isn't a file that the chart would replace.
+expect_exit 0 "$PROGRAM" logs/linear -o /dev/null
+"$PROGRAM" logs/linear -o /dev/stdout 2> err | cat > out
+expect_text out '</svg>'
+
 mkdir curves
 expect_exit 0 "$PROGRAM" logs/linear --curves curves
 expect_exit 0 "$PROGRAM" logs/linear --curves -
