@@ -1,10 +1,5 @@
 # Notes
 
-## Open questions
-- Curves that are saved in a switch's own folder are a .csv file among its logs. Other output was to
-  stay as it is, so a run that doesn't save there again stops at that file, as at any that isn't a
-  log. Should every run pass over saved curves?
-
 ## Rules that must always hold
 1. Press and release readings are never averaged together.
 2. Only complete strokes count toward the printed sample size, or shape the curves.
@@ -92,17 +87,16 @@
 - A block's 10 gf, 50 gf and highest force are measured from each press's own zero. Its readings at
   one position count as one, and wild ones are left out of the fit. `--noise` and the 0.25 mm between
   readings don't apply to it.
-- A folder that has only the block log's bytes is left out too. If that leaves no switch, the run is
-  as if none was given.
+- A folder that has only the block log's bytes, or saved curves, is left out too. If that leaves no
+  switch, the run is as if none was given.
 - A bad row, or a switch with no complete stroke, stops the run before anything is saved. A sample
   with no complete stroke is left out.
 - `-o` refuses an input, any name that ends in .csv or .tsv, and any file whose header names a travel
   and a force, even if it's empty or starts as a chart does. It writes to a pipe or a terminal.
 - The first line of saved curves may end in CR LF, but a byte-order mark makes them another file.
 - If `--curves` or `-o` refuses a file, neither saves anything.
-- A switch that's left out as the block log doesn't count toward `--curves -`'s one switch, or as a
-  second switch with the same name.
-- Where the folder for `--curves` is also a switch, the curves that were saved there aren't samples.
+- A switch that's left out as the block log, or as saved curves, doesn't count toward `--curves -`'s
+  one switch, or as a second switch with the same name.
 - On a disk that takes two switches' names for one, such as Red and red, the first one's curves are
   saved, and the run then exits with 2.
 - Colors repeat after eight switches, and long names are cut short in the chart.

@@ -71,8 +71,8 @@ line. Anything else, such as the log in `red.csv --curves .`, exits with 2 and s
 folder that isn't there, two switches with the same name, no switch at all, or `--curves -` with more
 than one switch or with `-o -`.
 
-Give the curves a folder of their own. If they're saved among a switch's logs, a later run that
-doesn't save there too stops at that file, since it isn't a log.
+The curves may be saved among your logs. Every run leaves out a switch or a sample that's saved curves,
+with a warning.
 
 ## The rig's flex
 

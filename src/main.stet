@@ -94,11 +94,7 @@ fn log_stem(name: Str) -> Str? {
   if extension.lower_ascii() is "csv" | "tsv" { stem } else { none }
 }
 
-fn holds_sheet(path: Path) -> Bool {
-  io.stat(path)?.kind == :file and report.is_sheet(io.read(path))
-}
-
-fn find_logs(file: cli.File, curves_folder: Path?) -> Source {
+fn find_logs(file: cli.File) -> Source {
   path = file.path()
   name = last_name(file.text())
   if io.stat(path)?.kind != :folder {
@@ -108,11 +104,6 @@ fn find_logs(file: cli.File, curves_folder: Path?) -> Source {
   var logs = List<Path>()
   for entry in io.list_names(path) {
     if log_stem(entry) is not none and not entry.starts_with(".") { logs.push("{path}/{entry}") }
-  }
-
-  // What an earlier run saved among the samples isn't one of them.
-  if curves_folder is some(folder) and io.is_same_file(folder, path) {
-    logs.retain(log => not holds_sheet(log))
   }
 
   if logs.is_empty() {
@@ -170,7 +161,16 @@ fn load_block(path: Path, options: Options) -> Block {
   Block { path, bytes, flex }
 }
 
-// Returns none if the switch has no log but the block's.
+// Says what a file is, if that makes it neither a sample nor a switch.
+fn left_out_as(bytes: [u8], block: Block?) -> Text? {
+  if block is some(solid) and bytes == solid.bytes {
+    return "a log that's the same as the block log"
+  }
+
+  if report.is_sheet(bytes) { "a file of saved curves" } else { none }
+}
+
+// Returns none if all the switch's files are left out.
 fn load_switch(
   source: Source,
   travel: Travel?,
@@ -182,8 +182,8 @@ fn load_switch(
   var names = Map<List<u8>, Text>(), loaded = List<Sample>()
   for path in source.logs {
     bytes = io.read(path)
-    if block is some(solid) and bytes == solid.bytes {
-      print_problem("{path.display()}: skipped a log that's the same as the block log")
+    if left_out_as(bytes, block) is some(kind) {
+      print_problem("{path.display()}: skipped {kind}")
     } else if names.get(bytes) is some(first) {
       print_problem("{path.display()}: skipped a log that's the same as {first}")
     } else {
@@ -237,9 +237,10 @@ fn would_replace(path: Path, output: Str, occupant: Str) -> Failure {
 }
 
 // Only a regular file is read, since a pipe can be read just once.
-fn is_only_block(source: Source, block: Block?) -> Bool {
-  block is some(solid)
-    and source.logs.all(path => io.stat(path)?.kind == :file and io.read(path) == solid.bytes)
+fn is_left_out(source: Source, block: Block?) -> Bool {
+  source.logs.all(path => {
+    io.stat(path)?.kind == :file and left_out_as(io.read(path), block) is not none
+  })
 }
 
 // This comes before any switch is measured, so that a refusal has no warnings beside it.
@@ -307,7 +308,7 @@ fn write_results(options: Options, all: [Switch], inputs: [Path]) {
 }
 
 fn run(options: Options) {
-  sources = options.switches.map(file => find_logs(file, options.curves?.path()))
+  sources = options.switches.map(file => find_logs(file))
   names = sources.map(source => source.name)
   travel = travels.parse(options.travel, names) catch refusal {
     fail bad_option("travel", travels.range, refusal)
@@ -324,7 +325,7 @@ fn run(options: Options) {
   if sources.is_empty() { check_no_switch_is_needed(options) }
   block = options.block.map(file => load_block(file.path(), options))
   if options.curves is some(curves) {
-    kept = sources.filter(source => not is_only_block(source, block))
+    kept = sources.filter(source => not is_left_out(source, block))
     check_curves(curves, kept.map(source => source.name), options.out)
   }
 
@@ -333,8 +334,9 @@ fn run(options: Options) {
     load_switch(source, travel.of(source.name), its_flex, block, options)
   })
 
-  if measured.is_empty() and block is some(solid) {
+  if measured.is_empty() {
     check_no_switch_is_needed(options)
+    solid = block else fail Failure { exit_code: 2, message: "there's no switch to measure" }
     io.with_stdout(add => add("{flexes.text(solid.flex)}\n"))
     return
   }

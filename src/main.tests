@@ -224,6 +224,13 @@ fn coarse_log(key: Key, depths: [F64] = [4.15]) -> Text {
   Rig { step: 0.1, touch: 1.0 }.log(key, [-0.25] + depths.flat_map(depth => [depth, -0.25]))
 }
 
+// The table for switches that each have one coarse stroke of the plain key.
+fn plain_table(names: [Str]) -> Text {
+  headings = "switch  samples  strokes  bump  drop             trigger    reset              bottom  spread         lost   noise\n"
+  figures = "        1        1     -     -  52.0 gf at 2.00 mm  1.80 mm  61.8 gf at 3.95 mm       -  154 µJ (8%)  1.0 gf\n"
+  headings + names.map(name => name.pad_end(6) + figures).join("")
+}
+
 test "with --travel, a late click or second spring isn't the bottom" with scenarios {
   summary = """
     switch  samples  strokes                 bump     drop              trigger    reset               bottom   spread          lost   noise
@@ -930,6 +937,8 @@ test "whatever fails, a switch's curves are the old ones or the new ones" with s
   with_sheets(() => check_all_or_nothing("red.csv --curves out"))
 }
 
+fn sheet_warning(name: Str) -> Text { "forcecurve: {name}: skipped a file of saved curves\n" }
+
 test "curves that are saved among a switch's logs are replaced after a sample is added"
     with scenarios {
   with_sheets(() => {
@@ -940,14 +949,42 @@ test "curves that are saved among a switch's logs are replaced after a sample is
 
     write_file("blue/b.csv", exact_tactile(36.0).log(0.0))
     result = run_command(command)
-    expect result.stdout.contains("blue          2        2 ") and result.stderr.is_empty()
+    expect result.stdout.contains("blue          2        2 ")
+    expect result.stderr == sheet_warning("blue/blue.csv")
     expect read_file("blue/blue.csv") == exact_tactile(32.0).sheet()
-    expect run_command("blue") == refused(1, "blue/blue.csv: the header has no force column")
+    expect run_command("blue") == result
 
     // A sample may have the switch's own name.
     write_file("blue/blue.csv", exact_tactile(32.0).log(0.0))
     expect run_command(command).stderr.ends_with("blue.csv: the curves would replace a log\n")
     expect read_file("blue/blue.csv") == exact_tactile(32.0).log(0.0)
+  })
+}
+
+test "saved curves are neither a sample nor a switch, and don't share a switch's name"
+    with scenarios {
+  with_sheets(() => {
+    write_file("red/a.csv", coarse_log(plain))
+    for name in ["red/red.csv", "red.csv"] { write_file(name, old_sheet) }
+    stderr = ["red/red.csv", "red.csv", "out/red.csv"].map(name => sheet_warning(name)).join("")
+    sheet = run_command("red/a.csv --curves -").stdout
+    expect run_command("red red.csv out --curves -") == CommandResult { stdout: sheet, stderr }
+    expect run_command("red red.csv out --curves .")
+      == CommandResult { stdout: plain_table(["red"]), stderr }
+    expect read_file("red.csv") == sheet and read_file("out.csv") is none
+  })
+}
+
+test "a run on nothing but saved curves has no switch" with scenarios {
+  with_sheets(() => {
+    (sheet, warning) = (each("out", "out/red.csv"), sheet_warning("out/red.csv"))
+    (options, problem) =
+      each(("", "there's no switch to measure"), (" -o -", "-o needs a switch to draw"))
+    expect run_command("{sheet}{options}")
+      == CommandResult { exit_code: 2, stderr: "{warning}forcecurve: {problem}\n" }
+    expect run_command("{sheet} --curves -") == refused(2, "--curves -: there's no switch")
+    expect run_command("{sheet} --block block.csv")
+      == CommandResult { stdout: "flex 0.40 mm per 100 gf\n", stderr: warning }
   })
 }
 
