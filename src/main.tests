@@ -1070,3 +1070,26 @@ test "a folder in the place of an output is refused before anything is saved" wi
     expect read_file("out/red.csv") == old_sheet
   })
 }
+
+// Makes the force each row's last cell, so that a row which is cut short may still be read.
+fn with_force_last(log: Str) -> Text {
+  rows = log.lines().map(line => line.split(',').list())
+  rows.map(cells => "{cells[0]},{cells[2]},{cells[1]}\n").join("")
+}
+
+test "a stroke doesn't count if the log is cut within its last force on the key" with scenarios {
+  with_logs(() => {
+    (one, two) =
+      (with_force_last(coarse_log(plain)), with_force_last(coarse_log(plain, [4.15, 4.15])))
+    write_file(
+      "cut.csv",
+      two.trim_suffix("8.270\n0.950,false,0.000\n0.850,false,0.000\n0.750,false,0.000\n"),
+    )
+    write_file("torn.csv", one + "0.")
+    write_file("whole.csv", one.trim_end())
+    stderr = "forcecurve: cut.csv: line 91: skipped a stroke that isn't released all the way\n"
+    expect run_command("cut.csv") == CommandResult { stdout: plain_table(["cut"]), stderr }
+    expect run_command("torn.csv whole.csv")
+      == CommandResult { stdout: plain_table(["torn", "whole"]) }
+  })
+}
