@@ -1093,3 +1093,14 @@ test "a stroke doesn't count if the log is cut within its last force on the key"
       == CommandResult { stdout: plain_table(["torn", "whole"]) }
   })
 }
+
+test "a block log's last row counts only with its line end" with scenarios {
+  with_logs(() => {
+    // These cuts are all in the press, on either side of the 50 gf that it has to reach.
+    cut = block_log(0.4).first_bytes(each(110..170))
+    write_file("block.csv", cut.cut_last('\n').0 + "\n")
+    whole_rows = run_command("--block block.csv")
+    write_file("block.csv", cut)
+    expect run_command("--block block.csv") == whole_rows
+  })
+}

@@ -167,3 +167,21 @@ test "a probe that misses the key and hits the plate makes no stroke" {
   plate = Key { preload: 0.0, friction: 0.0, bottom: 0.0 }
   expect outcome(Rig { overtravel: 0.31 }.full_strokes(plate, 1)).0 == 0
 }
+
+test "wherever a log is cut, just the strokes count that came clear in a whole row" {
+  line_end = each("\n", "\r\n")
+  note = each("", "\"two{line_end}lines\"")
+  var log = "travel,note,force{line_end}", came_clear = List<Int>(), was_on_key = false
+  for row in Rig { step: 0.2 }.log(red, [-0.5, 4.3, -0.5, 4.3, -0.5]).lines()[1..] {
+    cells = row.split(',').list()
+    log.add("{cells[0]},{note},{cells[1]}{line_end}")
+    is_on_key = not cells[0].starts_with("-")
+    if was_on_key and not is_on_key { came_clear.push(log.size) }
+    was_on_key = is_on_key
+  }
+
+  expect came_clear.size == 2
+  for size in 20..=log.size {
+    expect outcome(log.first_bytes(size)).0 == came_clear.count(end => end <= size)
+  }
+}
