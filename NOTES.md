@@ -2,7 +2,8 @@
 
 ## Rules that must always hold
 1. Press and release readings are never averaged together.
-2. Only complete strokes count toward the printed sample size, or shape the curves.
+2. Only complete strokes count toward the printed sample size, or shape the curves, wherever a log is
+   cut.
 3. A bump is labeled only when its drop exceeds the rig's noise.
 4. The spike at the hard stop never sets the force axis, even if the flex is too large. When I give
    the right travel, that holds however the stop yields.

@@ -127,6 +127,9 @@ since the flex is then probably too large.
 Rows are in the order that they were measured, at most 0.25 mm apart. Commas, semicolons or tabs may
 separate the cells. Travel may start anywhere and count up or down, and pressing raises the force.
 
+A last row that has no line end is always left out, without a message, since it may have been cut
+short. That goes for a block log too.
+
 | Column | Other names | Units |
 |-|-|-|
 | travel | position, displacement, distance, z | mm (the default), um, in |

@@ -69,8 +69,8 @@ test "every fitted reading has to be within 0.1 mm of the line, and no other" {
 
 test "a press has to start clear, but needn't be released" {
   lines = log_of([ramp(0.4)]).lines()
-  expect flex_of(lines[..17].join("\n")) == 400
-  expect flex_of((lines[..1] + lines[7..]).join("\n")) is none
+  expect flex_of(lines[..17].join("\n") + "\n") == 400
+  expect flex_of((lines[..1] + lines[7..]).join("\n") + "\n") is none
 }
 
 type Row = Int where 0 <= it <= 15  // The rows of the press.

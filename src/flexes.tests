@@ -60,7 +60,8 @@ test "the gap between readings is the probe's, even where the key stands still" 
   // In the preload, on the stop, and at the start of the release.
   (first, count) = each((35, 15), (300, 15), (lines.size / 2 + 1, 125))
   lines.remove_range(first, first + count)
-  expect analyzed(lines.join("\n"), 2000).skipped.map(skipped => skipped.flaw) == [Flaw.has_gap]
+  expect analyzed(lines.join("\n") + "\n", 2000).skipped.map(skipped => skipped.flaw)
+    == [Flaw.has_gap]
 }
 
 test "a contact that closes on the stop triggers at the bottom, though the travel runs back" {

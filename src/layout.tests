@@ -34,7 +34,7 @@ test "no spike sets the force axis, whatever the stop does after it" (
   })
 
   for at, force in spikes { rows.push("{4.02 + F64(at) * 0.02},{force}") }
-  log = (["travel,force"] + rows + rows.reversed()).join("\n")
+  log = (["travel,force"] + rows + rows.reversed()).join("\n") + "\n"
   expect force_axis(measure([log]).members) == Axis { low: 0, high: 70 * gf, tick: 10 * gf }
 }
 

@@ -115,7 +115,7 @@ test "--tare corrects a gauge that wasn't zeroed" with scenarios {
 
 test "each failure has its message and exit code" with scenarios {
   with_logs(() => {
-    write_file("bad.csv", "travel,force\n1,heavy")
+    write_file("bad.csv", "travel,force\n1,heavy\n")
     write_file("blank.csv", "travel,force\n")
     expect run_command("red.csv bad.csv") == refused(1, "bad.csv: line 2: the force isn't a number")
     expect run_command("blank.csv") == refused(1, "blank.csv: no stroke is complete")
@@ -626,7 +626,7 @@ test "a log is warned of once, if a press that counts runs back by over 0.25 mm"
     expect run_command(command).stderr == run_back_warning("red.csv: line 2", "0.25")
 
     // The only press that runs back isn't released.
-    write_file("red.csv", exact_linear().log(0.4) + log.lines()[2..51].join("\n"))
+    write_file("red.csv", exact_linear().log(0.4) + log.lines()[2..51].join("\n") + "\n")
     expect run_command(command).stderr
       == "forcecurve: red.csv: line 99: skipped a stroke that isn't released all the way\n"
   })
@@ -638,7 +638,7 @@ fn block_log(flex: F64) -> Text {
     29,
     at => "{(5.0 + F64(at - 4) * flex / 20.0).to_fixed(3)},{max(5 * at - 20, 0)}",
   )
-  (["travel,force"] + rows + rows.reversed()[1..]).join("\n")
+  (["travel,force"] + rows + rows.reversed()[1..]).join("\n") + "\n"
 }
 
 fn block_warning(name: Str) -> Text { copy_warning(name, "the block log") }
@@ -669,7 +669,7 @@ test "with no switch, --block prints the flex, and can't draw" with scenarios {
       at => "{(5.08 - 0.02 * F64(at)).to_fixed(3)},{(5 * at - 17).clamp(3, 103)}",
     )
     stroke = rows[1..] + rows.reversed()[1..]
-    write_file("block.csv", (["travel,force", rows[0]] + stroke + stroke).join("\n"))
+    write_file("block.csv", (["travel,force", rows[0]] + stroke + stroke).join("\n") + "\n")
 
     (switch, stderr) = each(("", ""), ("block.csv ", block_warning("block.csv")))
     command = "{switch}--block block.csv"
@@ -708,7 +708,7 @@ test "a switch's own flex outranks --block, and a plain one is refused" with sce
 test "a block log that can't be used is named" with scenarios {
   with_logs(() => {
     write_file("brown.csv", Exact { ..exact_tactile(28.0), stop: [(4, 0.0, 15.0)] }.log(0.4))
-    write_file("bad.csv", "travel,force\n1,heavy")
+    write_file("bad.csv", "travel,force\n1,heavy\n")
     (log, exit_code, problem) = each(
       (
         "brown.csv",

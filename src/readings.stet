@@ -114,14 +114,32 @@ pub fn has_header(text: Str) -> Bool {
   named.has(:travel) and named.has(:force)
 }
 
+// A logger that's killed may stop within a number, and only a line end shows that it didn't. A
+// header that's all there is stays, since it has no number to get wrong.
+fn whole_lines(text: Str) -> Text {
+  kept = without_comments(text[..text.find_last('\n').map(at => at + 1) else 0])
+  if kept.is_blank() { without_comments(text) } else { kept }
+}
+
+// A row that was cut within a cell of several lines has no line end either. It's told from a stray
+// quote by having swallowed no other row.
+fn has_next_row(edit rows: csv.Reader, text: Str, separator: csv.Separator) -> Bool {
+  rows.next() catch error {
+    swallowed = text.lines()[error.line..]
+    if error.kind != :unclosed_quote or swallowed.any(line => line.has(separator)) { fail error }
+    false
+  }
+}
+
 fn read_rows(text: Str) -> List<Reading> {
-  var rows = csv.named_reader(text, csv.guess_separator(text))
+  separator = csv.guess_separator(text)
+  var rows = csv.named_reader(text, separator)
   travel = find_column(rows.names, :travel) else fail Problem.no_column(:travel)
   force = find_column(rows.names, :force) else fail Problem.no_column(:force)
   contact = find_column(rows.names, :contact)
 
   var readings = List<Reading>()
-  while rows.next() {
+  while has_next_row(edit rows, text, separator) {
     readings.push(Reading {
       line: rows.line,
       position: travel.number(rows.row, rows.line),
@@ -149,7 +167,7 @@ pub fn turn_over(edit readings: [Reading]) {
 
 // `tare` is taken off every force.
 pub fn parse(text: Str, tare: Measured = 0) -> List<Reading> fails Problem {
-  var readings = read_rows(without_comments(text)) catch csv.ParseError(error) {
+  var readings = read_rows(whole_lines(text)) catch csv.ParseError(error) {
     fail Problem.not_csv(error)
   }
 

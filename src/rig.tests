@@ -143,7 +143,7 @@ pub fn with_wild_rows(log: Str, first: Int, count: Int, force: F64) -> Text {
     line = "{cells[0]},{force},{cells[2]}"
   }
 
-  lines.join("\n")
+  lines.join("\n") + "\n"
 }
 
 // Whether `thousandths` of a unit is within `tolerance` of `expected` units.

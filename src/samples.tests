@@ -49,7 +49,7 @@ test "a stroke with readings missing doesn't count" {
   var lines = Rig {}.full_strokes(Key {}, 2).lines().map(line => Text(line))
   first = each(100, 233, 300)  // In the press, at the start of the release, and later in it.
   lines.remove_range(first, first + 20)
-  expect outcome(lines.join("\n")) == (1, [:has_gap])
+  expect outcome(lines.join("\n") + "\n") == (1, [:has_gap])
 }
 
 test "a stroke doesn't count if the gauge fails for too long to be mended" {

@@ -72,7 +72,7 @@ test "a motor that slips on the hard stop makes neither a bump nor a taller curv
     lines.insert(turn + 1 + at, "{4.13 + 0.02 * F64(at)},{force},true")
   }
 
-  switch = measure([lines.join("\n")])
+  switch = measure([lines.join("\n") + "\n"])
   expect switch.bump is none
   expect switch.mean == measure([Rig {}.full_strokes(Key {}, 1)]).mean
 }
