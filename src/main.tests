@@ -1104,3 +1104,25 @@ test "a block log's last row counts only with its line end" with scenarios {
     expect run_command("--block block.csv") == whole_rows
   })
 }
+
+// The key is touched at 1 mm on the rig's scale, and its contact is open between these travels.
+fn worn_log(from: F64, to: F64, depths: [F64] = [4.15]) -> Text {
+  rig.with_contact(coarse_log(plain, depths), (row, position) => {
+    travel = position - 1.0
+    travel > (if row % 88 <= 44 { 2.0 } else { 1.8 }) and not (from < travel < to)
+  })
+}
+
+fn worn_warning(place: Str) -> Text {
+  "forcecurve: {place}: the contact opens again before the bottom\n"
+}
+
+test "a contact that opens again further down triggers where it first closed" with scenarios {
+  with_logs(() => {
+    write_file("worn.csv", worn_log(2.4, 2.9))
+    write_file("opens.csv", worn_log(2.9, 9.0))
+    stderr = worn_warning("worn.csv: line 2") + worn_warning("opens.csv: line 2")
+    expect run_command("worn.csv opens.csv")
+      == CommandResult { stdout: plain_table(["worn", "opens"]), stderr }
+  })
+}

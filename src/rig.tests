@@ -165,3 +165,16 @@ pub fn bent(flex: Flex, bench: Rig = Rig {}) -> Rig {
 pub fn analyzed(log: Str, flex: Flex, travel: Travel? = none) -> Sample {
   samples.analyze(readings.parse(log), travel: travel, flex: flex)
 }
+
+// Overwrites the contact in every row of a log. The row after the header is number 0.
+pub fn with_contact(log: Str, is_closed: fn(Int, F64) -> Bool) -> Text {
+  lines = log.lines()
+  var text = "{lines[0]}\n"
+  for row, line in lines[1..] {
+    cells = line.split(',').list()
+    position = cells[0].to_float() else panic("the travel is a number")
+    text.add("{cells[0]},{cells[1]},{is_closed(row, position)}\n")
+  }
+
+  text
+}
