@@ -298,3 +298,32 @@ test "an odd press among five, or one that's incomplete, adds no noise" {
   expect measure([strokes_of([key, odd, key, key, key], Rig {})]).noise == clean.noise
   expect measure([strokes_of([key, Key { ..odd, bottom: 3.0 }], Rig {})]).noise == clean.noise
 }
+
+type Stretch = Int where 1 <= it <= 60  // How many rows a contact stays at one level.
+
+test "a contact that stays closed for 0.2 mm has triggered, whatever it does before or after" (
+  stretches: [Stretch; 8],
+) {
+  // The levels take turns from the touch down, and are the same on the way up.
+  var levels = List<Bool>()
+  for at, rows in stretches { levels.grow_by(rows, at % 2 == 1) }
+  (step, pause, open_level) = (each(0.02, 0.1), each(1, 3), each(false, true))
+  log = Rig { step }.log(red, [-5.5 * step, 4.2 + step / 2.0, -5.5 * step])
+  is_closed = List.filled_by((4.0 / step).to_int_clamped(0, 200), at => levels.get(at) else false)
+  mean = measure([
+    rig.with_contact(with_pauses(log, pause), (_, position) => {
+      (is_closed.get((position / step).floor().to_int_clamped(-9, 999)) else false) != open_level
+    }),
+  ]).mean
+
+  rows = (0.2 / step).round().to_int_clamped(0, 10) + 1
+  for top in 0..=is_closed.size - rows {
+    if is_closed[top..top + rows].all(closed => closed) {
+      for change in [mean.trigger, mean.reset] {
+        travel = change else panic("the contact's change was missed")
+        expect F64(travel) / 1000.0 <= step * (F64(top) + 0.5)
+        expect is_closed[(F64(travel) / 1000.0 / step + 0.1).to_int_clamped(0, 999)]
+      }
+    }
+  }
+}
