@@ -41,6 +41,9 @@ once: the first by name is kept, with a warning.
   hard stop and come clear again, and end about where the switch's other strokes do. The rest
   are reported on standard error.
 - **drop** is how far the force falls after the bump, and **reset** is where the contact opens again.
+- **trigger** is no deeper than the first readings in a row that are all closed, and span 0.2 mm of
+  travel or more, and nor is the reset. There's a warning if a counted press's contact then opens for
+  that long before the bottom.
 - **spread** is the standard deviation of the bottom force between samples, or between strokes if
   there's one sample.
 - **lost** is the work of the press that the release doesn't give back.
@@ -107,6 +110,8 @@ since the flex is then probably too large.
   result.
 - A gauge that reads low needs `--tare` if the probe never leaves the key.
 - A click under 0.1 mm wide is removed as wild readings.
+- A contact that closes or opens for under 0.2 mm is taken to bounce, with no warning. The trigger is
+  then put where the fewest readings disagree, so one that chatters all the way can be late or missing.
 - A stop that yields before it has climbed 10 gf and the noise is part of the key, even with `--travel`.
 - Bending that isn't in proportion to the force is only partly removed.
 - Too large a flex makes a key look short. A stop that yields is then known by its running back. If

@@ -126,6 +126,10 @@ fn warn_about(name: Str, sample: Sample, travel: Travel?) {
     print_problem("{name}: the contact stayed open in {missed} of {sample.complete.size} strokes")
   }
 
+  if sample.complete.first_where(stroke => stroke.press.opens_again) is some(stroke) {
+    print_problem("{name}: line {stroke.line}: the contact opens again before the bottom")
+  }
+
   // A bottom that was guessed may be a click or a second spring, if the probe got well past it.
   deep = sample.complete.first_where(stroke => stroke.press.overrun > samples.same_place)
   if travel is none and deep is some(stroke) {

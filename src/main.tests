@@ -1126,3 +1126,34 @@ test "a contact that opens again further down triggers where it first closed" wi
       == CommandResult { stdout: plain_table(["worn", "opens"]), stderr }
   })
 }
+
+test "a log is warned of once, if a counted press's contact opens again for 0.2 mm" with scenarios {
+  with_logs(() => {
+    // The readings are at 2.05 mm, 2.15 mm and so on, and the bottom is at 3.95 mm.
+    (from, to, is_warned) = each(
+      (2.4, 2.7, true),
+      (2.4, 2.6, false),
+      (2.3, 2.9, true),
+      (2.2, 2.9, false),  // What closed before that was a bounce.
+      (3.7, 9.0, true),
+      (3.8, 9.0, false),
+    )
+
+    write_file("worn.csv", worn_log(from, to, [4.15, 4.15]))
+    result = run_command("worn.csv")
+    expect result.stderr == if is_warned { worn_warning("worn.csv: line 2") } else { "" }
+    expect result.stdout.contains(if from == 2.2 { "at 2.90 mm  1.80" } else { "at 2.00 mm  1.80" })
+  })
+}
+
+test "a contact isn't warned of for a release, or for a press that doesn't count" with scenarios {
+  with_logs(() => {
+    log = rig.with_contact(coarse_log(plain, [4.15, 3.55]), (row, position) => {
+      position > (if row <= 44 { 3.0 } else { 2.8 }) and (row <= 44 or not (3.4 < position < 3.9))
+    })
+
+    write_file("worn.csv", log)
+    stderr = "forcecurve: worn.csv: line 91: skipped a stroke that doesn't reach the hard stop\n"
+    expect run_command("worn.csv") == CommandResult { stdout: plain_table(["worn"]), stderr }
+  })
+}

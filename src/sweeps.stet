@@ -1,6 +1,7 @@
 // Aligns one press or release. Each has its own zero for travel and force, which cancels the rig's
 // backlash and drift.
 import ./backward
+import ./contacts
 import ./curves { Curve }
 import ./flexes { Flex }
 import ./glitches
@@ -31,7 +32,8 @@ pub type Sweep {
   pub readonly spike: Int,  // How far the force climbs on the hard stop, past the curve's end.
   pub readonly overrun: Int,  // How far the travel goes on past the curve's end.
   pub readonly run_back: Int,  // How far the travel ever goes backward, with the flex taken out.
-  pub readonly closed_from: Int?,  // The travel past which the contact is closed.
+  pub readonly closed_from: Int?,  // The travel at which the contact closes.
+  pub readonly opens_again: Bool,  // Whether it opens below that, before the curve's end.
   pub readonly uncut: ProofOnly<Uncut>,
 }
   // No force in the curve is higher than the key's own.
@@ -86,6 +88,7 @@ pub fn align(readings: [Reading], noise: Int, travel: Travel? = none, flex: Flex
 
   if trace[foot].position < shortest_key and foot < trace.size - 1 { fail Unaligned.no_travel }
   peak = trace[foot..].max_by(point => point.force) else panic("the foot is a point")
+  contact = contacts.follow(readings, sweep[first..], trace, open_level)
 
   Sweep {
     top: sweep[0].position,
@@ -97,7 +100,8 @@ pub fn align(readings: [Reading], noise: Int, travel: Travel? = none, flex: Flex
     spike: if stop.has_spike { peak.force - trace[foot].force } else { 0 },
     overrun: trace[trace.size - 1].position - trace[foot].position,
     run_back: flexes.run_back(probe, flex),
-    closed_from: closing_travel(trace, open_level),
+    closed_from: contact.closed_from(),
+    opens_again: contact.opens_again(foot),
     uncut: proof_only(Uncut { trace, preloaded, noise, travel }),
   }
 }
@@ -120,11 +124,6 @@ fn without_toe(key: [Point]) -> List<Point> {
   most =
     before.force + rise * (toe.position - before.position) / (before.position - earlier.position)
   key.map(p => if p.position < toe.position { p } else { Point { ..p, force: min(p.force, most) } })
-}
-
-fn closing_travel(trace: [Point], open_level: Bool) -> Int? {
-  closed = 1 + try landmarks.first_closed(trace[1..], open_level)
-  stats.mean([trace[closed - 1].position, trace[closed].position])
 }
 
 // A light spring, or any spring on a gauge that reads low, can pass for the gauge's zero. Such a

@@ -327,3 +327,12 @@ test "a contact that stays closed for 0.2 mm has triggered, whatever it does bef
     }
   }
 }
+
+test "a contact that chatters during each pause isn't steady" {
+  log = rig.with_contact(
+    with_pauses(Rig { step: 0.1 }.log(red, [-0.55, 4.15, -0.55]), 2),
+    (row, position) => { position > 2.0 or (1.0 < position < 1.4 and row % 2 == 1) },
+  )
+
+  expect measure([log]).mean.trigger == 2000
+}
