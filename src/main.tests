@@ -1157,3 +1157,17 @@ test "a contact isn't warned of for a release, or for a press that doesn't count
     expect run_command("worn.csv") == CommandResult { stdout: plain_table(["worn"]), stderr }
   })
 }
+
+test "two wild readings near the top of the key don't move the touch" with scenarios {
+  with_logs(() => {
+    // The press is on the key from row 6, and the release until row 88.
+    log = Rig { step: 0.1, touch: 1.0 }.log(plain, [-0.55, 4.15, -0.55])
+    write_file("wild.csv", with_wild_rows(log, 3, 2, 900.0))
+    expect run_command("wild.csv") == CommandResult { stdout: plain_table(["wild"]) }
+
+    write_file("wild.csv", with_wild_rows(log, each(7, 8, 85, 86), 2, 0.0))
+    result = run_command("wild.csv")
+    expect result.stdout.contains("52.0 gf at 2.00 mm  1.80 mm  61.8 gf at 3.95 mm")
+    expect result.stderr.is_empty()
+  })
+}
