@@ -185,3 +185,36 @@ test "wherever a log is cut, just the strokes count that came clear in a whole r
     expect outcome(log.first_bytes(size)).0 == came_clear.count(end => end <= size)
   }
 }
+
+type Place = Int where -6 <= it <= 6  // Rows from the first one on the key.
+type Grams = Int where 11 <= it <= 200
+
+test "wild readings near the top of the key cost at most their stroke, and never move its touch" (
+  place: Place,
+  grams: Grams,
+  seed: u16,
+) {
+  (step, is_press) = (each(0.1, 0.2), each(true, false))
+  force = each(0.0, 900.0, -900.0, F64(grams))
+  bench = Rig { step, backlash: each(0.0, 0.04), noise: 0.1, seed }
+  log = bench.log(Key { ..red, bump: each(0.0, 20.0) }, [
+    -9.5 * step,
+    4.0 + 1.5 * step,
+    -9.5 * step,
+  ])
+  first = if is_press { 10 + place } else { log.lines().size - 13 - place }
+  sample = analyze(readings.parse(with_wild_rows(log, first, 2, force)))
+
+  // If only one of them is on the key, it may be a single believable reading that's wrong.
+  is_absurd = force.abs() == 900.0
+  error = if place == -1 and not is_absurd { step } else { 0.0 }
+  for stroke in sample.complete {
+    expect is_near(stroke.press.touch, 0.0, error)
+    expect is_near(stroke.release.touch, -bench.backlash, error)
+  }
+
+  // A good reading on each side of the touch shows which ones are wild.
+  if (is_absurd or force == 0.0) and (place < -2 or place > 0) {
+    expect sample.complete.size == 1
+  }
+}
