@@ -30,6 +30,11 @@
   off by 10 gf and a factor of four. Three or more such runs that go on to the end of a press, at most
   0.5 mm apart, are a slipping motor's spikes. With only one or two, the bottom is put after them.
   A longer run at a force that a key could have is taken to be real.
+- With steps over 0.04 mm, up to three readings that show a load just above the key are its top, if the
+  last has from half to four thirds of the key's force, and at most three dropped ones follow.
+- With such steps, a stroke with wild readings within six of a touch counts only if its press and its
+  release are as long as each other, to a step and a half. If they're next to the touch, that's half a
+  step, and only one of the two may have them. A slow gauge's step is from one value to the next.
 - Each press and each release gets its own zero for travel and force, which cancels backlash and
   drift. The touch and the contact's change are put halfway between the readings on either side.
 - The bottom is where the force starts to climb at 100 gf/mm, so the soft start of a silent switch's

@@ -109,6 +109,14 @@ since the flex is then probably too large.
 - One or two narrow slips of the motor can move the bottom. A motor that loses over 0.5 mm gives no
   result.
 - A gauge that reads low needs `--tare` if the probe never leaves the key.
+- A log can't always show which readings at the top of the key are wild. With steps over 0.04 mm, such
+  a stroke is skipped, with a warning, unless its press and its release agree on the key's travel.
+- Two or three readings of 0 gf right at the touch look like a key that sticks. So a stroke is also
+  skipped if its press or its release jumps onto the key that many steps late, and by over 0.15 mm.
+  It counts if all of a log's two or more complete strokes do that. A slow gauge can lose a stroke so.
+- Wild readings can still move the touch by one step, as a lone 0 gf right at the touch does. It can
+  be several with steps of 0.05 mm or less, with a slow gauge or backlash, or if a press and its
+  release are wrong alike.
 - A click under 0.1 mm wide is removed as wild readings.
 - A contact that closes or opens for under 0.2 mm is taken to bounce, with no warning. The trigger is
   then put where the fewest readings disagree, so one that chatters all the way can be late or missing.

@@ -10,7 +10,10 @@ const widest_glitch = mm / 10
 
 // An absurd force is removed over this distance, or this many points if they're far apart.
 const widest_absurd = mm / 4
-const most_absurd = 3
+pub const most_absurd = 3
+
+// With steps up to this size, a few wild readings can't move the touch far.
+pub const fine_step = mm / 25
 
 // The spikes of a slipping motor are this many or more, and follow each other this closely.
 const fewest_slips = 3
@@ -40,19 +43,58 @@ pub fn mend_pauses(sweep: [Reading], noise: Int) -> List<Reading> {
 }
 
 pub fn remove(sweep: [Point], noise: Int = 0) -> List<Point> {
-  var cleaned = without_lone(sweep)
+  var cleaned = without_lone(with_top_mended(sweep, noise))
 
   // Removing one run may uncover another beside it.
   for _ in 0..2 {
     runs = wild_runs(cleaned, noise)
     if runs.is_empty() { break }
-    for run in runs[..count_before_slips(runs, cleaned)] {
-      for at in run.start..run.end { cleaned[at].force = expected_force(cleaned, run, at) }
-    }
+    for run in runs[..count_before_slips(runs, cleaned)] { run.mend(edit cleaned) }
   }
 
   cleaned
 }
+
+// Just above the key, a brief load and the brief gap below it each look wild beside the other. If
+// the load has the key's own force, the gauge dropped out in the gap. Otherwise the load is wild.
+fn with_top_mended(sweep: [Point], noise: Int) -> List<Point> {
+  var mended = copy sweep
+  idle = landmarks.idle_force(sweep, noise)
+  loaded = idle + landmarks.firm_force(noise)
+  var top = first_lasting_load(sweep, loaded) else return mended
+  if top == 0 or sweep[top].position - sweep[top - 1].position <= fine_step { return mended }
+
+  lasting = sweep[top..=top + most_absurd].map(point => point.force - idle)
+  key = stats.median(lasting) else panic("the load has points")
+  while mended[..top].find_last_where(point => point.force >= loaded) is some(last) {
+    gap = Run { start: last + 1, end: top }
+    if gap.end - gap.start > most_absurd { break }
+    above = mended[..last].find_last_where(point => point.force < loaded)
+    load = Run { start: above.map(at => at + 1) else 0, end: gap.start }
+    if could_lead_to(mended[last].force - idle, key) and gap.is_wild(mended, noise) {
+      gap.mend(edit mended)
+      top = load.start
+    } else if load.start > 0 and load.is_wild(mended, noise) {
+      load.mend(edit mended)
+    } else {
+      break
+    }
+  }
+
+  mended
+}
+
+// Finds the first of more points in a row with this much force than could be wild.
+fn first_lasting_load(sweep: [Point], force: Int) -> Size? {
+  for at in 0..sweep.size - most_absurd {
+    if sweep[at..=at + most_absurd].all(point => point.force >= force) { return at }
+  }
+
+  none
+}
+
+// A key's force may double on its way up a bump, and falls less.
+fn could_lead_to(force: Int, later: Int) -> Bool { later <= 2 * force and 3 * force <= 4 * later }
 
 // Replaces each force with the median of three, which removes a lone wild reading and leaves a
 // click's edge sharp. Where points are far apart, a lone peak may be real, so it stays unless it's
@@ -78,6 +120,10 @@ fn Run.width(self, sweep: [Point]) -> Int { sweep[@end].position - sweep[@start 
 fn expected_force(sweep: [Point], run: Run, at: Int) -> Int {
   (before, after) = (sweep[run.start - 1].force, sweep[run.end].force)
   sweep[at].force.clamp(min(before, after), max(before, after))
+}
+
+fn Run.mend(self, edit sweep: [Point]) {
+  for at in @start..@end { sweep[at].force = expected_force(sweep, self, at) }
 }
 
 fn wild_runs(sweep: [Point], noise: Int) -> List<Run> {

@@ -31,7 +31,7 @@ fn steady_offset(stretch: [Point], noise: Int) -> Int? {
 
 // What the gauge reads with no load. It's taken as zero unless the top of the sweep shows
 // otherwise.
-fn idle_force(sweep: [Point], noise: Int) -> Int {
+pub fn idle_force(sweep: [Point], noise: Int) -> Int {
   last =
     sweep.find_where(point => point.position >= sweep[0].position + steady_distance) else return 0
   steady_offset(sweep[..last + 1], noise) else 0

@@ -1171,3 +1171,14 @@ test "two wild readings near the top of the key don't move the touch" with scena
     expect result.stderr.is_empty()
   })
 }
+
+test "a stroke is skipped if its log can't show on which side of the touch wild readings are"
+    with scenarios {
+  with_logs(() => {
+    // The second press is on the key from row 91, and its release until row 173.
+    (row, force) = each((89, 900.0), (90, 900.0), (91, 0.0), (172, 0.0), (174, 900.0))
+    write_file("wild.csv", with_wild_rows(coarse_log(plain, [4.15, 4.15]), row, 2, force))
+    stderr = "forcecurve: wild.csv: line 91: skipped a stroke that may have wild readings where it touches or leaves the key\n"
+    expect run_command("wild.csv") == CommandResult { stdout: plain_table(["wild"]), stderr }
+  })
+}

@@ -7,6 +7,7 @@ import ./readings { Reading, turn_over }
 import ./stats
 import ./strokes { Stroke }
 import ./sweeps { Sweep }
+import ./touches
 import ./travels { Travel }
 import ./units { gf, mm }
 
@@ -32,6 +33,7 @@ pub table Flaw  | reason: Str {
   zero_jumps    | "ends with a different zero force than it began with"
   drops_out     | "reads no force partway down or up"
   stray_spike   | "has a spike that isn't at the hard stop"
+  unsure_touch  | "may have wild readings where it touches or leaves the key"
 }
 
 pub type CompleteStroke {
@@ -156,6 +158,7 @@ fn judge(stroke: Stroke, highest: Sweep?, noise: Int, travel: Travel?, flex: Fle
     return :flawed(:early_spike)
   }
 
+  if touches.is_unconfirmed(press, release) { return :flawed(:unsure_touch) }
   :complete(CompleteStroke { line: stroke.press[0].line, press, release })
 }
 
@@ -189,6 +192,20 @@ fn Sample.without_overshoots(take self) -> Sample {
   })
 }
 
+// What every one of several strokes does is the key's doing, as when it sticks, and not the
+// gauge's.
+fn Sample.without_unseen_runs(take self) -> Sample {
+  claim result.stroke_total() == @stroke_total()
+  claim every stroke in result.complete { @complete.has(stroke) }
+
+  if @complete.size > 1 and @complete.all(stroke => stroke.may_hide_run(@noise)) { return self }
+  @without(:unsure_touch, stroke => stroke.may_hide_run(@noise))
+}
+
+fn CompleteStroke.may_hide_run(self, noise: Int) -> Bool {
+  touches.starts_late(@press, @release, noise) or touches.starts_late(@release, @press, noise)
+}
+
 // `known_noise` is the least that the rig's noise is taken to be. Without the key's `travel`, its
 // bottom is guessed from the force.
 pub fn analyze(
@@ -219,7 +236,7 @@ pub fn analyze(
     }
   }
 
-  judged = judged.without_overshoots()
+  judged = judged.without_unseen_runs().without_overshoots()
 
   // A press that turns back on a steep bump looks as if it hit the stop, until another goes
   // further.

@@ -214,7 +214,39 @@ test "wild readings near the top of the key cost at most their stroke, and never
   }
 
   // A good reading on each side of the touch shows which ones are wild.
-  if (is_absurd or force == 0.0) and (place < -2 or place > 0) {
-    expect sample.complete.size == 1
+  if (is_absurd or force == 0.0) and (place < -2 or place > 0) { expect sample.complete.size == 1 }
+}
+
+test "wild readings next to the touch count only if the stroke's other half confirms it" {
+  // The press is on the key from row 6, and the release until row 88.
+  log = with_wild_rows(Rig { step: 0.1 }.log(red, [-0.55, 4.15, -0.55]), 6, 2, 900.0)
+  expect outcome(log) == (1, [])
+  expect outcome(with_wild_rows(log, 87, 2, 900.0)) == (0, [:unsure_touch])
+}
+
+// The key comes back up only as far as `short`, in each stroke.
+fn sticking(short: Int, count: Int) -> Int {
+  turns = [-0.55] + List.filled(count, [4.15, -0.55]).flat_map(stroke => stroke[..])
+  var log = readings.parse(Rig { step: 0.1 }.log(red, turns))
+  for at in 1..log.size {
+    if log[at].position < min(short, log[at - 1].position) { log[at].force = 0 }
   }
+
+  analyze(log).complete.size
+}
+
+test "a key that sticks counts, unless wild readings could have looked the same" {
+  expect sticking(each(100, 400), 1) == 1
+  expect sticking(each(200, 300), 1) == 0
+  expect sticking(each(200, 300), 2) == 2
+}
+
+test "no stroke is taken for a wild one because of where its readings fall" (
+  deeper_by: u8,
+  higher_by: u8,
+) {
+  bench = Rig { step: each(0.05, 0.1, 0.2), backlash: each(0.0, 0.15), holds_for: each(1, 2) }
+  key = each(red, Key { ..red, bump: 20.0 }, Key { preload: 0.0, spring: 25.0 })
+  turns = [-0.7, 4.6 + F64(deeper_by) / 1000.0, -0.7 - F64(higher_by) / 1000.0]
+  expect not outcome(bench.log(key, turns)).1.has(:unsure_touch)
 }

@@ -10,6 +10,7 @@ import ./points { Point }
 import ./readings { Reading }
 import ./stats
 import ./stops { Stop }
+import ./touches { Evidence }
 import ./travels { Travel }
 import ./units { mm }
 
@@ -23,10 +24,11 @@ pub const preload_travel = mm / 5
 pub const shortest_key = 2 * preload_travel
 
 pub type Sweep {
-  pub readonly top: Int,         // The highest reading, on the rig's scale.
-  pub readonly touch: Int,       // On the rig's scale.
-  pub readonly zero: Int,        // The median of the forces that were read clear of the key.
-  pub readonly idle: List<Int>,  // Those forces, less their median.
+  pub readonly top: Int,             // The highest reading, on the rig's scale.
+  pub readonly touch: Int,           // On the rig's scale.
+  pub readonly evidence: Evidence?,  // For the touch, if the readings there are far apart.
+  pub readonly zero: Int,            // The median of the forces that were read clear of the key.
+  pub readonly idle: List<Int>,      // Those forces, less their median.
   pub readonly curve: Curve,
   pub readonly bending: Int,  // How far the rig has bent at the curve's end.
   pub readonly spike: Int,  // How far the force climbs on the hard stop, past the curve's end.
@@ -57,7 +59,8 @@ pub type Unaligned = never_touches | never_clear | too_shallow | no_travel | ear
 pub fn align(readings: [Reading], noise: Int, travel: Travel? = none, flex: Flex = 0) -> Sweep {
   claim if succeeds { result.uncut.travel == travel }
 
-  sweep = glitches.remove(points.merge(glitches.mend_pauses(readings, noise)), noise)
+  logged = points.merge(glitches.mend_pauses(readings, noise))
+  sweep = glitches.remove(logged, noise)
   first = landmarks.first_touch(sweep, noise) else fail Unaligned.never_touches
   if first == 0 { fail Unaligned.never_clear }
   for at in first..sweep.size {
@@ -93,6 +96,7 @@ pub fn align(readings: [Reading], noise: Int, travel: Travel? = none, flex: Flex
   Sweep {
     top: sweep[0].position,
     touch,
+    evidence: touches.evidence(logged, sweep, first, noise),
     zero,
     idle: clear.map(point => point.force - zero),
     curve: curves.resample(without_toe(trace[..foot + 1])),
