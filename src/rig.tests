@@ -178,3 +178,17 @@ pub fn with_contact(log: Str, is_closed: fn(Int, F64) -> Bool) -> Text {
 
   text
 }
+
+// Overwrites the force in every row of a log with what's read for its position and true force.
+pub fn with_forces(log: Str, read_as: fn(F64, F64) -> F64) -> Text {
+  lines = log.lines()
+  var text = "{lines[0]}\n"
+  for line in lines[1..] {
+    cells = line.split(',').list()
+    position = cells[0].to_float() else panic("the travel is a number")
+    force = cells[1].to_float() else panic("the force is a number")
+    text.add("{cells[0]},{read_as(position, force).to_fixed(1)},{cells[2]}\n")
+  }
+
+  text
+}

@@ -1,3 +1,4 @@
+import random
 import ./curves
 import ./rig { Key, Rig, Stop, is_near, measure, red, with_pauses, with_wild_rows }
 
@@ -335,4 +336,14 @@ test "a contact that chatters during each pause isn't steady" {
   )
 
   expect measure([log]).mean.trigger == 2000
+}
+
+test "a linear key gets no bump from a long, quiet approach" {
+  var rng = random.new(each(1..=40))
+  start = each(-5.01, -3.01, -0.51)
+  log = rig.with_forces(Rig {}.log(red, [start, 4.11, start]), (position, force) => {
+    force + rng.normal() * if position > 0.0 { 1.0 } else { 0.1 }
+  })
+
+  expect measure([log]).bump is none
 }
