@@ -347,3 +347,25 @@ test "a linear key gets no bump from a long, quiet approach" {
 
   expect measure([log]).bump is none
 }
+
+type Clearance = Int where 1 <= it <= 20  // In millimeters.
+
+test "the noise is at least the rig's on the key, whatever is read clear of it" (
+  clearance: Clearance,
+  seed: u16,
+) {
+  var rng = random.new(seed)
+  start = -F64(clearance) - 0.01
+  bench = Rig { offset: each(0.0, 9.0) }
+  quiet = each(0.0, 0.1)
+
+  // Under load, the gauge is either shaky or reads whole steps of 2 gf.
+  (shake, count, band) = each((1.0, 0.1, 5000), (0.2, 2.0, 4000))
+  log = rig.with_forces(bench.log(red, [start, 4.11, start]), (position, force) => {
+    if position < 0.0 { return force + quiet * rng.normal() }
+    ((force + shake * rng.normal()) / count).round() * count
+  })
+
+  switch = measure([with_wild_rows(log, 10, each(0, 2), 900.0)])
+  expect switch.noise >= band and switch.bump is none
+}
