@@ -4,7 +4,7 @@
 1. Press and release readings are never averaged together.
 2. Only complete strokes count toward the printed sample size, or shape the curves, wherever a log is
    cut.
-3. A bump is labeled only when its drop exceeds the rig's noise.
+3. A bump is labeled only when its drop exceeds the rig's noise on the key.
 4. The spike at the hard stop never sets the force axis, even if the flex is too large. When I give
    the right travel, that holds however the stop yields.
 5. Travel is measured from where the probe first touches the key, wherever my rig has its zero.
@@ -71,6 +71,8 @@
 - The noise is the largest of six standard deviations of the curves' roughness (more for a short log),
   six of the force clear of the key, six of the differences in shape between a log's complete presses,
   two counts of the gauge, and `--noise`. Averaging isn't taken to reduce it.
+- The gauge's count is the finest that it shows on the key. Roughness is measured there too, and the
+  readings clear of the key are added only if that raises it.
 - Roughness is measured down to 4 mm, or to an eighth past `--travel` if that's less. That's by the
   probe's positions, so that the flex can't change which readings are wild, or where the touch is.
 - The difference in shape is one press's share of the median gap between two, for the median pair.

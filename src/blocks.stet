@@ -63,7 +63,7 @@ fn mean_flex(log: [Reading]) -> Flex? {
   // A stiff rig's force climbs in large steps, which would pass for a coarse gauge. In a short log,
   // so would the corner at the touch for roughness, and then hide readings that have to be fitted.
   all = strokes.split(log)
-  noise = min(rig_noise.from_roughness(all), lightest_fitted)
+  noise = min(rig_noise.from_roughness(rig_noise.passes(all)), lightest_fitted)
 
   counted = all.filter_map(stroke => press_flex(stroke.way_down(), noise))
   if counted.is_empty() { return none }

@@ -2,6 +2,7 @@
 // drop in force that fits inside that band says nothing about the switch.
 import random
 import ./curves { Curve }
+import ./glitches
 import ./landmarks
 import ./points { Point }
 import ./readings { Reading }
@@ -21,14 +22,29 @@ const independent_distance = mm / 20
 // Comparing every pair of a long log's presses would be slow, and tell no more.
 const most_compared = 10
 
+// A press or a release. A rig may be far quieter clear of the key, so those points are kept apart.
+pub type Pass { readings: [Reading], clear: List<Point>, on_key: List<Point> }
+
 // Leaves out what's deeper than a key can go, where a slipping motor's spikes would pass for noise.
-fn within_travel(readings: [Reading], travel: Travel?) -> List<Point> {
-  var sweep = points.merge(readings)
-  touch = landmarks.first_touch(sweep, 0) else return sweep
+fn Pass.new(readings: [Reading], travel: Travel?) -> Pass {
+  sweep = points.merge(readings)
+
+  // The noise isn't known yet. Assuming much of it can only put the touch a little late.
+  assumed = landmarks.firm_force(0)
+  touch = landmarks.first_touch(glitches.remove(sweep, assumed), assumed)
+    else return Pass { readings, clear: sweep, on_key: [] }
   depth = min(travel.map(stops.latest) else landmarks.full_travel, landmarks.full_travel)
-  deepest = sweep[touch].position + depth
-  sweep.retain(point => point.position <= deepest)
-  sweep
+  end = sweep.partition_point(point => point.position <= sweep[touch].position + depth)
+  Pass { readings, clear: sweep[..touch], on_key: sweep[touch..end] }
+}
+
+pub fn passes(strokes: [Stroke], travel: Travel? = none) -> List<Pass> {
+  var all = List<Pass>()
+  for stroke in strokes {
+    all += [Pass(stroke.press, travel), Pass(stroke.release, travel)]
+  }
+
+  all
 }
 
 // A gauge that's slower than the log gives nearly every value several times, which looks smooth
@@ -43,8 +59,8 @@ fn without_repeats(sweep: [Point]) -> List<Point> {
 }
 
 // How far each point lies from the line through its neighbors.
-fn residuals(readings: [Reading], travel: Travel?) -> List<Int> {
-  sweep = without_repeats(within_travel(readings, travel))
+fn residuals(stretch: [Point]) -> List<Int> {
+  sweep = without_repeats(stretch)
   highest = sweep.max_by(point => point.force)?.force
   var found = List<Int>()
   for point in sweep {
@@ -63,11 +79,15 @@ fn residuals(readings: [Reading], travel: Travel?) -> List<Int> {
   found
 }
 
-// The noise that shows as roughness in the curves. The median ignores their few real corners.
-pub fn from_roughness(strokes: [Stroke], travel: Travel? = none) -> Int {
-  all = strokes.flat_map(
-    stroke => residuals(stroke.press, travel) + residuals(stroke.release, travel)
-  )
+// The noise that shows as roughness in the curves. What's clear of the key can only raise it.
+pub fn from_roughness(all: [Pass]) -> Int {
+  on_key = all.flat_map(pass => residuals(pass.on_key))
+  clear = all.flat_map(pass => residuals(pass.clear))
+  max(band_of(on_key), band_of(on_key + clear))
+}
+
+// The noise that would leave these residuals. The median ignores a curve's few real corners.
+fn band_of(all: [Int]) -> Int {
   typical = stats.median(all) else return 0
 
   // For normal noise, the median residual is 0.826 standard deviations.
@@ -77,14 +97,24 @@ pub fn from_roughness(strokes: [Stroke], travel: Travel? = none) -> Int {
   band + band * 6 / all.size.isqrt()
 }
 
-// A gauge's last digit may be off by one either way.
-pub fn from_resolution(readings: [Reading]) -> Int {
-  var changes = List<Int>()
-  for at in 1..readings.size {
-    changes.push((readings[at].force - readings[at - 1].force).abs())
+// The smallest change in force between two readings in a row that aren't both clear of the key.
+fn Pass.finest_change(self) -> Int? {
+  touch = (try @on_key.first()).position
+  var finest: Int? = none
+  for at in 1..@readings.size {
+    (before, after) = (@readings[at - 1], @readings[at])
+    change = (after.force - before.force).abs()
+    if change > 0 and max(before.position, after.position) >= touch {
+      finest = min(change, finest else change)
+    }
   }
 
-  finest = changes.filter(change => change > 0).min() else return 0
+  finest
+}
+
+// A gauge's last digit may be off by one either way. It may have more digits when it's unloaded.
+pub fn from_resolution(all: [Pass]) -> Int {
+  finest = all.filter_map(pass => pass.finest_change()).min() else return 0
   2 * finest
 }
 

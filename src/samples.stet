@@ -224,7 +224,8 @@ pub fn analyze(
   }
 
   all = strokes.split(readings)
-  measured = max(rig_noise.from_roughness(all, travel), rig_noise.from_resolution(readings))
+  passes = rig_noise.passes(all, travel)
+  measured = max(rig_noise.from_roughness(passes), rig_noise.from_resolution(passes))
   noise = max(known_noise, measured)
 
   highest = highest_sweep(all, noise, flex)
