@@ -1,5 +1,11 @@
 # Notes
 
+## Open questions
+- In a coarse log, a key that sticks two or three steps short of the top reads just as dropped readings
+  do. Such a stroke is skipped, unless all of a log's two or more complete strokes do it. So a sticky
+  key needs a second stroke, and a gauge that drops out alike in every stroke isn't caught. Is that the
+  right way around?
+
 ## Rules that must always hold
 1. Press and release readings are never averaged together.
 2. Only complete strokes count toward the printed sample size, or shape the curves, wherever a log is

@@ -1,5 +1,10 @@
 # Reviews
 
+Bugs 1, 2, 3, 7 and 9 below are fixed, within README.md's limits. Logs that the program can't read are
+now protected, and saved curves are left out of every run. Bug 4's first input now gets its bump, but
+its cause remains. In bug 8, the log with `x < 2` now triggers at 0.06 mm, with a warning. The other
+findings stand.
+
 ## 2027-01-08, at 65261c7
 
 I ran the built program on 3,000 simulated rigs, with four kinds of key, any flex, and coarse, slow and
