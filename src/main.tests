@@ -1042,10 +1042,10 @@ table Opening    | text: Str                              | is_sheet: Bool | is_
 }
 
 test "a run replaces only what's empty or its own kind of output, or else saves nothing" (
+  opening: Opening,
   rest: List<u8>,
 ) with scenarios {
   with_sheets(() => {
-    opening = each(Opening.all)
     bytes = concat([opening.text, rest])
     (path, is_own) = each(("out/brown.csv", opening.is_sheet), ("chart.svg", opening.is_chart))
     write_file(path, bytes)
