@@ -1182,3 +1182,145 @@ test "a stroke is skipped if its log can't show on which side of the touch wild 
     expect run_command("wild.csv") == CommandResult { stdout: plain_table(["wild"]), stderr }
   })
 }
+
+test "a spreadsheet's log and a 3D printer's give the same figures" with scenarios {
+  with_logs(() => {
+    var sheet = "# rig 2\nTime;Position (um);Load (kgf);Closed\n", printer = "z\tweight\tactuated\n"
+    for at, row in coarse_log(plain).lines()[1..] {
+      cells = row.split(',').list()
+      travel = cells[0].to_float() else panic("the travel is a number")
+      force = cells[1].to_float() else panic("the force is a number")
+      kilograms = (force / 1000.0).to_fixed(5).replace(".", ",")
+      sheet.add("{at};{(1000.0 * travel).to_fixed(0)};{kilograms};{cells[2]}\n")
+      printer.add(
+        "{(30.0 - travel).to_fixed(2)}\t{force}\t{if cells[2] == "true" { 0 } else { 1 }}\n"
+      )
+    }
+
+    write_file("sheet.csv", sheet)
+    write_file("printer.tsv", printer)
+    stdout = """
+      switch   samples  strokes  bump  drop             trigger    reset              bottom  spread         lost   noise
+      sheet          1        1     -     -  52.0 gf at 2.00 mm  1.80 mm  61.8 gf at 3.95 mm       -  154 µJ (8%)  1.0 gf
+      printer        1        1     -     -  52.0 gf at 2.00 mm  1.80 mm  61.8 gf at 3.95 mm       -  154 µJ (8%)  1.0 gf
+
+      """
+    expect run_command("sheet.csv printer.tsv") == CommandResult { stdout }
+  })
+}
+
+test "a gauge that reads far too high gives no stroke without --tare" with scenarios {
+  stderr = """
+    forcecurve: heavy.csv: line 2: skipped a stroke that doesn't start clear of the key (if the gauge wasn't zeroed, use --tare)
+    forcecurve: heavy.csv: no stroke is complete
+
+    """
+  with_logs(() => {
+    write_file("heavy.csv", Rig { step: 0.1, offset: 123.0 }.log(plain, [-0.25, 4.15, -0.25]))
+    expect run_command("heavy.csv") == CommandResult { exit_code: 1, stderr }
+    expect run_command("heavy.csv --tare 120") == CommandResult { stdout: plain_table(["heavy"]) }
+  })
+}
+
+// Adds a ridge of this height at 1.05 mm, which is 0.5 mm wide on either side.
+fn ridged_log(height: F64) -> Text {
+  var text = "travel,force,contact\n"
+  for row in coarse_log(plain).lines()[1..] {
+    cells = row.split(',').list()
+    travel = cells[0].to_float() else panic("the travel is a number")
+    force = cells[1].to_float() else panic("the force is a number")
+    ridge = height * max(0.0, 1.0 - 2.0 * (travel - 2.05).abs())
+    text.add("{cells[0]},{force + ridge},{cells[2]}\n")
+  }
+
+  text
+}
+
+test "--noise hides a faint bump, and not a firm one" with scenarios {
+  stdout = """
+    switch  samples  strokes                bump     drop             trigger    reset              bottom  spread         lost   noise
+    faint         1        1                   -        -  52.0 gf at 2.00 mm  1.80 mm  61.8 gf at 3.95 mm       -  154 µJ (8%)  6.0 gf
+    firm          1        1  64.8 gf at 1.05 mm  15.0 gf  52.0 gf at 2.00 mm  1.80 mm  61.8 gf at 3.95 mm       -  154 µJ (7%)  6.0 gf
+
+    """
+  with_logs(() => {
+    write_file("faint.csv", ridged_log(7.5))
+    write_file("firm.csv", ridged_log(17.5))
+    expect run_command("faint.csv firm.csv --noise 6") == CommandResult { stdout }
+  })
+}
+
+test "a log with no contact column has no trigger" with scenarios {
+  stdout = """
+    switch  samples  strokes  bump  drop  trigger  reset              bottom   spread         lost   noise
+    bare          1        2     -     -        -      -  61.8 gf at 3.95 mm  ±0.0 gf  154 µJ (8%)  1.0 gf
+
+    """
+  with_logs(() => {
+    rows = coarse_log(plain, [4.15, 2.55, 4.15]).lines()
+    write_file("bare.csv", rows.map(row => "{row.cut_last(',').0}\n").join(""))
+    stderr = "forcecurve: bare.csv: line 91: skipped a stroke that doesn't reach the hard stop\n"
+    expect run_command("bare.csv") == CommandResult { stdout, stderr }
+  })
+}
+
+test "the trigger is that of the strokes in which the contact closed" with scenarios {
+  stdout = """
+    switch  samples  strokes  bump  drop             trigger    reset              bottom   spread         lost   noise
+    flaky         1        2     -     -  52.0 gf at 2.00 mm  1.80 mm  61.8 gf at 3.95 mm  ±0.0 gf  154 µJ (8%)  1.0 gf
+
+    """
+  with_logs(() => {
+    log = rig.with_contact(coarse_log(plain, [4.15, 4.15]), (row, position) => {
+      row < 88 and position > (if row <= 44 { 3.0 } else { 2.8 })
+    })
+
+    write_file("flaky.csv", log)
+    stderr = "forcecurve: flaky.csv: the contact stayed open in 1 of 2 strokes\n"
+    expect run_command("flaky.csv") == CommandResult { stdout, stderr }
+  })
+}
+
+test "one bad row among good ones stops the run" with scenarios {
+  with_logs(() => {
+    write_file("bad.csv", coarse_log(plain).replace("1.550,44.770", "1.550,ERR"))
+    expect run_command("red.csv bad.csv")
+      == refused(1, "bad.csv: line 10: the force isn't a number")
+  })
+}
+
+test "of two reasons to refuse a run, the earlier is given" with scenarios {
+  with_logs(() => {
+    write_file("blank.csv", "travel,force\n")
+    write_file("block.csv", block_log(0.4))
+    write_file("taken/red.csv", "notes")
+    (command, exit_code, message) = each(
+      ("empty --travel 0", u8(1), "empty: the folder has no .csv or .tsv file"),
+      ("red.csv --flex 3 --travel 0", u8(2), "--travel 0: the travel has to be from 0.5 to 10 mm"),
+      ("--block gone --flex 1 --flex 3", u8(2), "--flex 3: the flex has to be from 0 to 2 mm"),
+      (
+        "--block gone --flex 1 -o -",
+        u8(2),
+        "--block and a plain --flex can't both give every flex",
+      ),
+      ("--block gone -o - --curves nowhere", u8(2), "--curves nowhere: there's no switch"),
+      ("--block gone -o -", u8(2), "-o needs a switch to draw"),
+      ("red.csv --block gone --curves nowhere", u8(2), "gone: no such file or folder"),
+      (
+        "block.csv --block block.csv --curves nowhere",
+        u8(2),
+        "--curves nowhere: there's no switch",
+      ),
+      ("blank.csv --curves nowhere", u8(2), "--curves nowhere: no such folder"),
+      ("blank.csv -o red.csv", u8(1), "blank.csv: no stroke is complete"),
+      ("red.csv -o red.csv --curves taken", u8(2), "red.csv: the chart would replace a log"),
+      (
+        "red.csv -o nowhere/chart.svg --curves taken",
+        u8(2),
+        "taken/red.csv: the curves would replace something that isn't saved curves",
+      ),
+    )
+
+    expect run_command(command) == refused(exit_code, message)
+  })
+}
