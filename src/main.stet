@@ -1,17 +1,15 @@
 // The command: it reads the logs, prints what they show and saves the chart and the curves.
 import cli
 import io
-import system
-import ./batches { Batch }
-import ./blocks
 import ./chart
-import ./flexes { Flex }
+import ./failures { Failure, bad_command, print_problem }
+import ./flexes
 import ./per_switch { Refusal }
-import ./readings { Reading }
+import ./readings
 import ./report
-import ./samples { Flaw, Sample }
+import ./sources { Given }
 import ./switches { Switch }
-import ./travels { Travel }
+import ./travels
 import ./units
 
 // The chart and the curves are all that's ever written, and only where it was found that they can
@@ -54,154 +52,22 @@ Options is cli.Cli {
 
 type Grams = F64 where -1e6 <= it <= 1e6, "has to be within a million gf of zero"
 
-type Failure { exit_code: u8, message: Text }
-
-fn bad_log(name: Str, problem: Str) -> Failure {
-  Failure { exit_code: 1, message: "{name}: {problem}" }
-}
-
 fn bad_option(name: Str, range: Str, refusal: Refusal) -> Failure {
   reason = refusal.reason.message(name, range)
-  Failure { exit_code: 2, message: "--{name} {refusal.value}: {reason}" }
+  bad_command("--{name} {refusal.value}: {reason}")
 }
 
 fn bad_curves(curves: cli.FileOrDash, problem: Str) -> Failure {
-  Failure { exit_code: 2, message: "--curves {curves.text()}: {problem}" }
+  bad_command("--curves {curves.text()}: {problem}")
 }
 
 fn check_no_switch_is_needed(options: Options) {
   if options.curves is some(curves) { fail bad_curves(curves, "there's no switch") }
-  if options.out is not none {
-    fail Failure { exit_code: 2, message: "-o needs a switch to draw" }
-  }
+  if options.out is not none { fail bad_command("-o needs a switch to draw") }
 }
-
-fn print_problem(message: Str) { Log.line("forcecurve: {system.unquoted_line(message)}") }
 
 fn force_of(grams: Grams) -> units.Measured {
   units.measure(grams, F64(units.gf)) else panic("Grams has the range of a measured force")
-}
-
-// A switch, as the command line names it.
-data Source { name: Text, path: Path, logs: List<Path> }
-
-fn last_name(path: Str) -> Text {
-  path.split('/').filter(part => not part.is_empty()).last() else path
-}
-
-fn log_stem(name: Str) -> Str? {
-  (stem, some(extension)) = name.cut_last('.') else return none
-  if extension.lower_ascii() is "csv" | "tsv" { stem } else { none }
-}
-
-fn find_logs(file: cli.File) -> Source {
-  path = file.path()
-  name = last_name(file.text())
-  if io.stat(path)?.kind != :folder {
-    return Source { name: log_stem(name) else name, path, logs: [path] }
-  }
-
-  var logs = List<Path>()
-  for entry in io.list_names(path) {
-    if log_stem(entry) is not none and not entry.starts_with(".") { logs.push("{path}/{entry}") }
-  }
-
-  if logs.is_empty() {
-    fail bad_log(path.display(), "the folder has no .csv or .tsv file")
-  }
-
-  Source { name, path, logs }
-}
-
-fn warn_about(name: Str, sample: Sample, travel: Travel?) {
-  for flaw in Flaw.all {
-    alike = sample.skipped.filter(skipped => skipped.flaw == flaw)
-    first = alike.first() else continue
-    others = if alike.size > 1 { ", and {alike.size - 1} more like it" } else { "" }
-    print_problem("{name}: line {first.line}: skipped a stroke that {flaw.reason}{others}")
-  }
-
-  missed = sample.complete.count(stroke => stroke.press.closed_from is none)
-  if 0 < missed < sample.complete.size {
-    print_problem("{name}: the contact stayed open in {missed} of {sample.complete.size} strokes")
-  }
-
-  if sample.complete.first_where(stroke => stroke.press.opens_again) is some(stroke) {
-    print_problem("{name}: line {stroke.line}: the contact opens again before the bottom")
-  }
-
-  // A bottom that was guessed may be a click or a second spring, if the probe got well past it.
-  deep = sample.complete.first_where(stroke => stroke.press.overrun > samples.same_place)
-  if travel is none and deep is some(stroke) {
-    doubt = "a press goes on {units.mm_text(stroke.press.overrun)} past its bottom"
-    print_problem("{name}: line {stroke.line}: {doubt} (if that bottom is wrong, use --travel)")
-  }
-
-  backward = sample.complete.first_where(stroke => stroke.press.run_back > flexes.most_run_back)
-  if backward is some(stroke) {
-    doubt = "a press runs back by {units.mm_text(stroke.press.run_back)}"
-    print_problem(
-      "{name}: line {stroke.line}: {doubt} (the flex is probably too large: see --flex)"
-    )
-  }
-}
-
-fn parse_log(path: Path, bytes: [u8], options: Options) -> List<Reading> {
-  readings.parse(bytes.utf8_lossy(), tare: force_of(options.tare)) catch problem {
-    fail bad_log(path.display(), problem.message())
-  }
-}
-
-// The log of a solid block, and the flex that it shows.
-data Block { path: Path, bytes: List<u8>, flex: Flex }
-
-fn load_block(path: Path, options: Options) -> Block {
-  bytes = io.read(path)
-  flex = blocks.measure(parse_log(path, bytes, options)) else {
-    problem = "no press starts clear, and climbs to 50 gf in a straight line as on a solid block"
-    fail bad_log(path.display(), "{problem}, with a flex {flexes.range}")
-  }
-
-  Block { path, bytes, flex }
-}
-
-// Says what a file is, if that makes it neither a sample nor a switch.
-fn left_out_as(bytes: [u8], block: Block?) -> Text? {
-  if block is some(solid) and bytes == solid.bytes {
-    return "a log that's the same as the block log"
-  }
-
-  if report.is_sheet(bytes) { "a file of saved curves" } else { none }
-}
-
-// Returns none if all the switch's files are left out.
-fn load_switch(
-  source: Source,
-  travel: Travel?,
-  flex: Flex?,
-  block: Block?,
-  options: Options,
-) -> Switch? {
-  // A log is known by its bytes, so that a copy or a link isn't another sample.
-  var names = Map<List<u8>, Text>(), loaded = List<Sample>()
-  for path in source.logs {
-    bytes = io.read(path)
-    if left_out_as(bytes, block) is some(kind) {
-      print_problem("{path.display()}: skipped {kind}")
-    } else if names.get(bytes) is some(first) {
-      print_problem("{path.display()}: skipped a log that's the same as {first}")
-    } else {
-      log = parse_log(path, bytes, options)
-      loaded.push(samples.analyze_either_way(log, force_of(options.noise), travel, flex else 0))
-      names[bytes] = path.display()
-    }
-  }
-
-  if loaded.is_empty() { return none }
-  batch = Batch(loaded)
-  for at, name in names.values() { warn_about(name, batch.samples[at], travel) }
-  switches.combine(source.name, batch, flex)
-    else fail bad_log(source.path.display(), "no stroke is complete")
 }
 
 // Only a regular file is read, since reading a pipe would wait.
@@ -218,9 +84,7 @@ fn is_one_of(path: Path, files: [io.Stat]) -> Bool {
 
 // A chart isn't given a log's kind of name, and doesn't replace a log that starts as a chart does.
 fn is_log(path: Path, inputs: [Path]) -> Bool {
-  log_stem(last_name(path.display())) is not none
-    or is_one_of(path, stats_of(inputs))
-    or holds_log(path)
+  sources.has_log_name(path) or is_one_of(path, stats_of(inputs)) or holds_log(path)
 }
 
 // A log can look like anything, so a file is only replaced if it's known to be earlier output.
@@ -237,14 +101,7 @@ fn can_take_chart(path: Path) -> Bool {
 }
 
 fn would_replace(path: Path, output: Str, occupant: Str) -> Failure {
-  Failure { exit_code: 2, message: "{path.display()}: the {output} would replace {occupant}" }
-}
-
-// Only a regular file is read, since a pipe can be read just once.
-fn is_left_out(source: Source, block: Block?) -> Bool {
-  source.logs.all(path => {
-    io.stat(path)?.kind == :file and left_out_as(io.read(path), block) is not none
-  })
+  bad_command("{path.display()}: the {output} would replace {occupant}")
 }
 
 // This comes before any switch is measured, so that a refusal has no warnings beside it.
@@ -282,7 +139,7 @@ fn save_curves(folder: Path, all: [Switch]) {
   for at, path in paths {
     // Some disks take Red and red for one name, which only shows once the first is there.
     if is_one_of(path, saved) {
-      fail Failure { exit_code: 2, message: "{path.display()}: two switches would share this file" }
+      fail bad_command("{path.display()}: two switches would share this file")
     }
 
     io.save(path, report.sheet(all[at].mean))
@@ -312,8 +169,8 @@ fn write_results(options: Options, all: [Switch], inputs: [Path]) {
 }
 
 fn run(options: Options) {
-  sources = options.switches.map(file => find_logs(file))
-  names = sources.map(source => source.name)
+  named = options.switches.map(file => sources.find(file))
+  names = named.map(source => source.name)
   travel = travels.parse(options.travel, names) catch refusal {
     fail bad_option("travel", travels.range, refusal)
   }
@@ -323,29 +180,30 @@ fn run(options: Options) {
   }
 
   if options.block is not none and flex.plain is not none {
-    fail Failure { exit_code: 2, message: "--block and a plain --flex can't both give every flex" }
+    fail bad_command("--block and a plain --flex can't both give every flex")
   }
 
-  if sources.is_empty() { check_no_switch_is_needed(options) }
-  block = options.block.map(file => load_block(file.path(), options))
+  if named.is_empty() { check_no_switch_is_needed(options) }
+  (tare, noise) = (force_of(options.tare), force_of(options.noise))
+  block = options.block.map(file => sources.load_block(file.path(), tare))
   if options.curves is some(curves) {
-    kept = sources.filter(source => not is_left_out(source, block))
+    kept = named.filter(source => not source.is_left_out(block))
     check_curves(curves, kept.map(source => source.name), options.out)
   }
 
-  measured = sources.filter_map(source => {
+  measured = named.filter_map(source => {
     its_flex = flex.of(source.name) else block?.flex
-    load_switch(source, travel.of(source.name), its_flex, block, options)
+    source.load(Given { tare, noise, travel: travel.of(source.name), flex: its_flex }, block)
   })
 
   if measured.is_empty() {
     check_no_switch_is_needed(options)
-    solid = block else fail Failure { exit_code: 2, message: "there's no switch to measure" }
+    solid = block else fail bad_command("there's no switch to measure")
     io.with_stdout(add => add("{flexes.text(solid.flex)}\n"))
     return
   }
 
-  var inputs = sources.flat_map(source => source.logs)
+  var inputs = named.flat_map(source => source.logs)
   if block is some(solid) { inputs.push(solid.path) }
   write_results(options, measured, inputs)
 }
@@ -355,7 +213,7 @@ fn main() -> u8 {
   run(options) catch e {
     failure = match e {
       Failure(failure) => failure
-      io.Error(error) => Failure { exit_code: 2, message: "{error.unquoted()}" }
+      io.Error(error) => bad_command("{error.unquoted()}")
     }
 
     print_problem(failure.message)
