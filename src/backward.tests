@@ -1,7 +1,8 @@
 import ./layout
 import ./loops
 import ./rig { Key, Rig, Stop, analyzed, bent, is_near, red }
-import ./samples { Flaw, Sample }
+import ./judging { Flaw }
+import ./samples { Sample }
 import ./units { gf }
 
 fn axis_top(sample: Sample) -> Int { layout.force_axis(sample.complete.map(loops.of_stroke)).high }

@@ -1,7 +1,8 @@
 // Compares the strokes of a switch's samples. A press that turns back on a steep bump looks
 // complete in a log of its own, until another sample's goes further. So does one in which the
 // motor slipped, until the others stop sooner.
-import ./samples { CompleteStroke, Sample }
+import ./judging { CompleteStroke }
+import ./samples { Sample }
 import ./units { mm }
 
 // Samples of one kind of switch may really bottom out this far apart.
@@ -131,5 +132,5 @@ fn without_short(sample: Sample, longest: Int, heaviest: Int) -> Sample {
 
 // A sample with less travel than the rest shows it by standing up to more force than any bump.
 fn allowed_shortfall(stroke: CompleteStroke, heaviest: Int) -> Int {
-  if stroke.pushes_past(heaviest) { travel_spread } else { samples.same_place }
+  if stroke.pushes_past(heaviest) { travel_spread } else { judging.same_place }
 }

@@ -1,6 +1,7 @@
 import ./batches { Batch }
 import ./readings { Reading }
 import ./samples
+import ./setups { Setup }
 import ./rig { Key, Rig, measure }
 
 fn switch_of(key: Key, name: Str = "test") -> Switch {
@@ -83,7 +84,7 @@ test "any forces at all, on the way down and up, can be reported and drawn" (
     log.push(Reading { line: 0, position: at * step, force, contact })
   }
 
-  switch = switches.combine("odd", Batch([samples.analyze(log, noise)])) else return
+  switch = switches.combine("odd", Batch([samples.analyze(log, Setup { noise })])) else return
   expect switch.stroke_count == 1
   expect not (report.summary([switch]) + draw("", [switch])).contains("NaN")
 }

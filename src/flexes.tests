@@ -1,6 +1,6 @@
 import ./curves
 import ./rig { Key, Rig, analyzed, bent, is_near, measure, red }
-import ./samples { Flaw }
+import ./judging { Flaw }
 
 // The travels of points that are given in micrometers and gf.
 fn travels_of(probe: [(Int, Int)], flex: Flex) -> List<Int> {

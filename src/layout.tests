@@ -1,6 +1,7 @@
 import ./readings
 import ./rig { Key, Rig, measure, red }
 import ./samples
+import ./setups { Setup }
 
 test "no spike sets the force axis, however tall it is or wherever the steps fall on it" {
   key = Key { stop_stiffness: each(200.0, 2000.0, 5_000_000.0), bottom: each(3.93, 3.97, 4.0) }
@@ -49,6 +50,6 @@ test "no spike sets the force axis, however much of the key is lost in the noise
 ) {
   bench = Rig { offset: -F64(too_low_by), overtravel: 0.49, step: each(0.02, 0.2) }
   log = readings.parse(bench.full_strokes(red, 1))
-  complete = samples.analyze(log, Int(noise) * gf).complete
+  complete = samples.analyze(log, Setup { noise: Int(noise) * gf }).complete
   expect force_axis(complete.map(loops.of_stroke)).high <= 70 * gf
 }

@@ -1,6 +1,6 @@
 // A loop is a press and a release on one travel scale. It may be one stroke, or a mean of many.
 import ./curves { Curve }
-import ./samples { CompleteStroke }
+import ./judging { CompleteStroke }
 import ./stats
 
 pub data Loop {

@@ -3,6 +3,7 @@
 import random
 import ./curves { Curve }
 import ./glitches
+import ./judging { CompleteStroke }
 import ./landmarks
 import ./points { Point }
 import ./readings { Reading }
@@ -21,6 +22,21 @@ const independent_distance = mm / 20
 
 // Comparing every pair of a long log's presses would be slow, and tell no more.
 const most_compared = 10
+
+// The noise from one reading to the next, which any stroke shows.
+pub fn quick(strokes: [Stroke], travel: Travel?) -> Int {
+  all = passes(strokes, travel)
+  max(from_roughness(all), from_resolution(all))
+}
+
+// The noise that's too slow to look rough, which it takes aligned strokes to show.
+pub fn slow(complete: [CompleteStroke], quick_noise: Int) -> Int {
+  // One wild reading would swamp the rest, and the glitch filter can't judge a sweep's top point.
+  idle = complete
+    .flat_map(stroke => stroke.press.idle[1..] + stroke.release.idle[1..])
+    .filter(force => force.abs() < landmarks.firm_force(quick_noise))
+  max(from_idle(idle), from_shapes(complete.map(stroke => stroke.press.curve)))
+}
 
 // A press or a release. A rig may be far quieter clear of the key, so those points are kept apart.
 pub type Pass { readings: [Reading], clear: List<Point>, on_key: List<Point> }
@@ -113,14 +129,14 @@ fn Pass.finest_change(self) -> Int? {
 }
 
 // A gauge's last digit may be off by one either way. It may have more digits when it's unloaded.
-pub fn from_resolution(all: [Pass]) -> Int {
+fn from_resolution(all: [Pass]) -> Int {
   finest = all.filter_map(pass => pass.finest_change()).min() else return 0
   2 * finest
 }
 
 // The noise in forces that were read clear of the key. This sees vibration that's too slow to look
 // rough.
-pub fn from_idle(forces: [Int]) -> Int {
+fn from_idle(forces: [Int]) -> Int {
   deviation = stats.deviation(forces) else return 0
   deviation * deviations_in_band
 }
@@ -143,7 +159,7 @@ fn shape_difference(press: Curve, other: Curve) -> Int {
 
 // The noise that shows as differences in shape between one key's presses. This sees a gauge that
 // wanders slowly, even if it snaps to zero when it's clear.
-pub fn from_shapes(presses: [Curve]) -> Int {
+fn from_shapes(presses: [Curve]) -> Int {
   // A regular choice could fall in step with the wander. The seed is fixed, so that runs agree.
   var rng = random.new(1)
   chosen = rng.sample(presses, most_compared)

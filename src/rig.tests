@@ -6,6 +6,7 @@ import ./batches { Batch }
 import ./flexes { Flex }
 import ./readings
 import ./samples { Sample }
+import ./setups { Setup }
 import ./switches { Switch }
 import ./travels { Travel }
 
@@ -153,7 +154,7 @@ pub fn is_near(thousandths: Int?, expected: F64, tolerance: F64) -> Bool {
 
 // Runs the program's analysis on the logs of one switch's samples.
 pub fn measure(logs: [Text], name: Str = "test", flex: Flex = 0) -> Switch {
-  all = logs.map(log => samples.analyze_either_way(readings.parse(log), flex: flex))
+  all = logs.map(log => samples.analyze_either_way(readings.parse(log), Setup { flex }))
   switches.combine(name, Batch(all)) else panic("no stroke is complete")
 }
 
@@ -163,7 +164,7 @@ pub fn bent(flex: Flex, bench: Rig = Rig {}) -> Rig {
 }
 
 pub fn analyzed(log: Str, flex: Flex, travel: Travel? = none) -> Sample {
-  samples.analyze(readings.parse(log), travel: travel, flex: flex)
+  samples.analyze(readings.parse(log), Setup { travel, flex })
 }
 
 // Overwrites the contact in every row of a log. The row after the header is number 0.

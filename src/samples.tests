@@ -1,4 +1,6 @@
 import ./rig { Key, Rig, is_near, red, with_wild_rows }
+import ./curves
+import ./units { gf }
 
 fn outcome(log: Str) -> (Int, List<Flaw>) {
   sample = analyze(readings.parse(log))

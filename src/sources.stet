@@ -8,6 +8,7 @@ import ./flexes { Flex }
 import ./readings { Reading }
 import ./report
 import ./samples { Sample }
+import ./setups { Setup }
 import ./switches { Switch }
 import ./travels { Travel }
 import ./units { Measured }
@@ -82,6 +83,8 @@ pub fn Source.is_left_out(self, block: Block?) -> Bool {
 
 // Measures the switch, and prints its logs' warnings. Returns none if all its files are left out.
 pub fn Source.load(self, given: Given, block: Block?) -> Switch? {
+  setup = Setup { noise: given.noise, travel: given.travel, flex: given.flex else 0 }
+
   // A log is known by its bytes, so that a copy or a link isn't another sample.
   var names = Map<List<u8>, Text>(), loaded = List<Sample>()
   for path in @logs {
@@ -92,7 +95,7 @@ pub fn Source.load(self, given: Given, block: Block?) -> Switch? {
       print_problem("{path.display()}: skipped a log that's the same as {first}")
     } else {
       log = parse_log(path, bytes, given.tare)
-      loaded.push(samples.analyze_either_way(log, given.noise, given.travel, given.flex else 0))
+      loaded.push(samples.analyze_either_way(log, setup))
       names[bytes] = path.display()
     }
   }

@@ -2,11 +2,13 @@ import ./layout
 import ./loops
 import ./readings
 import ./rig { Key, Rig, is_near, red }
-import ./samples { Flaw, Sample }
+import ./judging { Flaw }
+import ./samples { Sample }
+import ./setups { Setup }
 import ./units { gf }
 
 fn analyzed(log: Str, travel: Travel = 4000) -> Sample {
-  samples.analyze(readings.parse(log), travel: travel)
+  samples.analyze(readings.parse(log), Setup { travel })
 }
 
 // The bottom of a key's only stroke, which fails with its flaw if it's skipped.
@@ -28,8 +30,8 @@ test "at the travel, 10 gf and the noise are enough" {
   expect bottom_of(red, Rig { limit: 70.93 }) fails :misses_travel
 
   log = readings.parse(Rig { limit: 75.0 }.full_strokes(red, 1))
-  expect samples.analyze(log, 14_000, 4000).complete.size == 1
-  expect samples.analyze(log, 15_000, 4000).complete.is_empty()
+  expect samples.analyze(log, Setup { noise: 14_000, travel: 4000 }).complete.size == 1
+  expect samples.analyze(log, Setup { noise: 15_000, travel: 4000 }).complete.is_empty()
 }
 
 test "an earlier climb is part of the key until it passes the force before it by 150 gf" {
@@ -104,7 +106,7 @@ test "a stop that yields doesn't set the axis by way of the release of a key tha
     if reading.position < 20 * lag { reading.force = 0 }
   }
 
-  complete = samples.analyze(log, travel: 1800).complete
+  complete = samples.analyze(log, Setup { travel: 1800 }).complete
   expect layout.force_axis(complete.map(loops.of_stroke)).high <= 50 * gf
   if lag <= 10 { expect complete.size == 1 }
 }

@@ -3,11 +3,12 @@
 import ./backward
 import ./contacts
 import ./curves { Curve }
-import ./flexes { Flex }
+import ./flexes
 import ./glitches
 import ./landmarks
 import ./points { Point }
 import ./readings { Reading }
+import ./setups { Setup }
 import ./stats
 import ./stops { Stop }
 import ./touches { Evidence }
@@ -56,9 +57,10 @@ pub spec fn Uncut.key_reaches(self, force: Int) -> Bool {
 
 pub type Unaligned = never_touches | never_clear | too_shallow | no_travel | early_spike | has_gap
 
-pub fn align(readings: [Reading], noise: Int, travel: Travel? = none, flex: Flex = 0) -> Sweep {
-  claim if succeeds { result.uncut.travel == travel }
+pub fn align(readings: [Reading], setup: Setup) -> Sweep {
+  claim if succeeds { result.uncut.travel == setup.travel }
 
+  Setup { noise, travel, flex } = setup
   logged = points.merge(glitches.mend_pauses(readings, noise))
   sweep = glitches.remove(logged, noise)
   first = landmarks.first_touch(sweep, noise) else fail Unaligned.never_touches

@@ -3,8 +3,9 @@ import ./batches { Batch }
 import ./bumps { Bump }
 import ./curves
 import ./flexes { Flex }
+import ./judging { CompleteStroke }
 import ./loops { Loop }
-import ./samples { CompleteStroke, Sample }
+import ./samples { Sample }
 import ./stats
 
 pub type Switch {

@@ -37,6 +37,15 @@ fn shortest_hold(sweep: [Point]) -> Int {
   List.filled_by(starts.size - 1, at => starts[at + 1] - starts[at]).min() else 0
 }
 
+// Why a stroke's touch can't be trusted.
+pub type Doubt = unconfirmed_mend | late_start
+
+pub fn doubt(press: Sweep, release: Sweep, noise: Int) -> Doubt? {
+  if is_unconfirmed(press, release) { return :unconfirmed_mend }
+  is_late = starts_late(press, release, noise) or starts_late(release, press, noise)
+  if is_late { :late_start } else { none }
+}
+
 fn shortfall(sweep: Sweep, other: Sweep) -> Int {
   curves.length(other.curve) - curves.length(sweep.curve)
 }
@@ -44,7 +53,7 @@ fn shortfall(sweep: Sweep, other: Sweep) -> Int {
 // Whether wild readings were removed near a touch, and the other half of the stroke doesn't show
 // that they were the right ones. Lengths may differ by a step from where the readings fall.
 // Removing the wrong ones costs two steps or more, or just one if they're next to the touch.
-pub fn is_unconfirmed(press: Sweep, release: Sweep) -> Bool {
+fn is_unconfirmed(press: Sweep, release: Sweep) -> Bool {
   (some(down), some(up)) = (press.evidence, release.evidence) else return false
   (difference, step) = (shortfall(press, release).abs(), max(down.step, up.step))
   match (down.wild, up.wild) {
@@ -57,7 +66,7 @@ pub fn is_unconfirmed(press: Sweep, release: Sweep) -> Bool {
 
 // Whether a sweep jumps onto the key two or three readings after the other has. Then either its own
 // readings there dropped out, or the other's are wild and have a force that a key could have.
-pub fn starts_late(sweep: Sweep, other: Sweep, noise: Int) -> Bool {
+fn starts_late(sweep: Sweep, other: Sweep, noise: Int) -> Bool {
   (some(own), some(others)) = (sweep.evidence, other.evidence) else return false
   (missing, step) = (shortfall(sweep, other), max(own.step, others.step))
   firm = landmarks.firm_force(noise)

@@ -1,6 +1,7 @@
 // Words what a user should know about one log. Each kind of warning is given once for a log.
 import ./flexes
-import ./samples { Flaw, Sample }
+import ./judging { Flaw }
+import ./samples { Sample }
 import ./travels { Travel }
 import ./units { mm_text }
 
@@ -35,7 +36,7 @@ fn contact_opens_again(sample: Sample) -> Text? {
 
 // A bottom that was guessed may be a click or a second spring, if the probe got well past it.
 fn bottom_may_be_early(sample: Sample) -> Text? {
-  stroke = try sample.complete.first_where(each => each.press.overrun > samples.same_place)
+  stroke = try sample.complete.first_where(each => each.press.overrun > judging.same_place)
   doubt = "a press goes on {mm_text(stroke.press.overrun)} past its bottom"
   "line {stroke.line}: {doubt} (if that bottom is wrong, use --travel)"
 }
