@@ -1,12 +1,12 @@
 // Measures the rig's flex from a log of the probe pressing a solid block.
 import ./flexes { Flex }
 import ./glitches
-import ./landmarks
 import ./noise as rig_noise
 import ./points { Point }
 import ./readings { Reading, turn_over }
 import ./stats
 import ./strokes
+import ./touches
 import ./units { gf, mm }
 
 const lightest_fitted = 10 * gf
@@ -41,7 +41,7 @@ fn fitted_slope(fitted: [Point]) -> F64? {
 fn press_flex(press: [Reading], noise: Int) -> Int? {
   logged = points.merge(glitches.mend_pauses(press, noise))
   sweep = glitches.remove(logged, noise)
-  first = try landmarks.first_touch(sweep, noise)
+  first = try touches.first_touch(sweep, noise)
   zero = try stats.median(sweep[..first].map(point => point.force))  // None if it's never clear.
   highest = sweep[first..].map(point => point.force - zero).max() else panic("it touches")
 

@@ -1,8 +1,9 @@
 // Removes the readings that a gauge got wrong, before they can pass for a bump or a spike.
-import ./landmarks
 import ./points { Point }
 import ./readings { Reading }
 import ./stats
+import ./thresholds
+import ./touches
 import ./units { gf, mm }
 
 // Nothing in a switch makes the force rise and fall again within this distance.
@@ -59,8 +60,8 @@ pub fn remove(sweep: [Point], noise: Int = 0) -> List<Point> {
 // the load has the key's own force, the gauge dropped out in the gap. Otherwise the load is wild.
 fn with_top_mended(sweep: [Point], noise: Int) -> List<Point> {
   var mended = copy sweep
-  idle = landmarks.idle_force(sweep, noise)
-  loaded = idle + landmarks.firm_force(noise)
+  idle = touches.idle_force(sweep, noise)
+  loaded = idle + thresholds.firm_force(noise)
   var top = first_lasting_load(sweep, loaded) else return mended
   if top == 0 or sweep[top].position - sweep[top - 1].position <= fine_step { return mended }
 
@@ -190,7 +191,7 @@ fn is_out_of_proportion(a: Int, b: Int) -> Bool { max(a, b) > 4 * min(a, b) }
 fn Run.is_top_of_key(self, sweep: [Point]) -> Bool {
   (clear, last) = (max(sweep[@start - 1].force, sweep[@end].force), sweep[@end - 1].force)
   following = sweep[@end..].first_items(@end - @start)
-  clear <= landmarks.largest_offset
+  clear <= thresholds.largest_offset
     and following.any(point => 4 * (point.force - last).abs() < last - clear)
 }
 

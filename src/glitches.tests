@@ -1,10 +1,4 @@
-fn spaced(step: Int, forces: [Int]) -> List<Point> {
-  List.filled_by(forces.size, at => Point {
-    position: at * step,
-    force: forces[at] * gf,
-    contact: false,
-  })
-}
+import ./spacing { spaced }
 
 test "a wild reading goes, but an edge or a coarse peak stays" {
   expect remove(spaced(10, [40, 41, 900, 43, 44])) == spaced(10, [40, 41, 43, 44, 44])

@@ -1,11 +1,11 @@
 // Judges whether one stroke is complete, by its own readings. samples.stet and batches.stet then
 // compare it with others.
 import ./curves { Curve }
-import ./landmarks
 import ./readings { Reading }
 import ./setups { Setup }
 import ./strokes { Stroke }
 import ./sweeps { Sweep }
+import ./thresholds
 import ./travels { Travel }
 import ./units { gf, mm }
 
@@ -96,7 +96,7 @@ fn press_of(stroke: Stroke, highest: Sweep?, setup: Setup) -> Sweep fails Flaw {
     }
   }
 
-  if press.spike < landmarks.firm_force(setup.noise) { fail Flaw.no_hard_stop }
+  if press.spike < thresholds.firm_force(setup.noise) { fail Flaw.no_hard_stop }
   if drops_out(press.curve, setup.noise) { fail Flaw.drops_out }
   press
 }
@@ -122,7 +122,7 @@ fn check_comes_back(press: Sweep, release: Sweep, noise: Int) {
 // The release has to be read from the bottom, and all the way up.
 fn check_release_is_whole(stroke: Stroke, press: Sweep, release: Sweep, noise: Int) {
   bottom = press.touch + curves.length(press.curve) + press.bending
-  if bottom - stroke.release[0].position > sweeps.widest_gap { fail Flaw.has_gap }
+  if bottom - stroke.release[0].position > thresholds.widest_gap { fail Flaw.has_gap }
   if drops_out(release.curve, noise) { fail Flaw.drops_out }
 }
 
@@ -141,14 +141,14 @@ fn check_no_stray_spike(press: Sweep, release: Sweep, setup: Setup) {
 // A dropout that's too long to be removed as a glitch would pass for the fall after a bump, or for
 // lost energy.
 fn drops_out(curve: Curve, noise: Int) -> Bool {
-  firm = curve.find_where(force => force >= landmarks.firm_force(noise)) else return false
+  firm = curve.find_where(force => force >= thresholds.firm_force(noise)) else return false
   curve[firm..].any(force => force < lightest_key)
 }
 
 // A spike that starts right at the touch passes for the preload, so the curve isn't cut there.
 fn has_absurd_peak(curve: Curve) -> Bool {
   bottom = curve[curve.size - 1]
-  curve.any(force => force > max(4 * bottom, bottom + landmarks.tallest_bump))
+  curve.any(force => force > max(4 * bottom, bottom + thresholds.tallest_bump))
 }
 
 // If a key sticks, its release meets the stop sooner after its own touch, which may be too early
@@ -156,7 +156,7 @@ fn has_absurd_peak(curve: Curve) -> Bool {
 fn ends_on_stop(release: Curve, press: Curve, noise: Int) -> Bool {
   heaviest = press.max() else panic("a curve has a force")
   ending = release.first_items(press.size).last_items(same_place / curves.step + 1)
-  ending.any(force => force - heaviest >= landmarks.firm_force(noise))
+  ending.any(force => force - heaviest >= thresholds.firm_force(noise))
 }
 
 // The press or release that rose highest is the likeliest to have come clear of the key.

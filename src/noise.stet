@@ -4,13 +4,13 @@ import random
 import ./curves { Curve }
 import ./glitches
 import ./judging { CompleteStroke }
-import ./landmarks
 import ./points { Point }
 import ./readings { Reading }
 import ./stats
-import ./stops
+import ./stops/by_travel
 import ./strokes { Stroke }
-import ./sweeps
+import ./thresholds
+import ./touches
 import ./travels { Travel }
 import ./units { mm }
 
@@ -34,7 +34,7 @@ pub fn slow(complete: [CompleteStroke], quick_noise: Int) -> Int {
   // One wild reading would swamp the rest, and the glitch filter can't judge a sweep's top point.
   idle = complete
     .flat_map(stroke => stroke.press.idle[1..] + stroke.release.idle[1..])
-    .filter(force => force.abs() < landmarks.firm_force(quick_noise))
+    .filter(force => force.abs() < thresholds.firm_force(quick_noise))
   max(from_idle(idle), from_shapes(complete.map(stroke => stroke.press.curve)))
 }
 
@@ -46,10 +46,10 @@ fn Pass.new(readings: [Reading], travel: Travel?) -> Pass {
   sweep = points.merge(readings)
 
   // The noise isn't known yet. Assuming much of it can only put the touch a little late.
-  assumed = landmarks.firm_force(0)
-  touch = landmarks.first_touch(glitches.remove(sweep, assumed), assumed)
+  assumed = thresholds.firm_force(0)
+  touch = touches.first_touch(glitches.remove(sweep, assumed), assumed)
     else return Pass { readings, clear: sweep, on_key: [] }
-  depth = min(travel.map(stops.latest) else landmarks.full_travel, landmarks.full_travel)
+  depth = min(travel.map(by_travel.latest) else thresholds.full_travel, thresholds.full_travel)
   end = sweep.partition_point(point => point.position <= sweep[touch].position + depth)
   Pass { readings, clear: sweep[..touch], on_key: sweep[touch..end] }
 }
@@ -70,7 +70,7 @@ fn without_repeats(sweep: [Point]) -> List<Point> {
   short = runs.get(runs.size / 10) else return sweep
 
   // Longer runs come from a force that's steady, or a gauge that's coarse.
-  if short[short.size - 1].position - short[0].position > sweeps.widest_gap { return sweep }
+  if short[short.size - 1].position - short[0].position > thresholds.widest_gap { return sweep }
   sweep.chunks(short.size).map(same => same[0])
 }
 

@@ -5,7 +5,7 @@ import ./readings { Reading, turn_over }
 import ./setups { Setup }
 import ./stats
 import ./strokes { Stroke }
-import ./touches
+import ./wild_tops
 
 pub data Skipped { line: Int, flaw: Flaw }
 pub data Sample { complete: List<CompleteStroke>, skipped: List<Skipped>, noise: Size }
@@ -89,9 +89,9 @@ fn Sample.without_unsure_touches(take self, noise: Int) -> Sample {
   claim result.stroke_total() == @stroke_total()
   claim every stroke in result.complete { @complete.has(stroke) }
 
-  doubts = @complete.map(stroke => touches.doubt(stroke.press, stroke.release, noise))
+  doubts = @complete.map(stroke => wild_tops.doubt(stroke.press, stroke.release, noise))
   key_sticks = doubts.count(doubt => doubt == :late_start) > 1 and not doubts.has(none)
-  @without(:unsure_touch, stroke => match touches.doubt(stroke.press, stroke.release, noise) {
+  @without(:unsure_touch, stroke => match wild_tops.doubt(stroke.press, stroke.release, noise) {
     none => false
     some(:late_start) => not key_sticks
     some(:unconfirmed_mend) => true

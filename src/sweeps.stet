@@ -1,28 +1,18 @@
 // Aligns one press or release. Each has its own zero for travel and force, which cancels the rig's
 // backlash and drift.
-import ./backward
 import ./contacts
 import ./curves { Curve }
 import ./flexes
 import ./glitches
-import ./landmarks
 import ./points { Point }
 import ./readings { Reading }
 import ./setups { Setup }
 import ./stats
-import ./stops { Stop }
-import ./touches { Evidence }
+import ./stops
+import ./thresholds { preload_travel, shortest_key, widest_gap }
+import ./touches
 import ./travels { Travel }
-import ./units { mm }
-
-// A wider gap between readings could hide a bump.
-pub const widest_gap = mm / 4
-
-// The force climbs steeply as it takes up the spring's preload, but that's not the hard stop.
-pub const preload_travel = mm / 5
-
-// A shorter travel is only the start of a spike, which passed for the preload.
-pub const shortest_key = 2 * preload_travel
+import ./wild_tops { Evidence }
 
 pub type Sweep {
   pub readonly top: Int,             // The highest reading, on the rig's scale.
@@ -48,10 +38,8 @@ pub data Uncut { trace: List<Point>, preloaded: Size, noise: Int, travel: Travel
 // Whether the force gets this high before the first spike.
 pub spec fn Uncut.key_reaches(self, force: Int) -> Bool {
   @preloaded < @trace.size and any at in 0..@trace.size {
-    @trace[at].force >= force and not match @travel {
-      none => landmarks.is_past_spike(@trace[@preloaded..], at - @preloaded, @noise)
-      some(travel) => stops.is_past_spike(@trace[@preloaded..], at - @preloaded, travel, @noise)
-    }
+    @trace[at].force >= force
+      and not stops.is_past_spike(@trace[@preloaded..], at - @preloaded, @travel, @noise)
   }
 }
 
@@ -63,7 +51,7 @@ pub fn align(readings: [Reading], setup: Setup) -> Sweep {
   Setup { noise, travel, flex } = setup
   logged = points.merge(glitches.mend_pauses(readings, noise))
   sweep = glitches.remove(logged, noise)
-  first = landmarks.first_touch(sweep, noise) else fail Unaligned.never_touches
+  first = touches.first_touch(sweep, noise) else fail Unaligned.never_touches
   if first == 0 { fail Unaligned.never_clear }
   for at in first..sweep.size {
     if sweep[at].position - sweep[at - 1].position > widest_gap { fail Unaligned.has_gap }
@@ -79,18 +67,8 @@ pub fn align(readings: [Reading], setup: Setup) -> Sweep {
 
   preloaded =
     trace.find_where(point => point.position >= preload_travel) else fail Unaligned.too_shallow
-  stop = if travel is some(known) {
-    stops.find(trace[preloaded..], known, noise) else fail Unaligned.early_spike
-  } else {
-    Stop { foot: landmarks.hard_stop(trace[preloaded..], noise), has_spike: true }
-  }
-
-  var foot = preloaded + stop.foot
-  if backward.find_spike(probe[..foot + 1], flex, travel, noise) is some(earlier) {
-    if travel is not none { fail Unaligned.early_spike }
-    foot = earlier
-  }
-
+  stop = stops.find(probe, trace, preloaded, setup) else fail Unaligned.early_spike
+  foot = stop.foot
   if trace[foot].position < shortest_key and foot < trace.size - 1 { fail Unaligned.no_travel }
   peak = trace[foot..].max_by(point => point.force) else panic("the foot is a point")
   contact = contacts.follow(readings, sweep[first..], trace, open_level)
@@ -98,7 +76,7 @@ pub fn align(readings: [Reading], setup: Setup) -> Sweep {
   Sweep {
     top: sweep[0].position,
     touch,
-    evidence: touches.evidence(logged, sweep, first, noise),
+    evidence: wild_tops.evidence(logged, sweep, first, noise),
     zero,
     idle: clear.map(point => point.force - zero),
     curve: curves.resample(without_toe(trace[..foot + 1])),
@@ -136,6 +114,6 @@ fn without_toe(key: [Point]) -> List<Point> {
 // sweep shows no preload, and at its top a sweep that rose higher was already pushing on the key.
 pub fn Sweep.stays_on_key(self, higher: Sweep, noise: Int) -> Bool {
   @top > higher.touch
-    and @zero - higher.zero > landmarks.steady_tolerance(noise)
-    and curves.force_at(@curve, preload_travel) < landmarks.firm_force(noise)
+    and @zero - higher.zero > thresholds.steady_tolerance(noise)
+    and curves.force_at(@curve, preload_travel) < thresholds.firm_force(noise)
 }

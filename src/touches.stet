@@ -1,80 +1,41 @@
-// Checks a press's touch against its release's, where steps are so coarse that a few wild readings
-// could move it far. Backlash shifts a whole sweep, so it's their lengths that have to agree.
-import ./curves
-import ./glitches { most_absurd }
-import ./landmarks
+// Finds where the probe first touches the key, in one press or release.
 import ./points { Point }
-import ./sweeps { Sweep }
+import ./stats
+import ./thresholds { firm_force, largest_offset, steady_tolerance }
 import ./units { mm }
 
-// A key's press and release may really differ in length by this much.
-const key_play = mm * 3 / 20
+const steady_distance = mm / 20
 
-// Where wild readings were removed. Those that are next to the touch could be on either side of it.
-pub type Wild = not_near | near | next_to_touch
+// The force that most of these points agree on, if it's light enough to be the gauge's offset.
+fn steady_offset(stretch: [Point], noise: Int) -> Int? {
+  forces = stretch.map(point => point.force)
+  level = try stats.median(forces)
+  steady = forces.count(force => (force - level).abs() <= steady_tolerance(noise))
+  if steady * 3 > forces.size * 2 and level <= largest_offset { level } else { none }
+}
 
-// `step` is how far the probe moves between the gauge's values, at the touch.
-pub data Evidence { step: Int, wild: Wild }
+// What the gauge reads with no load. It's taken as zero unless the top of the sweep shows
+// otherwise.
+pub fn idle_force(sweep: [Point], noise: Int) -> Int {
+  last =
+    sweep.find_where(point => point.position >= sweep[0].position + steady_distance) else return 0
+  steady_offset(sweep[..last + 1], noise) else 0
+}
 
-// `first` is the first point on the key. Returns none if the step to it is fine.
-pub fn evidence(logged: [Point], cleaned: [Point], first: Size, noise: Int) -> Evidence? {
-  step = logged[first].position - logged[first - 1].position
-  if step <= glitches.fine_step { return none }
+// Returns the first point at which the probe is on the key, or none if it never is. This works back
+// from a firm push, so that a tremor on the way down isn't taken for the touch.
+pub fn first_touch(sweep: [Point], noise: Int) -> Size? {
+  idle = idle_force(sweep, noise)
+  for at in 1..sweep.size {
+    if min(sweep[at - 1].force, sweep[at].force) < idle + firm_force(noise) { continue }
 
-  var wild = Wild.not_near
-  for at in max(first - 2 * most_absurd, 0)..min(first + 2 * most_absurd, logged.size) {
-    if (logged[at].force - cleaned[at].force).abs() < landmarks.firm_force(noise) { continue }
-    if wild is :not_near { wild = :near }
-    if first - 1 <= at <= first { wild = :next_to_touch }
+    // The whole way down is a better guide than its top, where a few readings may be off.
+    approach = sweep[..at - 1]
+    level = steady_offset(approach, noise) else idle
+    clear = approach.find_last_where(point => point.force <= level + steady_tolerance(noise))
+    return if clear is some(last) { last + 1 } else { 0 }
   }
 
-  Evidence { step: max(step, shortest_hold(logged[first..])), wild }
-}
-
-// A slow gauge holds each of its values for several readings.
-fn shortest_hold(sweep: [Point]) -> Int {
-  starts = sweep.chunks_by(point => point.force).map(same => same[0].position)
-  List.filled_by(starts.size - 1, at => starts[at + 1] - starts[at]).min() else 0
-}
-
-// Why a stroke's touch can't be trusted.
-pub type Doubt = unconfirmed_mend | late_start
-
-pub fn doubt(press: Sweep, release: Sweep, noise: Int) -> Doubt? {
-  if is_unconfirmed(press, release) { return :unconfirmed_mend }
-  is_late = starts_late(press, release, noise) or starts_late(release, press, noise)
-  if is_late { :late_start } else { none }
-}
-
-fn shortfall(sweep: Sweep, other: Sweep) -> Int {
-  curves.length(other.curve) - curves.length(sweep.curve)
-}
-
-// Whether wild readings were removed near a touch, and the other half of the stroke doesn't show
-// that they were the right ones. Lengths may differ by a step from where the readings fall.
-// Removing the wrong ones costs two steps or more, or just one if they're next to the touch.
-fn is_unconfirmed(press: Sweep, release: Sweep) -> Bool {
-  (some(down), some(up)) = (press.evidence, release.evidence) else return false
-  (difference, step) = (shortfall(press, release).abs(), max(down.step, up.step))
-  match (down.wild, up.wild) {
-    (:next_to_touch, :next_to_touch) => true
-    (:next_to_touch, _) | (_, :next_to_touch) => 2 * difference > step
-    (:near, _) | (_, :near) => 2 * difference > 3 * step
-    (:not_near, :not_near) => false
-  }
-}
-
-// Whether a sweep jumps onto the key two or three readings after the other has. Then either its own
-// readings there dropped out, or the other's are wild and have a force that a key could have.
-fn starts_late(sweep: Sweep, other: Sweep, noise: Int) -> Bool {
-  (some(own), some(others)) = (sweep.evidence, other.evidence) else return false
-  (missing, step) = (shortfall(sweep, other), max(own.step, others.step))
-  firm = landmarks.firm_force(noise)
-
-  // The counts allow for uneven steps. The lengths may differ at the stop, and not at the touch.
-  missing > key_play
-    and 7 * step <= 4 * missing <= (4 * most_absurd + 2) * step
-    and 2 * (sweep.touch - other.touch) > step
-    and curves.force_at(sweep.curve, step / 2) >= firm
-    and curves.force_at(other.curve, missing - step / 2) >= firm
+  // A log that begins on the way up has a press of just one point.
+  if sweep is [only] and only.force >= firm_force(noise) { 0 } else { none }
 }

@@ -1,24 +1,25 @@
 // Finds a stop that too large a flex has moved up the key, where it would pass for a bump if it
 // yields. It gives itself away by running back, which no key does while it's being pushed.
-import ./flexes { Flex, bending }
-import ./landmarks
-import ./points { Point }
-import ./stops
-import ./sweeps
-import ./travels { Travel }
+import ../flexes { Flex, bending }
+import ../points { Point }
+import ../setups { Setup }
+import ../thresholds
+import ./by_travel
+import ./guessed
 
 // Returns the foot of the first climb that runs back, and that would be a spike where it may really
 // start. The positions of `probe` are the probe's distances past the touch.
-pub fn find_spike(probe: [Point], flex: Flex, travel: Travel?, noise: Int) -> Size? {
+pub fn find(probe: [Point], setup: Setup) -> Size? {
   claim if result is some(foot) { foot < probe.size }
 
+  (flex, noise) = (setup.flex, setup.noise)
   if flex == 0 { return none }
-  start = try probe.find_where(point => point.position >= sweeps.preload_travel)
+  start = try probe.find_where(point => point.position >= thresholds.preload_travel)
   var foot = start, fresh = start, highest = probe[start].force, highest_to_foot = highest
   for at in start + 1..probe.size {
     // A slow gauge's stale force makes the travel run ahead, and then back, with any flex.
     point = probe[at]
-    if stops.is_repeat(probe[fresh], point) { continue }
+    if by_travel.is_repeat(probe[fresh], point) { continue }
     (fresh, highest) = (at, max(highest, point.force))
 
     back = unbent(probe[foot], flex) - unbent(point, flex)
@@ -26,7 +27,7 @@ pub fn find_spike(probe: [Point], flex: Flex, travel: Travel?, noise: Int) -> Si
       (foot, highest_to_foot) = (at, highest)
     } else if back > bending(flex, noise) {
       real_foot = Point { ..probe[foot], position: real_travel(probe[foot], point, flex, noise) }
-      if is_spike(real_foot, point.force, highest_to_foot, travel, noise) { return foot }
+      if would_be_stop(real_foot, point.force, highest_to_foot, setup) { return foot }
     }
   }
 
@@ -48,11 +49,12 @@ fn real_travel(foot: Point, top: Point, flex: Flex, noise: Int) -> Int {
 }
 
 // Whether a climb from `foot` to `force` is the stop, where `highest` is the most that came before.
-fn is_spike(foot: Point, force: Int, highest: Int, travel: Travel?, noise: Int) -> Bool {
-  if travel is some(known) {
-    foot.position >= stops.earliest(known) and force - highest >= landmarks.firm_force(noise)
+fn would_be_stop(foot: Point, force: Int, highest: Int, setup: Setup) -> Bool {
+  if setup.travel is some(known) {
+    foot.position >= by_travel.earliest(known)
+      and force - highest >= thresholds.firm_force(setup.noise)
   } else {
-    foot.position >= sweeps.shortest_key
-      and force >= landmarks.spike_force(foot, highest, landmarks.full_travel, noise)
+    foot.position >= thresholds.shortest_key
+      and force >= guessed.spike_force(foot, highest, thresholds.full_travel, setup.noise)
   }
 }

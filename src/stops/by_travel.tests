@@ -1,11 +1,11 @@
-import ./layout
-import ./loops
-import ./readings
-import ./rig { Key, Rig, is_near, red }
-import ./judging { Flaw }
-import ./samples { Sample }
-import ./setups { Setup }
-import ./units { gf }
+import ../layout
+import ../loops
+import ../readings
+import ../rig { Key, Rig, is_near, red }
+import ../judging { Flaw }
+import ../samples { Sample }
+import ../setups { Setup }
+import ../units { gf }
 
 fn analyzed(log: Str, travel: Travel = 4000) -> Sample {
   samples.analyze(readings.parse(log), Setup { travel })

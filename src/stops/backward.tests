@@ -1,9 +1,10 @@
-import ./layout
-import ./loops
-import ./rig { Key, Rig, Stop, analyzed, bent, is_near, red }
-import ./judging { Flaw }
-import ./samples { Sample }
-import ./units { gf }
+import ../layout
+import ../loops
+import ../rig { Key, Rig, Stop, analyzed, bent, is_near, red }
+import ../judging { Flaw }
+import ../samples { Sample }
+import ../units { gf }
+import ../travels { Travel }
 
 fn axis_top(sample: Sample) -> Int { layout.force_axis(sample.complete.map(loops.of_stroke)).high }
 
