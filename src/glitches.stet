@@ -1,10 +1,10 @@
 // Removes the readings that a gauge got wrong, before they can pass for a bump or a spike.
+// wild_tops.stet has what's special about the top of the key.
 import ./points { Point }
 import ./readings { Reading }
 import ./stats
-import ./thresholds
-import ./touches
 import ./units { gf, mm }
+import ./wild_tops
 
 // Nothing in a switch makes the force rise and fall again within this distance.
 const widest_glitch = mm / 10
@@ -12,9 +12,6 @@ const widest_glitch = mm / 10
 // An absurd force is removed over this distance, or this many points if they're far apart.
 const widest_absurd = mm / 4
 pub const most_absurd = 3
-
-// With steps up to this size, a few wild readings can't move the touch far.
-pub const fine_step = mm / 25
 
 // The spikes of a slipping motor are this many or more, and follow each other this closely.
 const fewest_slips = 3
@@ -44,7 +41,7 @@ pub fn mend_pauses(sweep: [Reading], noise: Int) -> List<Reading> {
 }
 
 pub fn remove(sweep: [Point], noise: Int = 0) -> List<Point> {
-  var cleaned = without_lone(with_top_mended(sweep, noise))
+  var cleaned = without_lone(wild_tops.mend(sweep, noise))
 
   // Removing one run may uncover another beside it.
   for _ in 0..2 {
@@ -55,47 +52,6 @@ pub fn remove(sweep: [Point], noise: Int = 0) -> List<Point> {
 
   cleaned
 }
-
-// Just above the key, a brief load and the brief gap below it each look wild beside the other. If
-// the load has the key's own force, the gauge dropped out in the gap. Otherwise the load is wild.
-fn with_top_mended(sweep: [Point], noise: Int) -> List<Point> {
-  var mended = copy sweep
-  idle = touches.idle_force(sweep, noise)
-  loaded = idle + thresholds.firm_force(noise)
-  var top = first_lasting_load(sweep, loaded) else return mended
-  if top == 0 or sweep[top].position - sweep[top - 1].position <= fine_step { return mended }
-
-  lasting = sweep[top..=top + most_absurd].map(point => point.force - idle)
-  key = stats.median(lasting) else panic("the load has points")
-  while mended[..top].find_last_where(point => point.force >= loaded) is some(last) {
-    gap = Run { start: last + 1, end: top }
-    if gap.end - gap.start > most_absurd { break }
-    above = mended[..last].find_last_where(point => point.force < loaded)
-    load = Run { start: above.map(at => at + 1) else 0, end: gap.start }
-    if could_lead_to(mended[last].force - idle, key) and gap.is_wild(mended, noise) {
-      gap.mend(edit mended)
-      top = load.start
-    } else if load.start > 0 and load.is_wild(mended, noise) {
-      load.mend(edit mended)
-    } else {
-      break
-    }
-  }
-
-  mended
-}
-
-// Finds the first of more points in a row with this much force than could be wild.
-fn first_lasting_load(sweep: [Point], force: Int) -> Size? {
-  for at in 0..sweep.size - most_absurd {
-    if sweep[at..=at + most_absurd].all(point => point.force >= force) { return at }
-  }
-
-  none
-}
-
-// A key's force may double on its way up a bump, and falls less.
-fn could_lead_to(force: Int, later: Int) -> Bool { later <= 2 * force and 3 * force <= 4 * later }
 
 // Replaces each force with the median of three, which removes a lone wild reading and leaves a
 // click's edge sharp. Where points are far apart, a lone peak may be real, so it stays unless it's
@@ -112,8 +68,8 @@ fn without_lone(sweep: [Point]) -> List<Point> {
   cleaned
 }
 
-// The points `start..end`, which have a neighbor on each side.
-data Run { start: Int, end: Int }
+// Points in a row that may be wild. They're `start..end`, and have a neighbor on each side.
+pub data Run { start: Int, end: Int }
 
 fn Run.width(self, sweep: [Point]) -> Int { sweep[@end].position - sweep[@start - 1].position }
 
@@ -123,7 +79,7 @@ fn expected_force(sweep: [Point], run: Run, at: Int) -> Int {
   sweep[at].force.clamp(min(before, after), max(before, after))
 }
 
-fn Run.mend(self, edit sweep: [Point]) {
+pub fn Run.mend(self, edit sweep: [Point]) {
   for at in @start..@end { sweep[at].force = expected_force(sweep, self, at) }
 }
 
@@ -147,7 +103,7 @@ fn longest_wild_run(sweep: [Point], start: Int, noise: Int) -> Run? {
   for end in start + 2..sweep.size {
     run = Run { start, end }
     if end - start > most_absurd and run.width(sweep) > widest_absurd { break }
-    if run.is_wild(sweep, noise) and not run.is_top_of_key(sweep) { longest = run }
+    if run.is_wild(sweep, noise) and not wild_tops.is_real_load(run, sweep) { longest = run }
   }
 
   longest
@@ -166,7 +122,7 @@ fn steady_climb(sweep: [Point], near: Int, far: Int) -> Int {
 
 // A narrow run only has to jump away from its neighbors, where a real peak is climbed step by step.
 // A wider one has to be absurd, which is off by a factor of four.
-fn Run.is_wild(self, sweep: [Point], noise: Int) -> Bool {
+pub fn Run.is_wild(self, sweep: [Point], noise: Int) -> Bool {
   is_narrow = @width(sweep) <= widest_glitch
   climb_before = steady_climb(sweep, @start - 1, @start - 2)
   climb_after = steady_climb(sweep, @end + 1, @end + 2)
@@ -185,15 +141,6 @@ fn Run.is_wild(self, sweep: [Point], noise: Int) -> Bool {
 }
 
 fn is_out_of_proportion(a: Int, b: Int) -> Bool { max(a, b) > 4 * min(a, b) }
-
-// If the gauge drops out just after the touch, the first good readings stand alone too. They're
-// known by their force, which comes back sooner than they lasted.
-fn Run.is_top_of_key(self, sweep: [Point]) -> Bool {
-  (clear, last) = (max(sweep[@start - 1].force, sweep[@end].force), sweep[@end - 1].force)
-  following = sweep[@end..].first_items(@end - @start)
-  clear <= thresholds.largest_offset
-    and following.any(point => 4 * (point.force - last).abs() < last - clear)
-}
 
 // A motor that slips makes one narrow spike after another, to the end of the sweep. Those have to
 // stay, since the first of them marks the hard stop.
