@@ -6,6 +6,7 @@ import ./glitches
 import ./judging { CompleteStroke }
 import ./points { Point }
 import ./readings { Reading }
+import ./repeats
 import ./stats
 import ./stops/by_travel
 import ./strokes { Stroke }
@@ -63,20 +64,10 @@ pub fn passes(strokes: [Stroke], travel: Travel? = none) -> List<Pass> {
   all
 }
 
-// A gauge that's slower than the log gives nearly every value several times, which looks smooth
-// however wrong the values are. This keeps one point for each time that it really measured.
-fn without_repeats(sweep: [Point]) -> List<Point> {
-  runs = sweep.chunks_by(point => point.force).sorted_by(run => run.size)
-  short = runs.get(runs.size / 10) else return sweep
-
-  // Longer runs come from a force that's steady, or a gauge that's coarse.
-  if short[short.size - 1].position - short[0].position > thresholds.widest_gap { return sweep }
-  sweep.chunks(short.size).map(same => same[0])
-}
-
 // How far each point lies from the line through its neighbors.
 fn residuals(stretch: [Point]) -> List<Int> {
-  sweep = without_repeats(stretch)
+  // Repeats look smooth, however wrong their values are.
+  sweep = repeats.thinned(stretch)
   highest = sweep.max_by(point => point.force)?.force
   var found = List<Int>()
   for point in sweep {

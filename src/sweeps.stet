@@ -6,6 +6,7 @@ import ./flexes
 import ./glitches
 import ./points { Point }
 import ./readings { Reading }
+import ./repeats
 import ./setups { Setup }
 import ./stats
 import ./stops
@@ -99,10 +100,10 @@ fn without_toe(key: [Point]) -> List<Point> {
   claim every at in 0..key.size { result[at].force <= key[at].force }
 
   // The first point is the touch, which isn't a reading, and may round to the position of one.
-  var changes = key[1..].chunks_by(point => point.force).map(same => same[0])
+  var changes = repeats.changes(key[1..])
   changes.dedup_by(point => point.position)  // A travel that stands still gives no slope.
   [.., earlier, before, toe] = changes else return key
-  if key[key.size - 1].position - toe.position > widest_gap { return key }
+  if key[key.size - 1].position - toe.position > repeats.longest_repeat { return key }
 
   rise = max(before.force - earlier.force, 0)
   most =

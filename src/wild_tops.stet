@@ -11,6 +11,7 @@
 import ./curves
 import ./glitches { Run, most_absurd }
 import ./points { Point }
+import ./repeats
 import ./stats
 import ./sweeps { Sweep }
 import ./thresholds
@@ -106,13 +107,7 @@ pub fn evidence(logged: [Point], cleaned: [Point], first: Size, noise: Int) -> E
     if first - 1 <= at <= first { wild = :next_to_touch }
   }
 
-  Evidence { step: max(step, shortest_hold(logged[first..])), wild }
-}
-
-// A slow gauge holds each of its values for several readings.
-fn shortest_hold(sweep: [Point]) -> Int {
-  starts = sweep.chunks_by(point => point.force).map(same => same[0].position)
-  List.filled_by(starts.size - 1, at => starts[at + 1] - starts[at]).min() else 0
+  Evidence { step: max(step, repeats.shortest_hold(logged[first..])), wild }
 }
 
 // Why a stroke's touch can't be trusted. A key that sticks has a late start too.

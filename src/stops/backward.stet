@@ -2,6 +2,7 @@
 // yields. It gives itself away by running back, which no key does while it's being pushed.
 import ../flexes { Flex, bending }
 import ../points { Point }
+import ../repeats
 import ../setups { Setup }
 import ../thresholds
 import ./by_travel
@@ -19,7 +20,7 @@ pub fn find(probe: [Point], setup: Setup) -> Size? {
   for at in start + 1..probe.size {
     // A slow gauge's stale force makes the travel run ahead, and then back, with any flex.
     point = probe[at]
-    if by_travel.is_repeat(probe[fresh], point) { continue }
+    if repeats.is_repeat(probe[fresh], point) { continue }
     (fresh, highest) = (at, max(highest, point.force))
 
     back = unbent(probe[foot], flex) - unbent(point, flex)

@@ -1,12 +1,10 @@
 // Finds the hard stop of a key whose travel is known.
 import ../points { Point }
+import ../repeats
 import ../stops { Stop, climbs_steeply, excess_rise, leveled }
 import ../thresholds
 import ../travels { Travel }
-import ../units { gf, mm }
-
-// A slow gauge may repeat a force for this far, however steep the climb is.
-const longest_repeat = mm / 4
+import ../units { gf }
 
 // A hard stop starts within an eighth of the travel, either way.
 pub fn earliest(travel: Travel) -> Int { travel - travel / 8 }
@@ -71,11 +69,7 @@ pub fn find(sweep: [Point], travel: Travel, noise: Int) -> Stop? {
 
 // A second spring keeps the force up, so its climb has to be ended before the stop's can start.
 fn ends_climb(top: Point, point: Point, noise: Int) -> Bool {
-  leveled(top) - leveled(point) > noise and not is_repeat(top, point)
-}
-
-pub fn is_repeat(earlier: Point, point: Point) -> Bool {
-  point.force == earlier.force and point.position - earlier.position <= longest_repeat
+  leveled(top) - leveled(point) > noise and not repeats.is_repeat(top, point)
 }
 
 // A climb that has to be cut off. It keeps up 100 gf/mm, and passes all the force before it by 10
