@@ -1,12 +1,10 @@
 // Measures the rig's flex from a log of the probe pressing a solid block.
 import ./flexes { Flex }
-import ./glitches
 import ./noise as rig_noise
 import ./points { Point }
-import ./readings { Reading, turn_over }
-import ./stats
+import ./readings { Reading }
 import ./strokes
-import ./touches
+import ./sweeps { Cleaned }
 import ./units { gf, mm }
 
 const lightest_fitted = 10 * gf
@@ -39,10 +37,7 @@ fn fitted_slope(fitted: [Point]) -> F64? {
 
 // Returns the press's flex in nanometers, or none if it doesn't count.
 fn press_flex(press: [Reading], noise: Int) -> Int? {
-  logged = points.merge(glitches.mend_pauses(press, noise))
-  sweep = glitches.remove(logged, noise)
-  first = try touches.first_touch(sweep, noise)
-  zero = try stats.median(sweep[..first].map(point => point.force))  // None if it's never clear.
+  Cleaned { logged, sweep, first, zero } = sweeps.clean(press, noise) catch _ { return none }
   highest = sweep[first..].map(point => point.force - zero).max() else panic("it touches")
 
   // A wild reading was given its neighbor's force, which is a whole step off the line.
@@ -56,7 +51,7 @@ fn press_flex(press: [Reading], noise: Int) -> Int? {
 
   if highest < least_push or fitted.size < fewest_fitted { return none }
   flex = try fitted_slope(fitted) * F64(flexes.rated_force) / F64(mm)
-  (flex * F64(nanometers_per_mm)).round().to_int(0, 2 * nanometers_per_mm)
+  (flex * F64(nanometers_per_mm)).round().to_int(0, flexes.option.most * nanometers_per_mm / mm)
 }
 
 fn mean_flex(log: [Reading]) -> Flex? {
@@ -71,11 +66,9 @@ fn mean_flex(log: [Reading]) -> Flex? {
   (counted.sum() + counted.size * step / 2) / (counted.size * step) * flex_step
 }
 
-// Returns none if no press counts. As in any log, the guess of which way is down may be wrong.
+// Returns none if no press counts.
 pub fn measure(take log: List<Reading>) -> Flex? {
   claim if result is some(flex) { flex % 10 == 0 }
 
-  if mean_flex(log) is some(flex) { return flex }
-  turn_over(edit log)
-  mean_flex(log)
+  readings.either_way(log, way => mean_flex(way), flex => flex is not none)
 }

@@ -1,26 +1,17 @@
 // Takes the rig's own bending out of the travel.
-import ./per_switch { PerSwitch }
+import ./per_switch { LengthOption }
 import ./points { Point }
 import ./units { gf, mm }
 
+pub const option = LengthOption { name: "flex", least: 0, most: 2 * mm }
+
 // How far the rig bends under `rated_force`.
-pub type Flex = Int where 0 <= it <= 2 * mm
+pub type Flex = Int where option.least <= it <= option.most
 
 pub const rated_force = 100 * gf
 
 // A key can't rise while it's being pushed, so if it seems to by more, the flex is too large.
 pub const most_run_back = mm / 4
-
-pub const range = "from 0 to 2 mm"
-
-fn parse_flex(text: Str) -> Flex? {
-  millimeters = try text.to_float()
-  if 0.0 <= millimeters <= 2.0 { Flex.of(try units.measure(millimeters, F64(mm))) } else { none }
-}
-
-pub fn parse(values: [Text], names: [Text]) -> PerSwitch<Flex> {
-  per_switch.parse(values, names, parse_flex)
-}
 
 pub fn text(flex: Flex) -> Text { "flex {units.mm_text(flex)} per 100 gf" }
 

@@ -4,7 +4,6 @@ import io
 import ./failures { Failure, bad_command, print_problem }
 import ./flexes
 import ./outputs { Outputs }
-import ./per_switch { Refusal }
 import ./replacing
 import ./sources { Given }
 import ./travels
@@ -53,11 +52,6 @@ fn Options.outputs(self) -> Outputs { Outputs { chart: @out, curves: @curves, ti
 
 type Grams = F64 where -1e6 <= it <= 1e6, "has to be within a million gf of zero"
 
-fn bad_option(name: Str, range: Str, refusal: Refusal) -> Failure {
-  reason = refusal.reason.message(name, range)
-  bad_command("--{name} {refusal.value}: {reason}")
-}
-
 fn force_of(grams: Grams) -> units.Measured {
   units.measure(grams, F64(units.gf)) else panic("Grams has the range of a measured force")
 }
@@ -75,14 +69,8 @@ fn run(options: Options) {
   // 1. The switches that were named, and the options that refer to them.
   named = options.switches.map(file => sources.find(file))
   names = named.map(source => source.name)
-  travel = travels.parse(options.travel, names) catch refusal {
-    fail bad_option("travel", travels.range, refusal)
-  }
-
-  flex = flexes.parse(options.flex, names) catch refusal {
-    fail bad_option("flex", flexes.range, refusal)
-  }
-
+  travel = travels.option.parse(options.travel, names)
+  flex = flexes.option.parse(options.flex, names)
   if options.block is not none and flex.plain is not none {
     fail bad_command("--block and a plain --flex can't both give every flex")
   }

@@ -1,40 +1,51 @@
-// Reads an option that's given for every switch, or for some of them by name.
+// Reads an option that gives a length for every switch, or for some of them by name.
+import ./failures { Failure, bad_command }
+import ./units { mm }
 
-// `plain` covers every switch that isn't named.
-pub type PerSwitch<T: Plain> { pub readonly plain: T? = none, named: Map<Text, T> = Map() }
+// The option is `--name`, and its lengths are from `least` to `most`.
+pub data LengthOption { name: Text, least: Int, most: Int }
 
-// `value` is what the user gave.
-pub data Refusal { value: Text, reason: Reason }
+fn in_mm(length: Int) -> F64 { F64(length) / F64(mm) }
 
-pub type Reason = out_of_range | unknown_name | name_twice | plain_twice
+pub fn LengthOption.range(self) -> Text { "from {in_mm(@least)} to {in_mm(@most)} mm" }
 
-// `noun` is what the option gives.
-pub fn Reason.message(self, noun: Str, range: Str) -> Text {
-  match self {
-    :out_of_range => "the {noun} has to be {range}"
-    :unknown_name => "no switch has that name"
-    :name_twice => "that switch's {noun} was given already"
-    :plain_twice => "the {noun} of every switch was given already"
-  }
+// The range applies to the number as it was typed, before it's rounded.
+fn LengthOption.length(self, text: Str) -> Int? {
+  typed = try text.to_float()
+  if in_mm(@least) <= typed <= in_mm(@most) { units.measure(typed, F64(mm)) } else { none }
 }
 
+// `plain` covers every switch that isn't named.
+pub type PerSwitch { pub readonly plain: Int? = none, named: Map<Text, Int> = Map() }
+
 // Each value is MM or NAME=MM, where NAME is one of `names`, and may have a = of its own.
-pub fn parse<T: Plain>(values: [Text], names: [Text], parse_mm: fn(Str) -> T?) -> PerSwitch<T> {
-  var given = PerSwitch<T> {}
+pub fn LengthOption.parse(self, values: [Text], names: [Text]) -> PerSwitch {
+  var given = PerSwitch {}
   for value in values {
-    (name, length) = value.cut_last('=')
-    parsed = parse_mm(length else value) else fail Refusal { value, reason: :out_of_range }
-    if length is none {
-      if given.plain is not none { fail Refusal { value, reason: :plain_twice } }
-      given.plain = parsed
+    (name, number) = value.cut_last('=')
+    length =
+      @length(number else value) else fail @refusal(value, "the {@name} has to be {@range()}")
+    if number is none {
+      if given.plain is not none {
+        fail @refusal(value, "the {@name} of every switch was given already")
+      }
+
+      given.plain = length
     } else {
-      if not names.has(name) { fail Refusal { value, reason: :unknown_name } }
-      if given.named.has(name) { fail Refusal { value, reason: :name_twice } }
-      given.named[name] = parsed
+      if not names.has(name) { fail @refusal(value, "no switch has that name") }
+      if given.named.has(name) {
+        fail @refusal(value, "that switch's {@name} was given already")
+      }
+
+      given.named[name] = length
     }
   }
 
   given
 }
 
-pub fn PerSwitch.of(self, name: Str) -> T? { @named.get(name) else @plain }
+fn LengthOption.refusal(self, value: Str, reason: Str) -> Failure {
+  bad_command("--{@name} {value}: {reason}")
+}
+
+pub fn PerSwitch.of(self, name: Str) -> Int? { @named.get(name) else @plain }

@@ -161,8 +161,23 @@ fn logs_height(readings: [Reading]) -> Bool {
   low_end > high_end
 }
 
-pub fn turn_over(edit readings: [Reading]) {
+fn turn_over(edit readings: [Reading]) {
   for edit reading in readings { reading.position = -reading.position }
+}
+
+// Which way is down is guessed from a few readings at each end of a log, and those may be wild. So
+// the log is turned over if only that gives a usable result.
+pub fn either_way<T: Owned>(
+  take log: List<Reading>,
+  measure: fn([Reading]) -> T,
+  is_usable: fn(T) -> Bool,
+) -> T {
+  as_guessed = measure(log)
+  if is_usable(as_guessed) { return as_guessed }
+
+  turn_over(edit log)
+  turned = measure(log)
+  if is_usable(turned) { turned } else { as_guessed }
 }
 
 // `tare` is taken off every force.

@@ -1,7 +1,7 @@
 // Decides which of a log's strokes count. A log is of one sample, or physical switch.
 import ./judging { CompleteStroke, Flaw, same_place }
 import ./noise as rig_noise
-import ./readings { Reading, turn_over }
+import ./readings { Reading, either_way }
 import ./setups { Setup }
 import ./stats
 import ./strokes { Stroke }
@@ -35,17 +35,12 @@ pub fn analyze(readings: [Reading], given: Setup = Setup {}) -> Sample {
   sample
 }
 
-// Which way is down is guessed from a few readings at each end of a log, and those may be wild.
+// Tries the log upside down too, if no stroke is complete.
 pub fn analyze_either_way(take log: List<Reading>, given: Setup = Setup {}) -> Sample {
   claim result.noise >= given.noise
   claim every stroke in result.complete { stroke.is_cut_by(given.travel) }
 
-  sample = analyze(log, given)
-  if not sample.complete.is_empty() { return sample }
-
-  turn_over(edit log)
-  turned = analyze(log, given)
-  if turned.complete.is_empty() { sample } else { turned }
+  either_way(log, way => analyze(way, given), sample => not sample.complete.is_empty())
 }
 
 fn judge_each(all: [Stroke], setup: Setup) -> Sample {

@@ -58,7 +58,7 @@ pub fn load_block(path: Path, tare: Measured) -> Block {
   bytes = io.read(path)
   flex = blocks.measure(parse_log(path, bytes, tare)) else {
     problem = "no press starts clear, and climbs to 50 gf in a straight line as on a solid block"
-    fail bad_log(path, "{problem}, with a flex {flexes.range}")
+    fail bad_log(path, "{problem}, with a flex {flexes.option.range()}")
   }
 
   Block { path, bytes, flex }

@@ -46,20 +46,29 @@ pub spec fn Uncut.key_reaches(self, force: Int) -> Bool {
 
 pub type Unaligned = never_touches | never_clear | too_shallow | no_travel | early_spike | has_gap
 
+// The points of a press or a release, as they were `logged`, and as a `sweep` without wild
+// readings. `first` is the first that's on the key, and `zero` is the median force before it.
+pub data Cleaned { logged: List<Point>, sweep: List<Point>, first: Size, zero: Int }
+
+// This much of aligning needs no key, so it suits a solid block too.
+pub fn clean(readings: [Reading], noise: Int) -> Cleaned {
+  logged = points.merge(glitches.mend_pauses(readings, noise))
+  sweep = glitches.remove(logged, noise)
+  first = touches.first_touch(sweep, noise) else fail Unaligned.never_touches
+  zero = stats.median(sweep[..first].map(point => point.force)) else fail Unaligned.never_clear
+  Cleaned { logged, sweep, first, zero }
+}
+
 pub fn align(readings: [Reading], setup: Setup) -> Sweep {
   claim if succeeds { result.uncut.travel == setup.travel }
 
   Setup { noise, travel, flex } = setup
-  logged = points.merge(glitches.mend_pauses(readings, noise))
-  sweep = glitches.remove(logged, noise)
-  first = touches.first_touch(sweep, noise) else fail Unaligned.never_touches
-  if first == 0 { fail Unaligned.never_clear }
+  Cleaned { logged, sweep, first, zero } = clean(readings, noise)
   for at in first..sweep.size {
     if sweep[at].position - sweep[at - 1].position > widest_gap { fail Unaligned.has_gap }
   }
 
   clear = sweep[..first]
-  zero = stats.median(clear.map(point => point.force)) else panic("a point is clear of the key")
   open_level = clear.count(point => point.contact) * 2 > clear.size
   touch = stats.mean([sweep[first - 1].position, sweep[first].position])
   probe = [Point { position: 0, force: 0, contact: open_level }]
