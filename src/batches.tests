@@ -1,5 +1,5 @@
 import ./readings
-import ./rig { Key, Rig, red }
+import ./testing/rig { Key, Rig, red }
 
 // How many strokes count in each of these logs.
 fn counts(logs: [Text]) -> List<Int> {

@@ -1,4 +1,5 @@
-import ./rig { Key, Rig, block, is_near, red, with_pauses, with_wild_rows }
+import ./testing/edits { with_pauses, with_wild_rows }
+import ./testing/rig { Key, Rig, block, is_near, red }
 
 fn flex_of(log: Str) -> Flex? { measure(readings.parse(log)) }
 

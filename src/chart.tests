@@ -2,7 +2,8 @@ import ./batches { Batch }
 import ./readings { Reading }
 import ./samples
 import ./setups { Setup }
-import ./rig { Key, Rig, measure }
+import ./testing/program { measure }
+import ./testing/rig { Key, Rig }
 
 fn switch_of(key: Key, name: Str = "test") -> Switch {
   measure([Rig {}.full_strokes(key, 2)], name)

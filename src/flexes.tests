@@ -1,6 +1,7 @@
 import ./curves
-import ./rig { Key, Rig, analyzed, bent, is_near, measure, red }
 import ./judging { Flaw }
+import ./testing/program { analyzed, measure }
+import ./testing/rig { Key, Rig, bent, is_near, red }
 
 // The travels of points that are given in micrometers and gf.
 fn travels_of(probe: [(Int, Int)], flex: Flex) -> List<Int> {

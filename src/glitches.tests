@@ -1,4 +1,4 @@
-import ./spacing { spaced }
+import ./testing/program { spaced }
 
 test "a wild reading goes, but an edge or a coarse peak stays" {
   expect remove(spaced(10, [40, 41, 900, 43, 44])) == spaced(10, [40, 41, 43, 44, 44])

@@ -1,7 +1,8 @@
 import ./readings
-import ./rig { Key, Rig, measure, red }
 import ./samples
 import ./setups { Setup }
+import ./testing/program { measure }
+import ./testing/rig { Key, Rig, red }
 
 test "no spike sets the force axis, however tall it is or wherever the steps fall on it" {
   key = Key { stop_stiffness: each(200.0, 2000.0, 5_000_000.0), bottom: each(3.93, 3.97, 4.0) }

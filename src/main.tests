@@ -3,7 +3,9 @@ import server/scenarios {
   CommandResult, check_all_or_nothing, main_host, read_file, read_file_bytes, run_command,
   write_file,
 }
-import ./rig { Key, Rig, Stop, red, with_wild_rows }
+import ./testing/edits { rewritten, with_contact, with_wild_rows }
+import ./testing/exact_rig { Exact, block_log, exact_linear, exact_tactile, firm_linear, path_of }
+import ./testing/rig { Key, Rig, Stop, bent, block, red }
 
 fn with_logs(scene: fn()) {
   files: List<(Text, Text)> = [
@@ -484,65 +486,6 @@ test "logs that differ by a byte, or are separate arguments, all count" with sce
   })
 }
 
-// A stretch of a key's curve, as the count of its readings and each one's step in mm and gf.
-type Stretch = (Int, F64, F64)
-
-// The travel and force at each reading. The first four take up the preload, over 0.1 mm.
-fn path_of(preload: F64, stretches: [Stretch]) -> List<(F64, F64)> {
-  var path = List.filled_by(4, at => (0.025 * F64(at + 1), preload * F64(at + 1) / 4.0))
-  for (count, step, rise) in stretches {
-    for _ in 0..count {
-      (travel, force) = path[path.size - 1]
-      path.push((travel + step, force + rise))
-    }
-  }
-
-  path
-}
-
-// A key's true curves. The readings on its `stop` are taken both ways.
-data Exact {
-  press: List<(F64, F64)>,
-  release: List<(F64, F64)>,
-  stop: List<Stretch> = [(4, 0.0, 15.0)],
-  trigger: F64 = 2.05,
-  reset: F64 = 1.85,
-}
-
-fn exact_rows(path: [(F64, F64)], flex: F64, closed_from: F64) -> List<Text> {
-  rows = path.map(((travel, force)) => {
-    "{(1.0 + travel + flex * force / 100.0).to_fixed(3)},{force},{travel > closed_from}\n"
-  })
-
-  // The touch is halfway between the readings on either side of it.
-  ["{(1.0 - path[0].0 - flex * path[0].1 / 100.0).to_fixed(3)},0,false\n"] + rows
-}
-
-// Logs this many strokes on a rig that bends by `flex`, and has no other flaw.
-fn Exact.log(self, flex: F64, count: Size = 1) -> Text {
-  (bottom, force) = @press[@press.size - 1]
-  stop = path_of(0.0, @stop)[4..].map(((depth, rise)) => (bottom + depth - 0.1, force + rise))
-  down = exact_rows(@press + stop, flex, @trigger)
-  up = exact_rows(@release + stop[..stop.size - 1], flex, @reset).reversed()
-  top = "0.750,0,false\n"
-  "travel,force,contact\n{top}" + "{(down + up).join("")}{top}".repeat(count)
-}
-
-fn exact_linear(preload: F64 = 30.0, steps: Int = 39) -> Exact {
-  Exact {
-    press: path_of(preload, [(steps, 0.1, 1.0)]),
-    release: path_of(preload - 4.0, [(steps, 0.1, 1.0)]),
-  }
-}
-
-fn exact_tactile(preload: F64) -> Exact {
-  Exact {
-    press: path_of(preload, [(2, 0.1, 1.0), (6, 0.1, 5.0), (6, 0.1, -3.0), (25, 0.1, 1.0)]),
-    release: path_of(preload - 4.0, [(2, 0.1, 1.0), (6, 0.1, 3.0), (6, 0.1, -1.0), (25, 0.1, 1.0)]),
-    stop: [(4, 0.01, 20.0)],
-  }
-}
-
 test "--flex takes the rig's bending out of every figure" with scenarios {
   stdout = """
     switch   samples  strokes                bump     drop             trigger    reset              bottom   spread          lost   noise     flex
@@ -632,15 +575,6 @@ test "a log is warned of once, if a press that counts runs back by over 0.25 mm"
   })
 }
 
-// Presses a solid block to 120 gf, in steps of 5 gf.
-fn block_log(flex: F64) -> Text {
-  rows = List.filled_by(
-    29,
-    at => "{(5.0 + F64(at - 4) * flex / 20.0).to_fixed(3)},{max(5 * at - 20, 0)}",
-  )
-  (["travel,force"] + rows + rows.reversed()[1..]).join("\n") + "\n"
-}
-
 fn block_warning(name: Str) -> Text { copy_warning(name, "the block log") }
 
 test "--block measures the flex, and its log isn't a switch" with scenarios {
@@ -727,7 +661,7 @@ test "--tare corrects the block log too" with scenarios {
   with_logs(() => {
     write_file(
       "block.csv",
-      Rig { flex: 0.4, offset: 123.0, overtravel: 0.5 }.full_strokes(rig.block, 1),
+      Rig { flex: 0.4, offset: 123.0, overtravel: 0.5 }.full_strokes(block, 1),
     )
     expect run_command("--block block.csv").exit_code == 1
     expect run_command("--block block.csv --tare 120").stdout == "flex 0.40 mm per 100 gf\n"
@@ -742,7 +676,7 @@ test "--flex with the number that --block prints gives the same table and chart"
   with_logs(() => {
     flex = F64(thousandths) / 1000.0
     write_file("block.csv", block_log(flex))
-    write_file("red.csv", rig.bent(thousandths).full_strokes(red, 1))
+    write_file("red.csv", bent(thousandths).full_strokes(red, 1))
     printed = run_command("--block block.csv").stdout.words().get(1) else panic("it has a number")
     out = each("", " -o -")
     measured = run_command("red.csv --block block.csv{out}")
@@ -771,29 +705,6 @@ test "the block log is never overwritten" with scenarios {
       == refused(2, "{out}: the chart would replace a log")
     expect read_file("block.svg") == block_log(0.1)
   })
-}
-
-// The sheet for a key whose corners are all on whole steps, worked out from its true curves.
-fn Exact.sheet(self) -> Text {
-  var text = "travel_mm,press_gf,release_gf\n0.00,0.0,0.0\n"
-  last = (100.0 * @press[@press.size - 1].0).round().to_int() else panic("it has a bottom")
-  for step in 1..=last {
-    travel = F64(step) / 100.0
-    text.add("{travel.to_fixed(2)},{force_on(@press, travel)},{force_on(@release, travel)}\n")
-  }
-
-  text
-}
-
-fn force_on(path: [(F64, F64)], travel: F64) -> Text {
-  next = path.find_where(point => point.0 > travel - 1e-6) else panic("it's above the bottom")
-  (from, to) = (if next == 0 { (0.0, 0.0) } else { path[next - 1] }, path[next])
-  (from.1 + (to.1 - from.1) * (travel - from.0) / (to.0 - from.0)).to_fixed(1)
-}
-
-// Its stop gives a little, so that even a rig with no flex moves between readings there.
-fn firm_linear(preload: F64 = 30.0, steps: Int = 39) -> Exact {
-  Exact { ..exact_linear(preload, steps), stop: [(2, 0.1, 100.0)] }
 }
 
 const old_sheet = "travel_mm,press_gf,release_gf\n0.00,0.0,0.0\n0.01,3.2,2.8\n"
@@ -1073,8 +984,7 @@ test "a folder in the place of an output is refused before anything is saved" wi
 
 // Makes the force each row's last cell, so that a row which is cut short may still be read.
 fn with_force_last(log: Str) -> Text {
-  rows = log.lines().map(line => line.split(',').list())
-  rows.map(cells => "{cells[0]},{cells[2]},{cells[1]}\n").join("")
+  rewritten(log, "travel,contact,force", row => "{row.travel},{row.contact},{row.force}")
 }
 
 test "a stroke doesn't count if the log is cut within its last force on the key" with scenarios {
@@ -1107,7 +1017,7 @@ test "a block log's last row counts only with its line end" with scenarios {
 
 // The key is touched at 1 mm on the rig's scale, and its contact is open between these travels.
 fn worn_log(from: F64, to: F64, depths: [F64] = [4.15]) -> Text {
-  rig.with_contact(coarse_log(plain, depths), (row, position) => {
+  with_contact(coarse_log(plain, depths), (row, position) => {
     travel = position - 1.0
     travel > (if row % 88 <= 44 { 2.0 } else { 1.8 }) and not (from < travel < to)
   })
@@ -1148,7 +1058,7 @@ test "a log is warned of once, if a counted press's contact opens again for 0.2 
 
 test "a contact isn't warned of for a release, or for a press that doesn't count" with scenarios {
   with_logs(() => {
-    log = rig.with_contact(coarse_log(plain, [4.15, 3.55]), (row, position) => {
+    log = with_contact(coarse_log(plain, [4.15, 3.55]), (row, position) => {
       position > (if row <= 44 { 3.0 } else { 2.8 }) and (row <= 44 or not (3.4 < position < 3.9))
     })
 
@@ -1185,17 +1095,15 @@ test "a stroke is skipped if its log can't show on which side of the touch wild 
 
 test "a spreadsheet's log and a 3D printer's give the same figures" with scenarios {
   with_logs(() => {
-    var sheet = "# rig 2\nTime;Position (um);Load (kgf);Closed\n", printer = "z\tweight\tactuated\n"
-    for at, row in coarse_log(plain).lines()[1..] {
-      cells = row.split(',').list()
-      travel = cells[0].to_float() else panic("the travel is a number")
-      force = cells[1].to_float() else panic("the force is a number")
-      kilograms = (force / 1000.0).to_fixed(5).replace(".", ",")
-      sheet.add("{at};{(1000.0 * travel).to_fixed(0)};{kilograms};{cells[2]}\n")
-      printer.add(
-        "{(30.0 - travel).to_fixed(2)}\t{force}\t{if cells[2] == "true" { 0 } else { 1 }}\n"
-      )
-    }
+    sheet = rewritten(coarse_log(plain), "# rig 2\nTime;Position (um);Load (kgf);Closed", row => {
+      kilograms = (row.gf() / 1000.0).to_fixed(5).replace(".", ",")
+      "{row.number};{(1000.0 * row.mm()).to_fixed(0)};{kilograms};{row.contact}"
+    })
+
+    printer = rewritten(coarse_log(plain), "z\tweight\tactuated", row => {
+      level = if row.contact == "true" { 0 } else { 1 }
+      "{(30.0 - row.mm()).to_fixed(2)}\t{row.force}\t{level}"
+    })
 
     write_file("sheet.csv", sheet)
     write_file("printer.tsv", printer)
@@ -1224,16 +1132,10 @@ test "a gauge that reads far too high gives no stroke without --tare" with scena
 
 // Adds a ridge of this height at 1.05 mm, which is 0.5 mm wide on either side.
 fn ridged_log(height: F64) -> Text {
-  var text = "travel,force,contact\n"
-  for row in coarse_log(plain).lines()[1..] {
-    cells = row.split(',').list()
-    travel = cells[0].to_float() else panic("the travel is a number")
-    force = cells[1].to_float() else panic("the force is a number")
-    ridge = height * max(0.0, 1.0 - 2.0 * (travel - 2.05).abs())
-    text.add("{cells[0]},{force + ridge},{cells[2]}\n")
-  }
-
-  text
+  rewritten(coarse_log(plain), "travel,force,contact", row => {
+    ridge = height * max(0.0, 1.0 - 2.0 * (row.mm() - 2.05).abs())
+    "{row.travel},{row.gf() + ridge},{row.contact}"
+  })
 }
 
 test "--noise hides a faint bump, and not a firm one" with scenarios {
@@ -1257,8 +1159,8 @@ test "a log with no contact column has no trigger" with scenarios {
 
     """
   with_logs(() => {
-    rows = coarse_log(plain, [4.15, 2.55, 4.15]).lines()
-    write_file("bare.csv", rows.map(row => "{row.cut_last(',').0}\n").join(""))
+    log = coarse_log(plain, [4.15, 2.55, 4.15])
+    write_file("bare.csv", rewritten(log, "travel,force", row => "{row.travel},{row.force}"))
     stderr = "forcecurve: bare.csv: line 91: skipped a stroke that doesn't reach the hard stop\n"
     expect run_command("bare.csv") == CommandResult { stdout, stderr }
   })
@@ -1271,7 +1173,7 @@ test "the trigger is that of the strokes in which the contact closed" with scena
 
     """
   with_logs(() => {
-    log = rig.with_contact(coarse_log(plain, [4.15, 4.15]), (row, position) => {
+    log = with_contact(coarse_log(plain, [4.15, 4.15]), (row, position) => {
       row < 88 and position > (if row <= 44 { 3.0 } else { 2.8 })
     })
 

@@ -1,4 +1,4 @@
-import ./rig { Key, Rig, is_near }
+import ./testing/rig { Key, Rig, is_near }
 
 fn roughness_of(log: [Reading]) -> Int { from_roughness(passes(strokes.split(log))) }
 fn resolution_of(log: [Reading]) -> Int { from_resolution(passes(strokes.split(log))) }

@@ -1,4 +1,5 @@
-import ./rig { Key, Rig }
+import ./testing/program { measure }
+import ./testing/rig { Key, Rig, bent }
 
 test "a sheet has a row for each step, rounded as in the table" {
   mean = Loop {
@@ -25,9 +26,9 @@ fn as_in_table(line: Str) -> Text {
 }
 
 test "a sheet ends at the table's bottom, and has its bump" (seed: u16, flex: u8, deeper_by: u8) {
-  bench = rig.bent(flex, Rig { noise: 0.3, seed })
+  bench = bent(flex, Rig { noise: 0.3, seed })
   keys = [Key { bump: 25.0 }, Key { bump: 20.0, bottom: 4.0 + F64(deeper_by) / 1000.0 }]
-  switch = rig.measure(keys.map(key => bench.full_strokes(key, 1)), flex: flex)
+  switch = measure(keys.map(key => bench.full_strokes(key, 1)), flex: flex)
 
   (cells, text) = (row(switch), sheet(switch.mean))
   places = text.lines()[1..].map(line => as_in_table(line))

@@ -1,11 +1,8 @@
-import ./rig { Key, Rig, is_near, red, with_wild_rows }
 import ./curves
+import ./testing/edits { rows_of, with_wild_rows }
+import ./testing/program { outcome }
+import ./testing/rig { Key, Rig, is_near, red }
 import ./units { gf }
-
-fn outcome(log: Str) -> (Int, List<Flaw>) {
-  sample = analyze(readings.parse(log))
-  (sample.complete.size, sample.skipped.map(skipped => skipped.flaw))
-}
 
 fn outcome_of(turns: [F64], key: Key = Key {}) -> (Int, List<Flaw>) {
   outcome(Rig { noise: 0.2 }.log(key, turns))
@@ -174,10 +171,9 @@ test "wherever a log is cut, just the strokes count that came clear in a whole r
   line_end = each("\n", "\r\n")
   note = each("", "\"two{line_end}lines\"")
   var log = "travel,note,force{line_end}", came_clear = List<Int>(), was_on_key = false
-  for row in Rig { step: 0.2 }.log(red, [-0.5, 4.3, -0.5, 4.3, -0.5]).lines()[1..] {
-    cells = row.split(',').list()
-    log.add("{cells[0]},{note},{cells[1]}{line_end}")
-    is_on_key = not cells[0].starts_with("-")
+  for row in rows_of(Rig { step: 0.2 }.log(red, [-0.5, 4.3, -0.5, 4.3, -0.5])) {
+    log.add("{row.travel},{note},{row.force}{line_end}")
+    is_on_key = not row.travel.starts_with("-")
     if was_on_key and not is_on_key { came_clear.push(log.size) }
     was_on_key = is_on_key
   }

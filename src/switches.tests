@@ -1,6 +1,8 @@
 import random
 import ./curves
-import ./rig { Key, Rig, Stop, is_near, measure, red, with_pauses, with_wild_rows }
+import ./testing/edits { rewritten, with_contact, with_forces, with_pauses, with_wild_rows }
+import ./testing/program { measure }
+import ./testing/rig { Key, Rig, Stop, is_near, red }
 
 test "a noisy rig recovers a tactile switch's true values" (seed: u16) {
   switch = measure([Rig { noise: 0.3, touch: 12.0, seed }.full_strokes(Key { bump: 20.0 }, 3)])
@@ -148,12 +150,10 @@ test "two wild readings in a row leave a real bump as it was" {
 
 test "the rig's zero and direction change nothing" (zero: i16, counts_down: Bool) {
   log = Rig { noise: 0.3, backlash: 0.07 }.full_strokes(Key { bump: 20.0 }, 2)
-  var moved = "travel_um,force,contact\n"
-  for row in log.lines()[1..] {
-    (travel, some(rest)) = row.cut(',') else panic("a row has several cells")
-    micrometers = 1000.0 * (travel.to_float() else panic("the travel is a number"))
-    moved.add("{F64(zero) + if counts_down { -micrometers } else { micrometers }},{rest}\n")
-  }
+  moved = rewritten(log, "travel_um,force,contact", row => {
+    micrometers = 1000.0 * if counts_down { -row.mm() } else { row.mm() }
+    "{F64(zero) + micrometers},{row.force},{row.contact}"
+  })
 
   expect measure([moved]) == measure([log])
 }
@@ -300,19 +300,19 @@ test "an odd press among five, or one that's incomplete, adds no noise" {
   expect measure([strokes_of([key, Key { ..odd, bottom: 3.0 }], Rig {})]).noise == clean.noise
 }
 
-type Stretch = Int where 1 <= it <= 60  // How many rows a contact stays at one level.
+type StreakSize = Int where 1 <= it <= 60  // How many rows a contact stays at one level.
 
 test "a contact that stays closed for 0.2 mm has triggered, whatever it does before or after" (
-  stretches: [Stretch; 8],
+  streaks: [StreakSize; 8],
 ) {
   // The levels take turns from the touch down, and are the same on the way up.
   var levels = List<Bool>()
-  for at, rows in stretches { levels.grow_by(rows, at % 2 == 1) }
+  for at, rows in streaks { levels.grow_by(rows, at % 2 == 1) }
   (step, pause, open_level) = (each(0.02, 0.1), each(1, 3), each(false, true))
   log = Rig { step }.log(red, [-5.5 * step, 4.2 + step / 2.0, -5.5 * step])
   is_closed = List.filled_by((4.0 / step).to_int_clamped(0, 200), at => levels.get(at) else false)
   mean = measure([
-    rig.with_contact(with_pauses(log, pause), (_, position) => {
+    with_contact(with_pauses(log, pause), (_, position) => {
       (is_closed.get((position / step).floor().to_int_clamped(-9, 999)) else false) != open_level
     }),
   ]).mean
@@ -330,7 +330,7 @@ test "a contact that stays closed for 0.2 mm has triggered, whatever it does bef
 }
 
 test "a contact that chatters during each pause isn't steady" {
-  log = rig.with_contact(
+  log = with_contact(
     with_pauses(Rig { step: 0.1 }.log(red, [-0.55, 4.15, -0.55]), 2),
     (row, position) => { position > 2.0 or (1.0 < position < 1.4 and row % 2 == 1) },
   )
@@ -341,7 +341,7 @@ test "a contact that chatters during each pause isn't steady" {
 test "a linear key gets no bump from a long, quiet approach" {
   var rng = random.new(each(1..=40))
   start = each(-5.01, -3.01, -0.51)
-  log = rig.with_forces(Rig {}.log(red, [start, 4.11, start]), (position, force) => {
+  log = with_forces(Rig {}.log(red, [start, 4.11, start]), (position, force) => {
     force + rng.normal() * if position > 0.0 { 1.0 } else { 0.1 }
   })
 
@@ -361,7 +361,7 @@ test "the noise is at least the rig's on the key, whatever is read clear of it" 
 
   // Under load, the gauge is either shaky or reads whole steps of 2 gf.
   (shake, count, band) = each((1.0, 0.1, 5000), (0.2, 2.0, 4000))
-  log = rig.with_forces(bench.log(red, [start, 4.11, start]), (position, force) => {
+  log = with_forces(bench.log(red, [start, 4.11, start]), (position, force) => {
     if position < 0.0 { return force + quiet * rng.normal() }
     ((force + shake * rng.normal()) / count).round() * count
   })

@@ -1,4 +1,4 @@
-import ./spacing { spaced }
+import ./testing/program { spaced }
 import ./units { gf }
 
 test "the touch is where the push begins, and not an earlier tremor" {

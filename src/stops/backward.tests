@@ -1,10 +1,11 @@
+import ../judging { Flaw }
 import ../layout
 import ../loops
-import ../rig { Key, Rig, Stop, analyzed, bent, is_near, red }
-import ../judging { Flaw }
 import ../samples { Sample }
-import ../units { gf }
+import ../testing/program { analyzed }
+import ../testing/rig { Key, Rig, Stop, bent, is_near, red }
 import ../travels { Travel }
+import ../units { gf }
 
 fn axis_top(sample: Sample) -> Int { layout.force_axis(sample.complete.map(loops.of_stroke)).high }
 

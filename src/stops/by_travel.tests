@@ -1,19 +1,17 @@
+import ../judging { Flaw }
 import ../layout
 import ../loops
 import ../readings
-import ../rig { Key, Rig, is_near, red }
-import ../judging { Flaw }
-import ../samples { Sample }
+import ../samples
 import ../setups { Setup }
+import ../testing/edits { with_wild_rows }
+import ../testing/program { analyzed }
+import ../testing/rig { Key, Rig, is_near, red }
 import ../units { gf }
-
-fn analyzed(log: Str, travel: Travel = 4000) -> Sample {
-  samples.analyze(readings.parse(log), Setup { travel })
-}
 
 // The bottom of a key's only stroke, which fails with its flaw if it's skipped.
 fn bottom_of(key: Key, bench: Rig = Rig {}, travel: Travel = 4000) -> Int {
-  sample = analyzed(bench.full_strokes(key, 1), travel)
+  sample = analyzed(bench.full_strokes(key, 1), travel: travel)
   if sample.skipped is [skipped] { fail skipped.flaw }
   sample.complete[0].travel()
 }
@@ -42,8 +40,8 @@ test "an earlier climb is part of the key until it passes the force before it by
 }
 
 test "a climb that only the release has may be too tall as well" {
-  log = rig.with_wild_rows(Rig {}.full_strokes(red, 1), 300, 20, 220.0)
-  expect analyzed(log).skipped.map(skipped => skipped.flaw) == [Flaw.early_spike]
+  log = with_wild_rows(Rig {}.full_strokes(red, 1), 300, 20, 220.0)
+  expect analyzed(log, travel: 4000).skipped.map(skipped => skipped.flaw) == [Flaw.early_spike]
 }
 
 test "a click that starts before the last eighth may end in it" {
@@ -88,7 +86,7 @@ test "a release may start above the spike that its press ended on" {
 
 test "a motor that slips on a short key adds no noise" {
   key = Key { ..red, bottom: 1.2, stop: :slips(280.0, 0.14, 0.14) }
-  sample = analyzed(Rig { noise: 0.5, overtravel: 3.0 }.full_strokes(key, 5), 1200)
+  sample = analyzed(Rig { noise: 0.5, overtravel: 3.0 }.full_strokes(key, 5), travel: 1200)
   expect sample.complete.size == 5 and is_near(sample.noise, 4.0, 1.0)
 }
 
@@ -113,7 +111,7 @@ test "a stop that yields doesn't set the axis by way of the release of a key tha
 
 test "a press that's so short that its touch passes for noise misses the travel too" {
   key = Key { ..red, click: 45.0, click_at: 0.55 }
-  sample = analyzed(Rig {}.log(key, [-0.51, each(0.1, 0.334), -0.51]), 1000)
+  sample = analyzed(Rig {}.log(key, [-0.51, each(0.1, 0.334), -0.51]), travel: 1000)
   expect sample.skipped.map(skipped => skipped.flaw) == [Flaw.misses_travel]
 }
 

@@ -1,4 +1,4 @@
-import ../spacing { spaced }
+import ../testing/program { spaced }
 
 test "the hard stop isn't a steep bump, and a gauge may top out on it" {
   var forces = List.filled(100, 40)

@@ -2,13 +2,6 @@
 // no code with the program.
 import math { tau }
 import random
-import ./batches { Batch }
-import ./flexes { Flex }
-import ./readings
-import ./samples { Sample }
-import ./setups { Setup }
-import ./switches { Switch }
-import ./travels { Travel }
 
 // What happens past the bottom. Each `force` is how far the spike climbs before something yields.
 pub type Stop =
@@ -130,66 +123,12 @@ pub fn Rig.full_strokes(self, key: Key, count: Int) -> Text {
   @log(key, turns)
 }
 
-// Logs each row `count` times, as a rig does that stops to take several readings at each step.
-pub fn with_pauses(log: Str, count: Size) -> Text {
-  lines = log.lines()
-  "{lines[0]}\n" + lines[1..].map(line => "{line}\n".repeat(count)).join("")
-}
-
-// Overwrites the force in `count` rows of a log, where the row after the header is number 0.
-pub fn with_wild_rows(log: Str, first: Int, count: Int, force: F64) -> Text {
-  var lines = log.lines().map(line => Text(line))
-  for edit line in lines[first + 1..first + 1 + count] {
-    cells = line.split(',').map(cell => Text(cell))
-    line = "{cells[0]},{force},{cells[2]}"
-  }
-
-  lines.join("\n") + "\n"
-}
-
 // Whether `thousandths` of a unit is within `tolerance` of `expected` units.
 pub fn is_near(thousandths: Int?, expected: F64, tolerance: F64) -> Bool {
   thousandths is some(value) and (F64(value) / 1000.0 - expected).abs() <= tolerance + 1e-9
 }
 
-// Runs the program's analysis on the logs of one switch's samples.
-pub fn measure(logs: [Text], name: Str = "test", flex: Flex = 0) -> Switch {
-  all = logs.map(log => samples.analyze_either_way(readings.parse(log), Setup { flex }))
-  switches.combine(name, Batch(all)) else panic("no stroke is complete")
-}
-
-// A rig with this flex, which pushes 100 gf or more into a solid stop.
-pub fn bent(flex: Flex, bench: Rig = Rig {}) -> Rig {
+// A rig with this flex in micrometers, which pushes 100 gf or more into a solid stop.
+pub fn bent(flex: Int, bench: Rig = Rig {}) -> Rig {
   Rig { ..bench, flex: F64(flex) / 1000.0, overtravel: bench.overtravel + F64(flex) / 1000.0 }
-}
-
-pub fn analyzed(log: Str, flex: Flex, travel: Travel? = none) -> Sample {
-  samples.analyze(readings.parse(log), Setup { travel, flex })
-}
-
-// Overwrites the contact in every row of a log. The row after the header is number 0.
-pub fn with_contact(log: Str, is_closed: fn(Int, F64) -> Bool) -> Text {
-  lines = log.lines()
-  var text = "{lines[0]}\n"
-  for row, line in lines[1..] {
-    cells = line.split(',').list()
-    position = cells[0].to_float() else panic("the travel is a number")
-    text.add("{cells[0]},{cells[1]},{is_closed(row, position)}\n")
-  }
-
-  text
-}
-
-// Overwrites the force in every row of a log with what's read for its position and true force.
-pub fn with_forces(log: Str, read_as: fn(F64, F64) -> F64) -> Text {
-  lines = log.lines()
-  var text = "{lines[0]}\n"
-  for line in lines[1..] {
-    cells = line.split(',').list()
-    position = cells[0].to_float() else panic("the travel is a number")
-    force = cells[1].to_float() else panic("the force is a number")
-    text.add("{cells[0]},{read_as(position, force).to_fixed(1)},{cells[2]}\n")
-  }
-
-  text
 }
