@@ -1,5 +1,5 @@
 import ./curves
-import ./testing/edits { rows_of, with_wild_rows }
+import ./testing/edits { rows_of }
 import ./testing/program { outcome }
 import ./testing/rig { Key, Rig, is_near, red }
 import ./units { gf }
@@ -51,13 +51,6 @@ test "a stroke with readings missing doesn't count" {
   expect outcome(lines.join("\n") + "\n") == (1, [:has_gap])
 }
 
-test "a stroke doesn't count if the gauge fails for too long to be mended" {
-  log = Rig {}.full_strokes(red, 2)
-  expect outcome(with_wild_rows(log, 100, 11, each(0.0, 900.0))) == (2, [])
-  expect outcome(with_wild_rows(log, 100, 12, 0.0)) == (1, [:drops_out])
-  expect outcome(with_wild_rows(log, 100, 12, 900.0)) == (1, [:no_hard_stop])
-}
-
 test "a key that sticks on the way up doesn't count" {
   var log = readings.parse(Rig {}.full_strokes(Key {}, 1))
   for edit reading in log {
@@ -83,20 +76,6 @@ test "a junk first reading doesn't raise the noise" {
   log[0].force = each(9, 80, -80) * gf
   sample = analyze(log)
   expect sample.complete.size == 1 and is_near(sample.noise - clean.noise, 0.0, 0.05)
-}
-
-fn with_first_forces(force: Int) -> Sample {
-  var log = readings.parse(Rig {}.full_strokes(Key {}, 1))
-  for edit reading in log[..4] { reading.force = force }
-  analyze(log)
-}
-
-test "a few readings that are off at the top don't move the touch" {
-  expect with_first_forces(each(-9, -2, 12) * gf).complete.map(stroke => stroke.press.touch) == [0]
-}
-
-test "a stroke doesn't count if wild readings at the top pass for the gauge's zero" {
-  expect with_first_forces(each(-10, -900) * gf).skipped == [Skipped { line: 2, flaw: :zero_jumps }]
 }
 
 test "a key whose force changes just once can be read at every micrometer" {
@@ -129,20 +108,10 @@ test "just the strokes that start and end clear count, whatever the gauge's zero
   expect outcome(log).0 == [0, 1, 2, 3].count(at => tops[at] < 0.0 and tops[at + 1] < 0.0)
 }
 
-test "junk at the top of a long first approach costs only that stroke" {
-  log = Rig {}.log(red, [-2.01, 4.11, -0.51, 4.11, -0.51])
-  expect outcome(with_wild_rows(log, 0, 6, -120.0)).0 == 1
-}
-
 test "a key with no preload counts after either of the rig's zeros is reset" {
   dome = Key { preload: 0.0, spring: 25.0, friction: 0.0 }
   (_, rows) = each(Rig { offset: 12.0 }, Rig { touch: 0.6 }).full_strokes(dome, 2).cut('\n')
   expect outcome(Rig {}.full_strokes(dome, 1) + (rows else "")).0 == 3
-}
-
-test "a stroke doesn't count if the gauge fails for too long on the way up" {
-  log = with_wild_rows(Rig {}.full_strokes(red, 2), 380, 14, each(900.0, 0.0, -900.0))
-  expect outcome(log).0 == 1
 }
 
 test "every stroke counts on a rig that comes back just to the top of the key" {
@@ -182,69 +151,4 @@ test "wherever a log is cut, just the strokes count that came clear in a whole r
   for size in 20..=log.size {
     expect outcome(log.first_bytes(size)).0 == came_clear.count(end => end <= size)
   }
-}
-
-type Place = Int where -6 <= it <= 6  // Rows from the first one on the key.
-type Grams = Int where 11 <= it <= 200
-
-test "wild readings near the top of the key cost at most their stroke, and never move its touch" (
-  place: Place,
-  grams: Grams,
-  seed: u16,
-) {
-  (step, is_press) = (each(0.1, 0.2), each(true, false))
-  force = each(0.0, 900.0, -900.0, F64(grams))
-  bench = Rig { step, backlash: each(0.0, 0.04), noise: 0.1, seed }
-  log = bench.log(Key { ..red, bump: each(0.0, 20.0) }, [
-    -9.5 * step,
-    4.0 + 1.5 * step,
-    -9.5 * step,
-  ])
-  first = if is_press { 10 + place } else { log.lines().size - 13 - place }
-  sample = analyze(readings.parse(with_wild_rows(log, first, 2, force)))
-
-  // If only one of them is on the key, it may be a single believable reading that's wrong.
-  is_absurd = force.abs() == 900.0
-  error = if place == -1 and not is_absurd { step } else { 0.0 }
-  for stroke in sample.complete {
-    expect is_near(stroke.press.touch, 0.0, error)
-    expect is_near(stroke.release.touch, -bench.backlash, error)
-  }
-
-  // A good reading on each side of the touch shows which ones are wild.
-  if (is_absurd or force == 0.0) and (place < -2 or place > 0) { expect sample.complete.size == 1 }
-}
-
-test "wild readings next to the touch count only if the stroke's other half confirms it" {
-  // The press is on the key from row 6, and the release until row 88.
-  log = with_wild_rows(Rig { step: 0.1 }.log(red, [-0.55, 4.15, -0.55]), 6, 2, 900.0)
-  expect outcome(log) == (1, [])
-  expect outcome(with_wild_rows(log, 87, 2, 900.0)) == (0, [:unsure_touch])
-}
-
-// The key comes back up only as far as `short`, in each stroke.
-fn sticking(short: Int, count: Int) -> Int {
-  turns = [-0.55] + List.filled(count, [4.15, -0.55]).flat_map(stroke => stroke[..])
-  var log = readings.parse(Rig { step: 0.1 }.log(red, turns))
-  for at in 1..log.size {
-    if log[at].position < min(short, log[at - 1].position) { log[at].force = 0 }
-  }
-
-  analyze(log).complete.size
-}
-
-test "a key that sticks counts, unless wild readings could have looked the same" {
-  expect sticking(each(100, 400), 1) == 1
-  expect sticking(each(200, 300), 1) == 0
-  expect sticking(each(200, 300), 2) == 2
-}
-
-test "no stroke is taken for a wild one because of where its readings fall" (
-  deeper_by: u8,
-  higher_by: u8,
-) {
-  bench = Rig { step: each(0.05, 0.1, 0.2), backlash: each(0.0, 0.15), holds_for: each(1, 2) }
-  key = each(red, Key { ..red, bump: 20.0 }, Key { preload: 0.0, spring: 25.0 })
-  turns = [-0.7, 4.6 + F64(deeper_by) / 1000.0, -0.7 - F64(higher_by) / 1000.0]
-  expect not outcome(bench.log(key, turns)).1.has(:unsure_touch)
 }

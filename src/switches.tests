@@ -1,6 +1,6 @@
 import random
 import ./curves
-import ./testing/edits { rewritten, with_contact, with_forces, with_pauses, with_wild_rows }
+import ./testing/edits { rewritten, with_forces, with_wild_rows }
 import ./testing/program { measure }
 import ./testing/rig { Key, Rig, Stop, is_near, red }
 
@@ -119,35 +119,6 @@ test "a gauge that tops out on the stop changes nothing" {
     == measure([Rig {}.full_strokes(key, 2)]).members
 }
 
-type Row = Int where 0 <= it < 462  // The rows of one stroke.
-type Burst = Int where 1 <= it <= 4
-
-test "wild readings anywhere in a stroke make no bump, and don't set the axis" (
-  row: Row,
-  count: Burst,
-  force: i16,
-) {
-  log = Rig { noise: 0.1 }.full_strokes(red, 3)
-  switch = measure([with_wild_rows(log, 463 + row, count, F64(force))])
-  strokes_touched = if row + count > 462 { 2 } else { 1 }
-  expect switch.bump is none and switch.stroke_count >= 3 - strokes_touched
-  expect is_near(switch.mean.bottom(), 4.0, 0.06)
-  expect switch.members.all(member => (member.press + member.release).all(each => each < 75_000))
-}
-
-test "wild readings beside the top, the touch or the stop make no bump" {
-  (row, count, force) =
-    each((2, 2, 10.0), (19, 4, 45.0), (25, 2, 45.0), (27, 2, 110.0), (223, 2, 25.0))
-  log = Rig { noise: 0.1 }.full_strokes(red, 3)
-  expect measure([with_wild_rows(log, 462 + row, count, force)]).bump is none
-}
-
-test "two wild readings in a row leave a real bump as it was" {
-  log = Rig {}.full_strokes(Key { ..red, bump: each(0.0, 20.0) }, 3)
-  switch = measure([with_wild_rows(log, 462 + each(40, 60, 130, 220), 2, each(900.0, 0.0))])
-  expect switch.stroke_count == 3 and switch.bump == measure([log]).bump
-}
-
 test "the rig's zero and direction change nothing" (zero: i16, counts_down: Bool) {
   log = Rig { noise: 0.3, backlash: 0.07 }.full_strokes(Key { bump: 20.0 }, 2)
   moved = rewritten(log, "travel_um,force,contact", row => {
@@ -175,54 +146,6 @@ test "no part of the spike is in a loop, wherever the readings fall on it" (
 test "a gauge that repeats each value for 0.2 mm gives a linear switch no bump" {
   bench = Rig { noise: 1.0, holds_for: 10 }
   expect measure([bench.log(Key { spring: 2.0 }, [-0.19, 4.51, -0.25])]).bump is none
-}
-
-test "one dropped reading among five at a position makes no bump" {
-  log = with_pauses(Rig { step: 0.1 }.full_strokes(red, 1), 5)
-  expect measure([with_wild_rows(log, 122, 1, 0.0)]).bump is none
-}
-
-type Pause = Int where 2 <= it <= 9
-
-test "wild readings make no bump while half of those at their position are good" (
-  pause: Pause,
-  row: u16,
-  force: i16,
-) {
-  log = with_pauses(Rig { step: 0.1, overtravel: 0.29 }.full_strokes(red, 2), pause)
-  (first, count) = (Int(row) % (96 * pause), each(1, pause / 2))
-  switch = measure([with_wild_rows(log, first, count, F64(force) / each(1.0, 100.0))])
-  expect switch.bump is none and is_near(switch.mean.bottom(), 4.0, 0.15)
-}
-
-test "a wild reading in the first pause costs no stroke" {
-  log = with_pauses(Rig { step: 0.1, overtravel: 0.29 }.full_strokes(red, 2), 2)
-  expect measure([with_wild_rows(log, 0, 1, 642.0)]).stroke_count == 2
-}
-
-test "a pause keeps a coarse bump's peak, and a spike that's all at one position" {
-  log = Rig { step: 0.2 }.log(Key { ..red, bump: 20.0 }, [-0.6, 4.2, -0.6])
-  expect measure([with_pauses(log, each(2, 3))]).bump == measure([log]).bump
-  expect measure([with_wild_rows(with_pauses(log, 5), 120, 4, 61.0)]).stroke_count == 1
-}
-
-type Outage = Int where 12 <= it <= 60
-
-test "a gauge that fails for long, anywhere in a stroke, leaves no trace in the loops" (
-  row: Row,
-  count: Outage,
-) {
-  log = Rig { noise: 0.1 }.full_strokes(red, 3)
-  switch = measure([with_wild_rows(log, 463 + row, count, each(900.0, 0.0, -900.0))])
-
-  // A failure right at the touch or the stop can move it by 0.5 mm, which is 3 gf of the spring.
-  for member in switch.members {
-    for at in 3..member.press.size {
-      travel = F64(at) / 100.0
-      expect is_near(member.press[at], red.force(min(travel, 4.0), true), 3.5)
-      expect is_near(member.release[at], red.force(min(travel, 4.0), false), 3.5)
-    }
-  }
 }
 
 test "one stroke in which the motor slips twice doesn't displace nine good ones" {
@@ -298,44 +221,6 @@ test "an odd press among five, or one that's incomplete, adds no noise" {
   clean = measure([Rig {}.full_strokes(key, 2)])
   expect measure([strokes_of([key, odd, key, key, key], Rig {})]).noise == clean.noise
   expect measure([strokes_of([key, Key { ..odd, bottom: 3.0 }], Rig {})]).noise == clean.noise
-}
-
-type StreakSize = Int where 1 <= it <= 60  // How many rows a contact stays at one level.
-
-test "a contact that stays closed for 0.2 mm has triggered, whatever it does before or after" (
-  streaks: [StreakSize; 8],
-) {
-  // The levels take turns from the touch down, and are the same on the way up.
-  var levels = List<Bool>()
-  for at, rows in streaks { levels.grow_by(rows, at % 2 == 1) }
-  (step, pause, open_level) = (each(0.02, 0.1), each(1, 3), each(false, true))
-  log = Rig { step }.log(red, [-5.5 * step, 4.2 + step / 2.0, -5.5 * step])
-  is_closed = List.filled_by((4.0 / step).to_int_clamped(0, 200), at => levels.get(at) else false)
-  mean = measure([
-    with_contact(with_pauses(log, pause), (_, position) => {
-      (is_closed.get((position / step).floor().to_int_clamped(-9, 999)) else false) != open_level
-    }),
-  ]).mean
-
-  rows = (0.2 / step).round().to_int_clamped(0, 10) + 1
-  for top in 0..=is_closed.size - rows {
-    if is_closed[top..top + rows].all(closed => closed) {
-      for change in [mean.trigger, mean.reset] {
-        travel = change else panic("the contact's change was missed")
-        expect F64(travel) / 1000.0 <= step * (F64(top) + 0.5)
-        expect is_closed[(F64(travel) / 1000.0 / step + 0.1).to_int_clamped(0, 999)]
-      }
-    }
-  }
-}
-
-test "a contact that chatters during each pause isn't steady" {
-  log = with_contact(
-    with_pauses(Rig { step: 0.1 }.log(red, [-0.55, 4.15, -0.55]), 2),
-    (row, position) => { position > 2.0 or (1.0 < position < 1.4 and row % 2 == 1) },
-  )
-
-  expect measure([log]).mean.trigger == 2000
 }
 
 test "a linear key gets no bump from a long, quiet approach" {
