@@ -5,7 +5,7 @@ import server/scenarios {
 }
 import ./testing/edits { rewritten, with_contact, with_wild_rows }
 import ./testing/exact_rig { Exact, block_log, exact_linear, exact_tactile, firm_linear, path_of }
-import ./testing/rig { Key, Rig, Stop, bent, block, red }
+import ./testing/rig { Key, Rig, StopKind, bent, block, red }
 
 fn with_logs(scene: fn()) {
   files: List<(Text, Text)> = [
@@ -347,7 +347,7 @@ test "with --travel, neither the table nor the chart shows how the stop yields" 
   with_logs(() => {
     key = Key { ..red, bottom: F64(travel) / 10.0, trigger: 0.8, reset: 0.6 }
     force = 10.0 + F64(harder_by)
-    stop: Stop = if slips {
+    stop: StopKind = if slips {
       :slips(force, 0.2, 0.4)
     } else {
       :gives_way(force, F64(distance) / 25.0)

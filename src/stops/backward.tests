@@ -3,7 +3,7 @@ import ../layout
 import ../loops
 import ../samples { Sample }
 import ../testing/program { analyzed }
-import ../testing/rig { Key, Rig, Stop, bent, is_near, red }
+import ../testing/rig { Key, Rig, StopKind, bent, is_near, red }
 import ../travels { Travel }
 import ../units { gf }
 
@@ -29,14 +29,14 @@ test "a stop that yields doesn't set the force axis, even if the flex is too lar
   force: Yield,
   distance: u8,
 ) {
-  stop: Stop = each(:gives_way(F64(force), F64(distance) / 64.0), :slips(F64(force), 0.2, 0.4))
+  stop: StopKind = each(:gives_way(F64(force), F64(distance) / 64.0), :slips(F64(force), 0.2, 0.4))
   log = bent(real, Rig { overtravel: each(1.11, 6.11) }).full_strokes(Key { ..red, stop }, 1)
   expect axis_top(analyzed(log, min(real + excess, 2000), each(none, 4000))) <= 70 * gf
 }
 
 test "a stop that's moved up the key is the bottom, or is too early for the travel" {
   (real, given) = each((0, 805), (0, 2000), (400, 2000), (1000, 2000))
-  stop: Stop = each(:slips(20.0, 0.2, 0.4), :gives_way(20.0, 1.0))
+  stop: StopKind = each(:slips(20.0, 0.2, 0.4), :gives_way(20.0, 1.0))
   log = bent(real, Rig { overtravel: 2.11, noise: 0.05 }).full_strokes(Key { ..red, stop }, 1)
   sample = analyzed(log, given)
   expect is_near(sample.complete[0].travel(), 4.0 - 0.61 * F64(given - real) / 1000.0, 0.04)

@@ -4,7 +4,7 @@ import math { tau }
 import random
 
 // What happens past the bottom. Each `force` is how far the spike climbs before something yields.
-pub type Stop =
+pub type StopKind =
   | solid
   | gives_way(force: F64, distance: F64)  // It holds that force for the distance, and then climbs.
   | slips(force: F64, width: F64, period: F64)  // One spike of this width in each period.
@@ -23,7 +23,7 @@ pub data Key {
   reset: F64 = 1.7,
   bottom: F64 = 4.0,
   stop_stiffness: F64 = 2000.0,  // gf for each mm
-  stop: Stop = :solid,
+  stop: StopKind = :solid,
 }
 
 // Its press starts at 37 gf, and bottoms out at 4 mm and 61 gf.
