@@ -3,25 +3,13 @@ import server/scenarios {
   CommandResult, check_all_or_nothing, main_host, read_file, read_file_bytes, run_command,
   write_file,
 }
+import ./testing/commands {
+  block_warning, coarse_log, copy_warning, nothing_is_saved, old_sheet, plain, plain_table, refused,
+  with_logs,
+}
 import ./testing/edits { rewritten, with_contact, with_wild_rows }
 import ./testing/exact_rig { Exact, block_log, exact_linear, exact_tactile, firm_linear, path_of }
 import ./testing/rig { Key, Rig, StopKind, bent, block, red }
-
-fn with_logs(scene: fn()) {
-  files: List<(Text, Text)> = [
-    ("red.csv", Rig {}.full_strokes(Key {}, 1)),
-    ("brown/1.csv", Rig {}.full_strokes(Key { bump: 20.0, preload: 38.0 }, 2)),
-    ("brown/2.CSV", Rig { touch: 7.0 }.full_strokes(Key { bump: 20.0, preload: 42.0 }, 1)),
-    ("brown/._1.csv", "not a log"),
-    ("brown/notes.txt", "not a log"),
-    ("empty/notes.txt", "not a log"),
-  ]
-  scenarios.run(main, autostart: false, files: files.map(file => (file.0[..], file.1.bytes)), scene)
-}
-
-fn refused(exit_code: u8, message: Str) -> CommandResult {
-  CommandResult { exit_code, stderr: "forcecurve: {message}\n" }
-}
 
 fn overrun_warning(place: Str, distance: Str) -> Text {
   "forcecurve: {place}: a press goes on {distance} mm past its bottom"
@@ -218,20 +206,7 @@ test "wild readings at either end of the travel cost no stroke but their own" (
   })
 }
 
-const plain = Key { preload: 40.02, reset: 1.8 }
 const two_stage = Key { ..plain, second_spring: 80.0, trigger: 3.5, reset: 3.3 }
-
-// Logs a stroke down to each depth, in steps of 0.1 mm.
-fn coarse_log(key: Key, depths: [F64] = [4.15]) -> Text {
-  Rig { step: 0.1, touch: 1.0 }.log(key, [-0.25] + depths.flat_map(depth => [depth, -0.25]))
-}
-
-// The table for switches that each have one coarse stroke of the plain key.
-fn plain_table(names: [Str]) -> Text {
-  headings = "switch  samples  strokes  bump  drop             trigger    reset              bottom  spread         lost   noise\n"
-  figures = "        1        1     -     -  52.0 gf at 2.00 mm  1.80 mm  61.8 gf at 3.95 mm       -  154 µJ (8%)  1.0 gf\n"
-  headings + names.map(name => name.pad_end(6) + figures).join("")
-}
 
 test "with --travel, a late click or second spring isn't the bottom" with scenarios {
   summary = """
@@ -433,10 +408,6 @@ test "one sample in which the motor slips doesn't displace three good ones" with
   })
 }
 
-fn copy_warning(name: Str, first: Str) -> Text {
-  "forcecurve: {name}: skipped a log that's the same as {first}\n"
-}
-
 test "a copy of a log isn't another sample" with scenarios {
   stdout = """
     switch  samples  strokes  bump  drop             trigger    reset              bottom   spread         lost   noise
@@ -575,8 +546,6 @@ test "a log is warned of once, if a press that counts runs back by over 0.25 mm"
   })
 }
 
-fn block_warning(name: Str) -> Text { copy_warning(name, "the block log") }
-
 test "--block measures the flex, and its log isn't a switch" with scenarios {
   stdout = """
     switch  samples  strokes                bump     drop             trigger    reset              bottom   spread          lost   noise     flex
@@ -707,27 +676,8 @@ test "the block log is never overwritten" with scenarios {
   })
 }
 
-const old_sheet = "travel_mm,press_gf,release_gf\n0.00,0.0,0.0\n0.01,3.2,2.8\n"
-
-// Has the switches red.csv and brown, and a folder, out, with an earlier run's red.csv.
-fn with_sheets(scene: fn()) {
-  files: List<(Text, Text)> = [
-    ("red.csv", firm_linear().log(0.0)),
-    ("brown/a.csv", exact_tactile(28.0).log(0.0, 2)),
-    ("brown/b.csv", exact_tactile(36.0).log(0.0)),
-    ("block.csv", block_log(0.4)),
-    ("out/red.csv", old_sheet),
-  ]
-  scenarios.run(main, autostart: false, files: files.map(file => (file.0[..], file.1.bytes)), scene)
-}
-
-fn nothing_is_saved() -> Bool {
-  read_file("out/red.csv") == old_sheet
-    and ["out/brown.csv", "chart.svg"].all(path => read_file(path) is none)
-}
-
 test "--curves - prints the curves in place of the table" with scenarios {
-  with_sheets(() => {
+  with_logs(() => {
     low = Exact { ..firm_linear(32.0, 17), trigger: 1.05, reset: 0.85 }
     write_file("low.csv", low.log(0.0))
     stdout = low.sheet()
@@ -739,59 +689,63 @@ test "--curves - prints the curves in place of the table" with scenarios {
 }
 
 test "the curves are the mean of the samples, with the flex taken out" with scenarios {
-  with_sheets(() => {
-    write_file("brown/a.csv", exact_tactile(28.0).log(0.4, 2))
-    write_file("brown/b.csv", exact_tactile(36.0).log(0.4))
+  with_logs(() => {
+    write_file("tactile/a.csv", exact_tactile(28.0).log(0.4, 2))
+    write_file("tactile/b.csv", exact_tactile(36.0).log(0.4))
     stdout = exact_tactile(32.0).sheet()
     expect stdout.contains("\n0.90,64.0,48.0\n") and stdout.ends_with("\n4.00,71.0,67.0\n")
     flex = each("--flex 0.4", "--block block.csv")
-    expect run_command("brown {flex} --curves -") == CommandResult { stdout }
+    expect run_command("tactile {flex} --curves -") == CommandResult { stdout }
   })
 }
 
 test "--curves saves a file for each switch, beside the table and the chart" with scenarios {
   stdout = """
-    switch  samples  strokes                bump     drop             trigger    reset              bottom   spread          lost   noise
-    red           1        1                   -        -  49.5 gf at 2.05 mm  1.85 mm  69.0 gf at 4.00 mm        -   155 µJ (8%)  2.0 gf
-    brown         2        3  64.0 gf at 0.90 mm  18.0 gf  51.5 gf at 2.05 mm  1.85 mm  71.0 gf at 4.00 mm  ±5.7 gf  226 µJ (11%)  2.0 gf
+    switch   samples  strokes                bump     drop             trigger    reset              bottom   spread          lost   noise
+    linear         1        1                   -        -  49.5 gf at 2.05 mm  1.85 mm  69.0 gf at 4.00 mm        -   155 µJ (8%)  2.0 gf
+    tactile        2        3  64.0 gf at 0.90 mm  18.0 gf  51.5 gf at 2.05 mm  1.85 mm  71.0 gf at 4.00 mm  ±5.7 gf  226 µJ (11%)  2.0 gf
 
     """
-  with_sheets(() => {
-    write_file("out/red.csv", each(old_sheet, "", old_sheet.cut('\n').0))
-    svg = run_command("red.csv brown -o -").stdout
+  with_logs(() => {
+    write_file("out/linear.csv", each(old_sheet, "", old_sheet.cut('\n').0))
+    svg = run_command("linear.csv tactile -o -").stdout
     if each(true, false) {
-      expect run_command("red.csv brown --curves out -o chart.svg") == CommandResult { stdout }
+      expect run_command("linear.csv tactile --curves out -o chart.svg") == CommandResult { stdout }
       expect read_file("chart.svg") == svg
     } else {
-      expect run_command("red.csv brown/ --curves out/ -o -") == CommandResult { stdout: svg }
+      expect run_command("linear.csv tactile/ --curves out/ -o -") == CommandResult { stdout: svg }
     }
 
     sheet = firm_linear().sheet()
     expect sheet.lines().size == 1 + 401 and sheet.ends_with("\n4.00,69.0,65.0\n")
-    expect read_file("out/red.csv") == sheet
-    expect read_file("out/brown.csv") == exact_tactile(32.0).sheet()
+    expect read_file("out/linear.csv") == sheet
+    expect read_file("out/tactile.csv") == exact_tactile(32.0).sheet()
   })
 }
 
 test "a --curves that can't be used prints and saves nothing but its message" with scenarios {
-  with_sheets(() => {
-    // Measuring brown would warn of this copy.
-    write_file("brown/c.csv", exact_tactile(36.0).log(0.0))
-    write_file("worn/red.tsv", firm_linear(28.0).log(0.0))
+  with_logs(() => {
+    // Measuring tactile would warn of this copy.
+    write_file("tactile/c.csv", exact_tactile(36.0).log(0.0))
+    write_file("worn/linear.tsv", firm_linear(28.0).log(0.0))
     (others, curves, problem) = each(
-      ("red.csv brown -o chart.svg", each("nowhere", "red.csv", "red.csv/out"), "no such folder"),
       (
-        "brown red.csv {each("worn/red.tsv", "red.csv")} -o chart.svg",
+        "linear.csv tactile -o chart.svg",
+        each("nowhere", "linear.csv", "linear.csv/out"),
+        "no such folder",
+      ),
+      (
+        "tactile linear.csv {each("worn/linear.tsv", "linear.csv")} -o chart.svg",
         "out",
-        "two switches are named red, so they would share a file",
+        "two switches are named linear, so they would share a file",
       ),
       (
         each("", "block.csv ") + "--block block.csv" + each("", " -o chart.svg"),
         each("-", "out"),
         "there's no switch",
       ),
-      ("red.csv brown" + each("", " -o chart.svg"), "-", "only one switch can be printed"),
-      ("brown -o -", "-", "-o - prints the chart, and only one of them can be printed"),
+      ("linear.csv tactile" + each("", " -o chart.svg"), "-", "only one switch can be printed"),
+      ("tactile -o -", "-", "-o - prints the chart, and only one of them can be printed"),
     )
 
     expect run_command("{others} --curves {curves}") == refused(2, "--curves {curves}: {problem}")
@@ -800,59 +754,60 @@ test "a --curves that can't be used prints and saves nothing but its message" wi
 }
 
 test "the block log isn't a second switch for --curves, and gets no file" with scenarios {
-  with_sheets(() => {
-    write_file("red.csv", exact_linear().log(0.4))
-    write_file("rig/red.csv", block_log(0.4))
-    command = "block.csv rig/red.csv red.csv --block block.csv --curves"
-    stderr = block_warning("block.csv") + block_warning("rig/red.csv")
+  with_logs(() => {
+    write_file("linear.csv", exact_linear().log(0.4))
+    write_file("rig/linear.csv", block_log(0.4))
+    command = "block.csv rig/linear.csv linear.csv --block block.csv --curves"
+    stderr = block_warning("block.csv") + block_warning("rig/linear.csv")
     expect run_command("{command} -") == CommandResult { stdout: firm_linear().sheet(), stderr }
     expect run_command("{command} out").exit_code == 0
-    expect read_file("out/red.csv") == firm_linear().sheet() and read_file("out/block.csv") is none
+    expect read_file("out/linear.csv") == firm_linear().sheet()
+      and read_file("out/block.csv") is none
   })
 }
 
 test "the curves never replace a log, and then nothing is saved" with scenarios {
-  with_sheets(() => {
+  with_logs(() => {
     write_file("out/blue.csv", each(block_log(0.4), "# rig 2\nZ [um];Load (N)\nunreadable"))
     write_file("blue.tsv", firm_linear().log(0.0))
     write_file("rig/block.csv", firm_linear().log(0.0))
     (others, folder, log) = each(
-      ("red.csv", ".", "red.csv"),
-      ("red.csv", "out/..", "red.csv"),
-      ("red.csv blue.tsv", "out", "blue.csv"),
+      ("linear.csv", ".", "linear.csv"),
+      ("linear.csv", "out/..", "linear.csv"),
+      ("linear.csv blue.tsv", "out", "blue.csv"),
       ("rig/block.csv --block block.csv", ".", "block.csv"),
     )
 
     path = "{folder}/{log}"
     before = read_file(path)
-    result = run_command("brown {others} --curves {folder} -o chart.svg")
+    result = run_command("tactile {others} --curves {folder} -o chart.svg")
     expect result.exit_code == 2 and result.stdout.is_empty()
     expect result.stderr.ends_with("{log}: the curves would replace a log\n")
     expect before is not none and read_file(path) == before
-    expect nothing_is_saved() and read_file("brown.csv") is none
+    expect nothing_is_saved() and read_file("tactile.csv") is none
   })
 }
 
 test "no curves are saved if the chart is refused, or a log can't be used" with scenarios {
-  with_sheets(() => {
+  with_logs(() => {
     write_file("blank.csv", "travel,force\n")
-    expect run_command("red.csv brown --curves out -o out/brown.csv")
-      == refused(2, "out/brown.csv: the chart would replace a log")
-    expect run_command("red.csv brown blank.csv --curves out")
+    expect run_command("linear.csv tactile --curves out -o out/tactile.csv")
+      == refused(2, "out/tactile.csv: the chart would replace a log")
+    expect run_command("linear.csv tactile blank.csv --curves out")
       == refused(1, "blank.csv: no stroke is complete")
     expect nothing_is_saved()
   })
 }
 
 test "whatever fails, a switch's curves are the old ones or the new ones" with scenarios {
-  with_sheets(() => check_all_or_nothing("red.csv --curves out"))
+  with_logs(() => check_all_or_nothing("linear.csv --curves out"))
 }
 
 fn sheet_warning(name: Str) -> Text { "forcecurve: {name}: skipped a file of saved curves\n" }
 
 test "curves that are saved among a switch's logs are replaced after a sample is added"
     with scenarios {
-  with_sheets(() => {
+  with_logs(() => {
     command = "blue --curves " + each("blue", "out/../blue/")
     write_file("blue/a.csv", exact_tactile(28.0).log(0.0))
     expect run_command(command).exit_code == 0
@@ -874,21 +829,24 @@ test "curves that are saved among a switch's logs are replaced after a sample is
 
 test "saved curves are neither a sample nor a switch, and don't share a switch's name"
     with scenarios {
-  with_sheets(() => {
-    write_file("red/a.csv", coarse_log(plain))
-    for name in ["red/red.csv", "red.csv"] { write_file(name, old_sheet) }
-    stderr = ["red/red.csv", "red.csv", "out/red.csv"].map(name => sheet_warning(name)).join("")
-    sheet = run_command("red/a.csv --curves -").stdout
-    expect run_command("red red.csv out --curves -") == CommandResult { stdout: sheet, stderr }
-    expect run_command("red red.csv out --curves .")
-      == CommandResult { stdout: plain_table(["red"]), stderr }
-    expect read_file("red.csv") == sheet and read_file("out.csv") is none
+  with_logs(() => {
+    write_file("linear/a.csv", coarse_log(plain))
+    for name in ["linear/linear.csv", "linear.csv"] { write_file(name, old_sheet) }
+    stderr = ["linear/linear.csv", "linear.csv", "out/linear.csv"]
+      .map(name => sheet_warning(name))
+      .join("")
+    sheet = run_command("linear/a.csv --curves -").stdout
+    expect run_command("linear linear.csv out --curves -")
+      == CommandResult { stdout: sheet, stderr }
+    expect run_command("linear linear.csv out --curves .")
+      == CommandResult { stdout: plain_table(["linear"]), stderr }
+    expect read_file("linear.csv") == sheet and read_file("out.csv") is none
   })
 }
 
 test "a run on nothing but saved curves has no switch" with scenarios {
-  with_sheets(() => {
-    (sheet, warning) = (each("out", "out/red.csv"), sheet_warning("out/red.csv"))
+  with_logs(() => {
+    (sheet, warning) = (each("out", "out/linear.csv"), sheet_warning("out/linear.csv"))
     (options, problem) =
       each(("", "there's no switch to measure"), (" -o -", "-o needs a switch to draw"))
     expect run_command("{sheet}{options}")
@@ -901,16 +859,16 @@ test "a run on nothing but saved curves has no switch" with scenarios {
 
 test "names that differ in case get a file each, unless the disk takes them for one"
     with scenarios {
-  with_sheets(() => {
-    write_file("Brown.csv", firm_linear().log(0.0))
+  with_logs(() => {
+    write_file("Tactile.csv", firm_linear().log(0.0))
     ignores_case = each(false, true)
     main_host().edit_disk(disk => { disk.ignores_case = ignores_case })
-    result = run_command("brown Brown.csv --curves out")
-    expect read_file("out/brown.csv") == exact_tactile(32.0).sheet()
+    result = run_command("tactile Tactile.csv --curves out")
+    expect read_file("out/tactile.csv") == exact_tactile(32.0).sheet()
     if ignores_case {
-      expect result == refused(2, "out/Brown.csv: two switches would share this file")
+      expect result == refused(2, "out/Tactile.csv: two switches would share this file")
     } else {
-      expect result.exit_code == 0 and read_file("out/Brown.csv") == firm_linear().sheet()
+      expect result.exit_code == 0 and read_file("out/Tactile.csv") == firm_linear().sheet()
     }
   })
 }
@@ -922,7 +880,7 @@ fn utf16(ascii: Str) -> List<u8> {
 }
 
 test "a log isn't overwritten, even if its first line isn't a header" with scenarios {
-  with_sheets(() => {
+  with_logs(() => {
     log = coarse_log(plain)
     rows = log.lines()[1..].map(row => "0,{row}\n").join("")
     raw = each(
@@ -932,9 +890,9 @@ test "a log isn't overwritten, even if its first line isn't a header" with scena
       concat(["\"Time\n(s)\",travel,force,contact\n", rows]),
     )
 
-    (option, path) = each(("--curves raw", "raw/red.csv"), ("-o raw.txt", "raw.txt"))
+    (option, path) = each(("--curves raw", "raw/linear.csv"), ("-o raw.txt", "raw.txt"))
     write_file(path, raw)
-    result = run_command("red.csv {option}")
+    result = run_command("linear.csv {option}")
     expect result.exit_code == 2 and result.stdout.is_empty() and result.stderr.contains(path)
     expect read_file_bytes(path) == raw
   })
@@ -956,29 +914,29 @@ test "a run replaces only what's empty or its own kind of output, or else saves 
   opening: Opening,
   rest: List<u8>,
 ) with scenarios {
-  with_sheets(() => {
+  with_logs(() => {
     bytes = concat([opening.text, rest])
-    (path, is_own) = each(("out/brown.csv", opening.is_sheet), ("chart.svg", opening.is_chart))
+    (path, is_own) = each(("out/tactile.csv", opening.is_sheet), ("chart.svg", opening.is_chart))
     write_file(path, bytes)
-    result = run_command("red.csv brown --curves out -o chart.svg")
+    result = run_command("linear.csv tactile --curves out -o chart.svg")
     if is_own or bytes.is_empty() {
-      expect result.exit_code == 0 and read_file("out/brown.csv") == exact_tactile(32.0).sheet()
-      expect read_file("chart.svg") == run_command("red.csv brown -o -").stdout
+      expect result.exit_code == 0 and read_file("out/tactile.csv") == exact_tactile(32.0).sheet()
+      expect read_file("chart.svg") == run_command("linear.csv tactile -o -").stdout
     } else {
       expect result.exit_code == 2 and result.stdout.is_empty() and result.stderr.contains(path)
-      expect read_file_bytes(path) == bytes and read_file("out/red.csv") == old_sheet
-      expect ["out/brown.csv", "chart.svg"].count(saved => read_file_bytes(saved) is none) == 1
+      expect read_file_bytes(path) == bytes and read_file("out/linear.csv") == old_sheet
+      expect ["out/tactile.csv", "chart.svg"].count(saved => read_file_bytes(saved) is none) == 1
     }
   })
 }
 
 test "a folder in the place of an output is refused before anything is saved" with scenarios {
-  with_sheets(() => {
-    path = each("out/brown.csv", "chart.svg")
+  with_logs(() => {
+    path = each("out/tactile.csv", "chart.svg")
     write_file("{path}/notes.txt", "")
-    result = run_command("red.csv brown --curves out -o chart.svg")
+    result = run_command("linear.csv tactile --curves out -o chart.svg")
     expect result.exit_code == 2 and result.stderr.contains(path)
-    expect read_file("out/red.csv") == old_sheet
+    expect read_file("out/linear.csv") == old_sheet
   })
 }
 
