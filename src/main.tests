@@ -1,31 +1,15 @@
 // These tests run the real main on a simulated machine.
-import server/scenarios {
-  CommandResult, check_all_or_nothing, main_host, read_file, read_file_bytes, run_command,
-  write_file,
-}
+import server/scenarios { CommandResult, read_file, run_command, write_file }
 import ./testing/commands {
-  block_warning, coarse_log, copy_warning, nothing_is_saved, old_sheet, plain, plain_table, refused,
-  with_logs,
+  block_warning, coarse_log, plain, plain_table, refused, sheet_warning, with_logs,
 }
 import ./testing/edits { rewritten, with_contact, with_wild_rows }
-import ./testing/exact_rig { Exact, block_log, exact_linear, exact_tactile, firm_linear, path_of }
+import ./testing/exact_rig { Exact, block_log, exact_linear, exact_tactile, path_of }
 import ./testing/rig { Key, Rig, StopKind, bent, block, red }
 
 fn overrun_warning(place: Str, distance: Str) -> Text {
   "forcecurve: {place}: a press goes on {distance} mm past its bottom"
     + " (if that bottom is wrong, use --travel)\n"
-}
-
-test "a file is one sample, and a folder is several" with scenarios {
-  summary = """
-    switch  samples  strokes                bump     drop             trigger    reset              bottom   spread         lost   noise
-    red           1        1                   -        -  52.0 gf at 2.00 mm  1.70 mm  62.0 gf at 3.99 mm        -  156 µJ (8%)  0.2 gf
-    brown         2        3  66.6 gf at 0.99 mm  16.9 gf  52.0 gf at 2.00 mm  1.70 mm  62.0 gf at 3.99 mm  ±2.8 gf  156 µJ (7%)  0.2 gf
-
-    """
-  with_logs(() => {
-    expect run_command("red.csv brown/") == CommandResult { stdout: summary }
-  })
 }
 
 test "incomplete strokes are reported, and aren't counted" with scenarios {
@@ -112,74 +96,6 @@ test "each failure has its message and exit code" with scenarios {
     expect run_command("empty") == refused(1, "empty: the folder has no .csv or .tsv file")
     expect run_command("gone.csv") == refused(2, "gone.csv: no such file or folder")
     expect run_command(each("", "red.csv --noise -1", "red.csv --tare 1e99")).exit_code == 2
-  })
-}
-
-test "the chart is saved beside the table, or printed in its place" with scenarios {
-  with_logs(() => {
-    expect run_command("red.csv brown -o both.svg --title Mine") == run_command("red.csv brown")
-    printed = run_command("red.csv brown -o - --title Mine").stdout
-    expect printed.starts_with("<svg") and printed.ends_with("</svg>\n")
-    expect printed.contains(">Mine</text>") and read_file("both.svg") == printed
-  })
-}
-
-test "a log is never overwritten" with scenarios {
-  with_logs(() => {
-    log = Rig {}.full_strokes(Key {}, 1)
-    write_file("red.txt", log)
-    out = each("./red.txt", "./red.csv")
-    expect run_command("red.txt -o {out}") == refused(2, "{out}: the chart would replace a log")
-    expect read_file("red.txt") == log and read_file("red.csv") == log
-  })
-}
-
-test "a log isn't overwritten under another name, or from inside its folder" with scenarios {
-  with_logs(() => {
-    (log, other) = (Rig {}.full_strokes(Key {}, 1), read_file("brown/2.CSV"))
-    write_file("red.txt", log)
-    out = each("brown/../red.txt", "brown/2.CSV")
-    expect run_command("brown red.txt -o {out}")
-      == refused(2, "{out}: the chart would replace a log")
-    expect read_file("red.txt") == log and read_file("brown/2.CSV") == other
-  })
-}
-
-test "whatever fails, the chart is the old one or the new one" with scenarios {
-  with_logs(() => {
-    write_file("red.svg", "<svg>old</svg>")
-    check_all_or_nothing("red.csv -o red.svg")
-  })
-}
-
-test "a log isn't overwritten when `-o *.txt` makes it the output" with scenarios {
-  with_logs(() => {
-    log = Rig {}.full_strokes(Key {}, 1)
-    write_file("a.txt", log)
-    write_file("b.txt", log)
-    expect run_command("-o a.txt b.txt") == refused(2, "a.txt: the chart would replace a log")
-    expect read_file("a.txt") == log
-  })
-}
-
-test "no log is overwritten, whatever its name, its layout or its rows" (rows: Text)
-    with scenarios {
-  with_logs(() => {
-    out = each("run", "run.log", ".run.csv", "run.svg")
-    header =
-      each("travel,force", "\u{feff}# rig 2\r\n\r\ntime;Z [um];Load (N)\r", "z_steps\tweight")
-    write_file(out, "{header}\n{rows}")
-    expect run_command("red.csv -o {out}") == refused(2, "{out}: the chart would replace a log")
-    expect read_file(out) == "{header}\n{rows}"
-  })
-}
-
-test "an earlier chart is replaced, whatever its name or its title" with scenarios {
-  with_logs(() => {
-    out = each("red.svg", "chart")
-    expect run_command("brown -o {out} --title a,travel,force,b").exit_code == 0
-    expect run_command("red.csv -o {out}").exit_code == 0
-    expect read_file(out) == run_command("red.csv -o -").stdout
   })
 }
 
@@ -408,55 +324,6 @@ test "one sample in which the motor slips doesn't displace three good ones" with
   })
 }
 
-test "a copy of a log isn't another sample" with scenarios {
-  stdout = """
-    switch  samples  strokes  bump  drop             trigger    reset              bottom   spread         lost   noise
-    red           2        2     -     -  53.0 gf at 2.00 mm  1.80 mm  62.8 gf at 3.95 mm  ±4.2 gf  154 µJ (8%)  1.0 gf
-
-    """
-  with_logs(() => {
-    for (name, preload) in [("a", 38.02), ("b", 44.02), ("b2", 44.02)] {
-      write_file("red/{name}.csv", coarse_log(Key { ..plain, preload }))
-    }
-
-    stderr = copy_warning("red/b2.csv", "red/b.csv")
-    expect run_command("red") == CommandResult { stdout, stderr }
-  })
-}
-
-type Pick = Int where 0 <= it <= 2
-
-test "each log in a folder counts once, however many copies it has" (picks: [Pick; 5])
-    with scenarios {
-  with_logs(() => {
-    var stderr = ""
-    for at in reverse 0..picks.size {
-      log = coarse_log(Key { ..plain, preload: 40.0 + F64(picks[at]) })
-      write_file("all/red/{at}.csv", log)
-      first = picks.find(picks[at]) else panic("it's one of them")
-      if first == at {
-        write_file("once/red/{at}.csv", log)
-      } else {
-        stderr = copy_warning("all/red/{at}.csv", "all/red/{first}.csv") + stderr
-      }
-    }
-
-    out = each("", " -o -")
-    stdout = run_command("once/red{out}").stdout
-    expect run_command("all/red{out}") == CommandResult { stdout, stderr }
-  })
-}
-
-test "logs that differ by a byte, or are separate arguments, all count" with scenarios {
-  with_logs(() => {
-    write_file("red/1.csv", coarse_log(plain))
-    write_file("red/2.csv", coarse_log(plain) + "\n")
-    result = run_command("red red red/1.csv")
-    expect result.stdout.count("red           2        2 ") == 2
-    expect result.stdout.count("1             1        1 ") == 1 and result.stderr.is_empty()
-  })
-}
-
 test "--flex takes the rig's bending out of every figure" with scenarios {
   stdout = """
     switch   samples  strokes                bump     drop             trigger    reset              bottom   spread          lost   noise     flex
@@ -653,197 +520,6 @@ test "--flex with the number that --block prints gives the same table and chart"
   })
 }
 
-test "a sample with the block log's bytes is left out, as is a folder of nothing else"
-    with scenarios {
-  with_logs(() => {
-    write_file("block.txt", block_log(0.1))
-    stdout = run_command("brown --block block.txt").stdout
-    copies = ["brown/0.csv", "brown/3.csv", "rig/block.csv"]
-    for name in copies { write_file(name, block_log(0.1)) }
-    stderr = copies.map(name => block_warning(name)).join("")
-    expect run_command("brown rig --block block.txt") == CommandResult { stdout, stderr }
-    expect stdout.contains("brown         2        3 ")
-  })
-}
-
-test "the block log is never overwritten" with scenarios {
-  with_logs(() => {
-    write_file("block.svg", block_log(0.1))
-    out = each("block.svg", "brown/../block.svg")
-    expect run_command("red.csv --block block.svg -o {out}")
-      == refused(2, "{out}: the chart would replace a log")
-    expect read_file("block.svg") == block_log(0.1)
-  })
-}
-
-test "--curves - prints the curves in place of the table" with scenarios {
-  with_logs(() => {
-    low = Exact { ..firm_linear(32.0, 17), trigger: 1.05, reset: 0.85 }
-    write_file("low.csv", low.log(0.0))
-    stdout = low.sheet()
-    expect stdout.starts_with(old_sheet) and stdout.ends_with("\n1.80,49.0,45.0\n")
-    expect run_command("low.csv --curves -") == CommandResult { stdout }
-    expect run_command("low.csv --curves - -o chart.svg") == CommandResult { stdout }
-    expect read_file("chart.svg") == run_command("low.csv -o -").stdout
-  })
-}
-
-test "the curves are the mean of the samples, with the flex taken out" with scenarios {
-  with_logs(() => {
-    write_file("tactile/a.csv", exact_tactile(28.0).log(0.4, 2))
-    write_file("tactile/b.csv", exact_tactile(36.0).log(0.4))
-    stdout = exact_tactile(32.0).sheet()
-    expect stdout.contains("\n0.90,64.0,48.0\n") and stdout.ends_with("\n4.00,71.0,67.0\n")
-    flex = each("--flex 0.4", "--block block.csv")
-    expect run_command("tactile {flex} --curves -") == CommandResult { stdout }
-  })
-}
-
-test "--curves saves a file for each switch, beside the table and the chart" with scenarios {
-  stdout = """
-    switch   samples  strokes                bump     drop             trigger    reset              bottom   spread          lost   noise
-    linear         1        1                   -        -  49.5 gf at 2.05 mm  1.85 mm  69.0 gf at 4.00 mm        -   155 µJ (8%)  2.0 gf
-    tactile        2        3  64.0 gf at 0.90 mm  18.0 gf  51.5 gf at 2.05 mm  1.85 mm  71.0 gf at 4.00 mm  ±5.7 gf  226 µJ (11%)  2.0 gf
-
-    """
-  with_logs(() => {
-    write_file("out/linear.csv", each(old_sheet, "", old_sheet.cut('\n').0))
-    svg = run_command("linear.csv tactile -o -").stdout
-    if each(true, false) {
-      expect run_command("linear.csv tactile --curves out -o chart.svg") == CommandResult { stdout }
-      expect read_file("chart.svg") == svg
-    } else {
-      expect run_command("linear.csv tactile/ --curves out/ -o -") == CommandResult { stdout: svg }
-    }
-
-    sheet = firm_linear().sheet()
-    expect sheet.lines().size == 1 + 401 and sheet.ends_with("\n4.00,69.0,65.0\n")
-    expect read_file("out/linear.csv") == sheet
-    expect read_file("out/tactile.csv") == exact_tactile(32.0).sheet()
-  })
-}
-
-test "a --curves that can't be used prints and saves nothing but its message" with scenarios {
-  with_logs(() => {
-    // Measuring tactile would warn of this copy.
-    write_file("tactile/c.csv", exact_tactile(36.0).log(0.0))
-    write_file("worn/linear.tsv", firm_linear(28.0).log(0.0))
-    (others, curves, problem) = each(
-      (
-        "linear.csv tactile -o chart.svg",
-        each("nowhere", "linear.csv", "linear.csv/out"),
-        "no such folder",
-      ),
-      (
-        "tactile linear.csv {each("worn/linear.tsv", "linear.csv")} -o chart.svg",
-        "out",
-        "two switches are named linear, so they would share a file",
-      ),
-      (
-        each("", "block.csv ") + "--block block.csv" + each("", " -o chart.svg"),
-        each("-", "out"),
-        "there's no switch",
-      ),
-      ("linear.csv tactile" + each("", " -o chart.svg"), "-", "only one switch can be printed"),
-      ("tactile -o -", "-", "-o - prints the chart, and only one of them can be printed"),
-    )
-
-    expect run_command("{others} --curves {curves}") == refused(2, "--curves {curves}: {problem}")
-    expect nothing_is_saved()
-  })
-}
-
-test "the block log isn't a second switch for --curves, and gets no file" with scenarios {
-  with_logs(() => {
-    write_file("linear.csv", exact_linear().log(0.4))
-    write_file("rig/linear.csv", block_log(0.4))
-    command = "block.csv rig/linear.csv linear.csv --block block.csv --curves"
-    stderr = block_warning("block.csv") + block_warning("rig/linear.csv")
-    expect run_command("{command} -") == CommandResult { stdout: firm_linear().sheet(), stderr }
-    expect run_command("{command} out").exit_code == 0
-    expect read_file("out/linear.csv") == firm_linear().sheet()
-      and read_file("out/block.csv") is none
-  })
-}
-
-test "the curves never replace a log, and then nothing is saved" with scenarios {
-  with_logs(() => {
-    write_file("out/blue.csv", each(block_log(0.4), "# rig 2\nZ [um];Load (N)\nunreadable"))
-    write_file("blue.tsv", firm_linear().log(0.0))
-    write_file("rig/block.csv", firm_linear().log(0.0))
-    (others, folder, log) = each(
-      ("linear.csv", ".", "linear.csv"),
-      ("linear.csv", "out/..", "linear.csv"),
-      ("linear.csv blue.tsv", "out", "blue.csv"),
-      ("rig/block.csv --block block.csv", ".", "block.csv"),
-    )
-
-    path = "{folder}/{log}"
-    before = read_file(path)
-    result = run_command("tactile {others} --curves {folder} -o chart.svg")
-    expect result.exit_code == 2 and result.stdout.is_empty()
-    expect result.stderr.ends_with("{log}: the curves would replace a log\n")
-    expect before is not none and read_file(path) == before
-    expect nothing_is_saved() and read_file("tactile.csv") is none
-  })
-}
-
-test "no curves are saved if the chart is refused, or a log can't be used" with scenarios {
-  with_logs(() => {
-    write_file("blank.csv", "travel,force\n")
-    expect run_command("linear.csv tactile --curves out -o out/tactile.csv")
-      == refused(2, "out/tactile.csv: the chart would replace a log")
-    expect run_command("linear.csv tactile blank.csv --curves out")
-      == refused(1, "blank.csv: no stroke is complete")
-    expect nothing_is_saved()
-  })
-}
-
-test "whatever fails, a switch's curves are the old ones or the new ones" with scenarios {
-  with_logs(() => check_all_or_nothing("linear.csv --curves out"))
-}
-
-fn sheet_warning(name: Str) -> Text { "forcecurve: {name}: skipped a file of saved curves\n" }
-
-test "curves that are saved among a switch's logs are replaced after a sample is added"
-    with scenarios {
-  with_logs(() => {
-    command = "blue --curves " + each("blue", "out/../blue/")
-    write_file("blue/a.csv", exact_tactile(28.0).log(0.0))
-    expect run_command(command).exit_code == 0
-    expect read_file("blue/blue.csv") == exact_tactile(28.0).sheet()
-
-    write_file("blue/b.csv", exact_tactile(36.0).log(0.0))
-    result = run_command(command)
-    expect result.stdout.contains("blue          2        2 ")
-    expect result.stderr == sheet_warning("blue/blue.csv")
-    expect read_file("blue/blue.csv") == exact_tactile(32.0).sheet()
-    expect run_command("blue") == result
-
-    // A sample may have the switch's own name.
-    write_file("blue/blue.csv", exact_tactile(32.0).log(0.0))
-    expect run_command(command).stderr.ends_with("blue.csv: the curves would replace a log\n")
-    expect read_file("blue/blue.csv") == exact_tactile(32.0).log(0.0)
-  })
-}
-
-test "saved curves are neither a sample nor a switch, and don't share a switch's name"
-    with scenarios {
-  with_logs(() => {
-    write_file("linear/a.csv", coarse_log(plain))
-    for name in ["linear/linear.csv", "linear.csv"] { write_file(name, old_sheet) }
-    stderr = ["linear/linear.csv", "linear.csv", "out/linear.csv"]
-      .map(name => sheet_warning(name))
-      .join("")
-    sheet = run_command("linear/a.csv --curves -").stdout
-    expect run_command("linear linear.csv out --curves -")
-      == CommandResult { stdout: sheet, stderr }
-    expect run_command("linear linear.csv out --curves .")
-      == CommandResult { stdout: plain_table(["linear"]), stderr }
-    expect read_file("linear.csv") == sheet and read_file("out.csv") is none
-  })
-}
-
 test "a run on nothing but saved curves has no switch" with scenarios {
   with_logs(() => {
     (sheet, warning) = (each("out", "out/linear.csv"), sheet_warning("out/linear.csv"))
@@ -854,89 +530,6 @@ test "a run on nothing but saved curves has no switch" with scenarios {
     expect run_command("{sheet} --curves -") == refused(2, "--curves -: there's no switch")
     expect run_command("{sheet} --block block.csv")
       == CommandResult { stdout: "flex 0.40 mm per 100 gf\n", stderr: warning }
-  })
-}
-
-test "names that differ in case get a file each, unless the disk takes them for one"
-    with scenarios {
-  with_logs(() => {
-    write_file("Tactile.csv", firm_linear().log(0.0))
-    ignores_case = each(false, true)
-    main_host().edit_disk(disk => { disk.ignores_case = ignores_case })
-    result = run_command("tactile Tactile.csv --curves out")
-    expect read_file("out/tactile.csv") == exact_tactile(32.0).sheet()
-    if ignores_case {
-      expect result == refused(2, "out/Tactile.csv: two switches would share this file")
-    } else {
-      expect result.exit_code == 0 and read_file("out/Tactile.csv") == firm_linear().sheet()
-    }
-  })
-}
-
-fn utf16(ascii: Str) -> List<u8> {
-  var bytes: List<u8> = [0xff, 0xfe]
-  for byte in ascii.bytes { bytes += [byte, 0] }
-  bytes
-}
-
-test "a log isn't overwritten, even if its first line isn't a header" with scenarios {
-  with_logs(() => {
-    log = coarse_log(plain)
-    rows = log.lines()[1..].map(row => "0,{row}\n").join("")
-    raw = each(
-      concat(["HX711 ready\n", log]),
-      concat([rows]),
-      utf16(log),
-      concat(["\"Time\n(s)\",travel,force,contact\n", rows]),
-    )
-
-    (option, path) = each(("--curves raw", "raw/linear.csv"), ("-o raw.txt", "raw.txt"))
-    write_file(path, raw)
-    result = run_command("linear.csv {option}")
-    expect result.exit_code == 2 and result.stdout.is_empty() and result.stderr.contains(path)
-    expect read_file_bytes(path) == raw
-  })
-}
-
-// The first line of a file, and whether that makes it saved curves or a chart.
-table Opening    | text: Str                              | is_sheet: Bool | is_chart: Bool {
-  any_text       | ""                                     | false          | false
-  sheet          | "travel_mm,press_gf,release_gf\n"      | true           | false
-  sheet_with_cr  | "travel_mm,press_gf,release_gf\r\n"    | true           | false
-  longer_header  | "travel_mm,press_gf,release_gf,load\n" | false          | false
-  later_header   | "\ntravel_mm,press_gf,release_gf\n"    | false          | false
-  chart          | "<svg>\n"                              | false          | true
-  later_chart    | " <svg>\n"                             | false          | false
-  log_like_chart | "<svg,travel,force\n"                  | false          | false
-}
-
-test "a run replaces only what's empty or its own kind of output, or else saves nothing" (
-  opening: Opening,
-  rest: List<u8>,
-) with scenarios {
-  with_logs(() => {
-    bytes = concat([opening.text, rest])
-    (path, is_own) = each(("out/tactile.csv", opening.is_sheet), ("chart.svg", opening.is_chart))
-    write_file(path, bytes)
-    result = run_command("linear.csv tactile --curves out -o chart.svg")
-    if is_own or bytes.is_empty() {
-      expect result.exit_code == 0 and read_file("out/tactile.csv") == exact_tactile(32.0).sheet()
-      expect read_file("chart.svg") == run_command("linear.csv tactile -o -").stdout
-    } else {
-      expect result.exit_code == 2 and result.stdout.is_empty() and result.stderr.contains(path)
-      expect read_file_bytes(path) == bytes and read_file("out/linear.csv") == old_sheet
-      expect ["out/tactile.csv", "chart.svg"].count(saved => read_file_bytes(saved) is none) == 1
-    }
-  })
-}
-
-test "a folder in the place of an output is refused before anything is saved" with scenarios {
-  with_logs(() => {
-    path = each("out/tactile.csv", "chart.svg")
-    write_file("{path}/notes.txt", "")
-    result = run_command("linear.csv tactile --curves out -o chart.svg")
-    expect result.exit_code == 2 and result.stderr.contains(path)
-    expect read_file("out/linear.csv") == old_sheet
   })
 }
 

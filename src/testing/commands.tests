@@ -58,3 +58,5 @@ pub fn plain_table(names: [Str]) -> Text {
   figures = "        1        1     -     -  52.0 gf at 2.00 mm  1.80 mm  61.8 gf at 3.95 mm       -  154 µJ (8%)  1.0 gf\n"
   headings + names.map(name => name.pad_end(6) + figures).join("")
 }
+
+pub fn sheet_warning(name: Str) -> Text { "forcecurve: {name}: skipped a file of saved curves\n" }
