@@ -1,5 +1,8 @@
+import server/scenarios { CommandResult, read_file, run_command, write_file }
+import ./testing/commands { block_warning, refused, with_logs }
 import ./testing/edits { with_pauses, with_wild_rows }
-import ./testing/rig { Key, Rig, block, is_near, red }
+import ./testing/exact_rig { Exact, block_log, exact_linear, exact_tactile, path_of }
+import ./testing/rig { Key, Rig, bent, block, is_near, red }
 
 fn flex_of(log: Str) -> Flex? { measure(readings.parse(log)) }
 
@@ -90,3 +93,114 @@ test "a switch isn't a block, however hard it's pushed" (flex: Flex) {
 test "any readings at all can be measured or refused" (log: List<Reading>) { _ = measure(log) }
 
 expect flex_of("travel,force\n") is none
+
+test "--block measures the flex, and its log isn't a switch" with scenarios {
+  stdout = """
+    switch  samples  strokes                bump     drop             trigger    reset              bottom   spread          lost   noise     flex
+    click         1        2  74.0 gf at 1.50 mm  26.0 gf  51.5 gf at 2.25 mm  1.65 mm  69.0 gf at 4.00 mm  ±0.0 gf  287 µJ (14%)  2.0 gf  1.20 mm
+
+    """
+  with_logs(() => {
+    press = path_of(30.0, [(9, 0.1, 1.0), (5, 0.1, 7.0), (1, 0.4, -26.0), (21, 0.1, 1.0)])
+    write_file(
+      "click.csv",
+      Exact { ..exact_linear(), press, trigger: 2.25, reset: 1.65 }.log(1.2, 2),
+    )
+    write_file("block.csv", block_log(1.2))
+    expect run_command("block.csv click.csv --block block.csv")
+      == CommandResult { stdout, stderr: block_warning("block.csv") }
+  })
+}
+
+test "with no switch, --block prints the flex, and can't draw" with scenarios {
+  with_logs(() => {
+    // The rig counts down, and its gauge reads 3 gf high and tops out.
+    rows = List.filled_by(
+      37,
+      at => "{(5.08 - 0.02 * F64(at)).to_fixed(3)},{(5 * at - 17).clamp(3, 103)}",
+    )
+    stroke = rows[1..] + rows.reversed()[1..]
+    write_file("block.csv", (["travel,force", rows[0]] + stroke + stroke).join("\n") + "\n")
+
+    (switch, stderr) = each(("", ""), ("block.csv ", block_warning("block.csv")))
+    command = "{switch}--block block.csv"
+    expect run_command(command) == CommandResult { stdout: "flex 0.40 mm per 100 gf\n", stderr }
+    expect run_command("{command} -o {each("-", "block.svg")}")
+      == CommandResult { exit_code: 2, stderr: "{stderr}forcecurve: -o needs a switch to draw\n" }
+    expect read_file("block.svg") is none
+  })
+}
+
+test "a switch's own flex outranks --block, and a plain one is refused" with scenarios {
+  stdout = """
+    switch  samples  strokes  bump  drop             trigger    reset              bottom  spread         lost   noise     flex
+    low           1        1     -     -  41.5 gf at 1.05 mm  0.85 mm  49.0 gf at 1.80 mm       -  69 µJ (10%)  2.0 gf  1.20 mm
+    red           1        1     -     -  49.5 gf at 2.05 mm  1.85 mm  69.0 gf at 4.00 mm       -  155 µJ (8%)  2.0 gf  0.40 mm
+
+    """
+  with_logs(() => {
+    write_file("low.csv", Exact { ..exact_linear(32.0, 17), trigger: 1.05, reset: 0.85 }.log(1.2))
+    write_file("red.csv", exact_linear().log(0.4))
+    write_file("block.csv", block_log(1.2))
+    expect run_command("low.csv red.csv --block block.csv --flex red=0.4 --travel low=1.8")
+      == CommandResult { stdout }
+    expect run_command("red.csv --flex 0.4 --block block.csv")
+      == refused(2, "--block and a plain --flex can't both give every flex")
+  })
+}
+
+test "a block log that can't be used is named" with scenarios {
+  with_logs(() => {
+    write_file("brown.csv", Exact { ..exact_tactile(28.0), stop: [(4, 0.0, 15.0)] }.log(0.4))
+    write_file("bad.csv", "travel,force\n1,heavy\n")
+    (log, exit_code, problem) = each(
+      (
+        "brown.csv",
+        u8(1),
+        "no press starts clear, and climbs to 50 gf in a straight line as on a solid block, with a flex from 0 to 2 mm",
+      ),
+      ("bad.csv", u8(1), "line 2: the force isn't a number"),
+      ("gone.csv", u8(2), "no such file or folder"),
+    )
+
+    expect run_command("red.csv --block {log}") == refused(exit_code, "{log}: {problem}")
+  })
+}
+
+test "--tare corrects the block log too" with scenarios {
+  with_logs(() => {
+    write_file(
+      "block.csv",
+      Rig { flex: 0.4, offset: 123.0, overtravel: 0.5 }.full_strokes(block, 1),
+    )
+    expect run_command("--block block.csv").exit_code == 1
+    expect run_command("--block block.csv --tare 120").stdout == "flex 0.40 mm per 100 gf\n"
+  })
+}
+
+type Thousandths = Int where 300 <= it <= 1900
+
+test "--flex with the number that --block prints gives the same table and chart" (
+  thousandths: Thousandths,
+) with scenarios {
+  with_logs(() => {
+    flex = F64(thousandths) / 1000.0
+    write_file("block.csv", block_log(flex))
+    write_file("red.csv", bent(thousandths).full_strokes(red, 1))
+    printed = run_command("--block block.csv").stdout.words().get(1) else panic("it has a number")
+    out = each("", " -o -")
+    measured = run_command("red.csv --block block.csv{out}")
+    expect measured.exit_code == 0 and run_command("red.csv --flex {printed}{out}") == measured
+  })
+}
+
+test "a block log's last row counts only with its line end" with scenarios {
+  with_logs(() => {
+    // These cuts are all in the press, on either side of the 50 gf that it has to reach.
+    cut = block_log(0.4).first_bytes(each(110..170))
+    write_file("block.csv", cut.cut_last('\n').0 + "\n")
+    whole_rows = run_command("--block block.csv")
+    write_file("block.csv", cut)
+    expect run_command("--block block.csv") == whole_rows
+  })
+}

@@ -1,5 +1,8 @@
+import server/scenarios { CommandResult, run_command, write_file }
 import ./curves
 import ./judging { Flaw }
+import ./testing/commands { refused, with_logs }
+import ./testing/exact_rig { exact_tactile }
 import ./testing/program { analyzed, measure }
 import ./testing/rig { Key, Rig, bent, is_near, red }
 
@@ -80,4 +83,57 @@ test "a given travel is the key's, and so is the distance past the bottom" (flex
 test "samples that bend the rig by different amounts are compared by the key's travel" {
   logs = [20.0, 20.0, 100.0].map(preload => bent(2000).full_strokes(Key { preload }, 1))
   expect measure(logs, flex: 2000).sample_count == 3
+}
+
+test "--flex takes the rig's bending out of every figure" with scenarios {
+  stdout = """
+    switch   samples  strokes                bump     drop             trigger    reset              bottom   spread          lost   noise     flex
+    tactile        2        3  64.0 gf at 0.90 mm  18.0 gf  51.5 gf at 2.05 mm  1.85 mm  71.0 gf at 4.00 mm  ±5.7 gf  226 µJ (11%)  2.0 gf  0.40 mm
+
+    """
+  with_logs(() => {
+    write_file("tactile/a.csv", exact_tactile(28.0).log(0.4, 2))
+    write_file("tactile/b.csv", exact_tactile(36.0).log(0.4))
+    flexes = each("--flex 0.4", "--flex tactile=0.4", "--flex tactile=0.4 --flex 2")
+    expect run_command("tactile {flexes}") == CommandResult { stdout }
+  })
+}
+
+type Shake = Int where 0 <= it <= 100  // In fiftieths of a gram.
+
+test "a flex of 0 changes no figure" (seed: u16, noise: Shake) with scenarios {
+  with_logs(() => {
+    bench = Rig { noise: F64(noise) / 50.0, step: each(0.02, 0.1), overtravel: 0.71, seed }
+    write_file("red.csv", bench.full_strokes(Key { click: 45.0, stop: :gives_way(60.0, 0.4) }, 2))
+    (without, zero) = (run_command("red.csv brown"), run_command("red.csv brown --flex 0"))
+    expect zero.stdout.replace("     flex\n", "\n").replace("  0.00 mm\n", "\n") == without.stdout
+    expect zero.stderr == without.stderr and zero.stdout.count("  0.00 mm\n") == 2
+  })
+}
+
+test "only a corrected switch's panel states a flex" with scenarios {
+  with_logs(() => {
+    expect not run_command("red.csv brown -o -").stdout.contains("flex")
+    svg = run_command("red.csv brown --flex brown=0.05 -o -").stdout
+    expect svg.count("flex") == 1 and svg.contains(">flex 0.05 mm per 100 gf taken out</text>")
+    expect svg.cut_text("n = 3 strokes").0.count("flex") == 0
+  })
+}
+
+test "a --flex that can't be used is named" with scenarios {
+  with_logs(() => {
+    (earlier, value, reason) = each(
+      (
+        "",
+        each("2.5", "2.0001", "-0.0001", "NaN", "1mm", "red", "red=3", "red="),
+        "the flex has to be from 0 to 2 mm",
+      ),
+      ("", each("blue=1", "red.csv=1", "=1"), "no switch has that name"),
+      ("--flex red=2 --flex 0 ", "red=2", "that switch's flex was given already"),
+      ("--flex 0 --flex red=0 ", "0.4", "the flex of every switch was given already"),
+    )
+
+    expect run_command("red.csv brown {earlier}--flex {value}")
+      == refused(2, "--flex {value}: {reason}")
+  })
 }

@@ -1,29 +1,11 @@
 // These tests run the real main on a simulated machine.
-import server/scenarios { CommandResult, read_file, run_command, write_file }
+import server/scenarios { CommandResult, run_command, write_file }
 import ./testing/commands {
-  block_warning, coarse_log, plain, plain_table, refused, sheet_warning, with_logs,
+  coarse_log, overrun_warning, plain, plain_table, refused, sheet_warning, with_logs,
 }
 import ./testing/edits { rewritten, with_contact, with_wild_rows }
-import ./testing/exact_rig { Exact, block_log, exact_linear, exact_tactile, path_of }
-import ./testing/rig { Key, Rig, StopKind, bent, block, red }
-
-fn overrun_warning(place: Str, distance: Str) -> Text {
-  "forcecurve: {place}: a press goes on {distance} mm past its bottom"
-    + " (if that bottom is wrong, use --travel)\n"
-}
-
-test "incomplete strokes are reported, and aren't counted" with scenarios {
-  with_logs(() => {
-    clean = run_command("red.csv")
-    write_file("red.csv", Rig {}.log(Key {}, [-0.51, 4.11, -0.51, 2.01, -0.51, 3.01, -0.51, 4.11]))
-    stderr = """
-      forcecurve: red.csv: line 465: skipped a stroke that doesn't reach the hard stop, and 1 more like it
-      forcecurve: red.csv: line 1069: skipped a stroke that isn't released all the way
-
-      """
-    expect run_command("red.csv") == CommandResult { stdout: clean.stdout, stderr }
-  })
-}
+import ./testing/exact_rig { block_log }
+import ./testing/rig { Key, Rig, red }
 
 test "a stop that gives way, a motor that slips or a gauge that tops out doesn't show"
     with scenarios {
@@ -122,190 +104,6 @@ test "wild readings at either end of the travel cost no stroke but their own" (
   })
 }
 
-const two_stage = Key { ..plain, second_spring: 80.0, trigger: 3.5, reset: 3.3 }
-
-test "with --travel, a late click or second spring isn't the bottom" with scenarios {
-  summary = """
-    switch  samples  strokes                 bump     drop              trigger    reset               bottom   spread          lost   noise
-    double        1        1                    -        -  139.5 gf at 3.50 mm  3.30 mm  141.8 gf at 3.95 mm        -   154 µJ (6%)  1.0 gf
-    click         1        2  102.3 gf at 3.05 mm  44.5 gf   80.0 gf at 3.10 mm  2.60 mm   61.8 gf at 3.95 mm  ±0.0 gf  242 µJ (12%)  1.0 gf
-
-    """
-  with_logs(() => {
-    click = Key {
-      ..plain,
-      click: 45.0,
-      click_at: 3.050001,
-      clicks_on_release: false,
-      trigger: 3.1,
-      reset: 2.6,
-    }
-
-    write_file("double.csv", coarse_log(two_stage))
-    write_file("click.csv", coarse_log(click, [4.15, 4.15]))
-    expect run_command("double.csv click.csv --travel 4") == CommandResult { stdout: summary }
-  })
-}
-
-test "a switch's own travel outranks the plain one, and finds a stop that yields" with scenarios {
-  summary = """
-    switch  samples  strokes  bump  drop              trigger    reset               bottom  spread         lost   noise
-    low           1        1     -     -   47.0 gf at 1.00 mm  0.80 mm   50.8 gf at 1.75 mm       -   68 µJ (9%)  1.0 gf
-    double        1        1     -     -  139.5 gf at 3.50 mm  3.30 mm  141.8 gf at 3.95 mm       -  154 µJ (6%)  1.0 gf
-
-    """
-  with_logs(() => {
-    // Its stop is at 1.8 mm, and gives way at 100 gf.
-    low = Key {
-      ..plain,
-      second_spring: 100.0,
-      second_spring_at: 1.8,
-      stop_stiffness: 3005.0,
-      trigger: 1.0,
-      reset: 0.8,
-    }
-
-    write_file("low.csv", coarse_log(low))
-    write_file("double.csv", coarse_log(two_stage))
-    travels = each("--travel low=1.8 --travel 4", "--travel double=4 --travel low=1.8")
-    expect run_command("low.csv double.csv {travels}") == CommandResult { stdout: summary }
-  })
-}
-
-test "with --travel, presses that all turn back on a click don't count" with scenarios {
-  stderr = """
-    forcecurve: early.csv: line 2: skipped a stroke that meets no hard stop within an eighth of --travel, and 1 more like it
-    forcecurve: early.csv: no stroke is complete
-
-    """
-  with_logs(() => {
-    write_file("early.csv", coarse_log(Key { ..plain, click: 45.0, click_at: 1.850001 }, [
-      1.85, 1.85,
-    ]))
-    expect run_command("early.csv --travel 4") == CommandResult { exit_code: 1, stderr }
-  })
-}
-
-type Tenths = Int where 10 <= it <= 100  // A key's travel, in tenths of a millimeter.
-type Percent = Int where 0 <= it <= 100
-type Climb = Int where 0 <= it <= 145
-
-// A key with a click or a second spring, which is `place` of the way to its last eighth.
-fn key_with_climb(travel: Tenths, height: F64, place: Percent, is_click: Bool) -> Key {
-  key = Key { ..red, bottom: F64(travel) / 10.0 }
-  at = 0.55 + (key.bottom * 7.0 / 8.0 - 0.57) * F64(place) / 100.0
-  if is_click { return Key { ..key, click: height, click_at: at } }
-  Key { ..key, second_spring: height, second_spring_at: at }
-}
-
-test "with --travel, the bottom is at the stop, whatever climbs the key has before it" (
-  travel: Tenths,
-  height: Climb,
-  place: Percent,
-  is_click: Bool,
-) with scenarios {
-  with_logs(() => {
-    key = key_with_climb(travel, F64(height), place, is_click)
-    write_file("red.csv", Rig {}.full_strokes(key, 1))
-    last = key.bottom - 0.01
-    expect run_command("red.csv --travel {key.bottom}").stdout
-      .contains(" {key.force(last, true).to_fixed(1)} gf at {last.to_fixed(2)} mm ")
-  })
-}
-
-test "with --travel, a press that turns back before the stop never counts" (
-  travel: Tenths,
-  height: u8,
-  place: Percent,
-  is_click: Bool,
-  depth: Percent,
-) with scenarios {
-  with_logs(() => {
-    key = key_with_climb(travel, F64(height), place, is_click)
-    turn = 0.1 + (key.bottom - 0.1) * F64(depth) / 100.0
-    write_file("red.csv", Rig {}.log(key, [-0.51, turn, -0.51]))
-    result = run_command("red.csv --travel {key.bottom}")
-    expect result.exit_code == 1 and result.stderr.contains("--travel")
-  })
-}
-
-test "with --travel, neither the table nor the chart shows how the stop yields" (
-  travel: Tenths,
-  harder_by: u8,
-  distance: Percent,
-  slips: Bool,
-) with scenarios {
-  with_logs(() => {
-    key = Key { ..red, bottom: F64(travel) / 10.0, trigger: 0.8, reset: 0.6 }
-    force = 10.0 + F64(harder_by)
-    stop: StopKind = if slips {
-      :slips(force, 0.2, 0.4)
-    } else {
-      :gives_way(force, F64(distance) / 25.0)
-    }
-
-    write_file("solid/red.csv", Rig {}.full_strokes(key, 1))
-    write_file("red.csv", Rig { overtravel: 3.11 }.full_strokes(Key { ..key, stop }, 1))
-
-    options = "--travel {key.bottom}" + each("", " -o -")
-    solid = run_command("solid/red.csv {options}")
-    expect solid.exit_code == 0 and run_command("red.csv {options}") == solid
-  })
-}
-
-test "a --travel that can't be used is named" with scenarios {
-  with_logs(() => {
-    (earlier, value, reason) = each(
-      (
-        "",
-        each("0.4999", "10.0001", "-4", "NaN", "4mm", "red", "red=11", "red="),
-        "the travel has to be from 0.5 to 10 mm",
-      ),
-      ("", each("blue=4", "red.csv=4", "1=4", "=4"), "no switch has that name"),
-      ("--travel red=4 --travel 4 ", "red=4", "that switch's travel was given already"),
-      ("--travel 4 --travel red=4 ", "3.9", "the travel of every switch was given already"),
-    )
-
-    expect run_command("red.csv brown {earlier}--travel {value}")
-      == refused(2, "--travel {value}: {reason}")
-  })
-}
-
-test "a folder's travel covers all its samples, and no other switch" with scenarios {
-  with_logs(() => {
-    write_file("red.csv", Rig {}.full_strokes(Key { bottom: 2.0 }, 1))
-    expect run_command("red.csv brown/ --travel brown=4") == run_command("red.csv brown/")
-    expect run_command("red.csv brown/ --travel brown=2").stderr.count("--travel") == 2
-  })
-}
-
-test "without --travel, a log is warned of once if a press goes well past its bottom"
-    with scenarios {
-  stdout = """
-    switch  samples  strokes  bump  drop             trigger    reset              bottom  spread         lost   noise
-    deep          1        1     -     -  52.0 gf at 2.00 mm  1.80 mm  61.8 gf at 3.95 mm       -  154 µJ (8%)  1.0 gf
-
-    """
-  with_logs(() => {
-    write_file("deep.csv", coarse_log(plain, [4.75]))
-    stderr = overrun_warning("deep.csv: line 2", "0.80")
-    expect run_command("deep.csv") == CommandResult { stdout, stderr }
-    expect run_command("deep.csv --travel 4") == CommandResult { stdout }
-
-    // The bottom is at 3.95 mm.
-    write_file("deep.csv", coarse_log(plain, [4.45, 4.55, 4.75]))
-    expect run_command("deep.csv").stderr == overrun_warning("deep.csv: line 97", "0.60")
-  })
-}
-
-test "a press that doesn't count isn't warned of for going past its bottom" with scenarios {
-  with_logs(() => {
-    write_file("brown/3.csv", coarse_log(Key { ..plain, bottom: 2.0 }, [2.75]))
-    expect run_command("brown").stderr
-      == "forcecurve: brown/3.csv: line 2: skipped a stroke that doesn't reach the hard stop\n"
-  })
-}
-
 test "one sample in which the motor slips doesn't displace three good ones" with scenarios {
   stdout = """
     switch  samples  strokes  bump  drop             trigger    reset              bottom   spread         lost   noise
@@ -324,199 +122,10 @@ test "one sample in which the motor slips doesn't displace three good ones" with
   })
 }
 
-test "--flex takes the rig's bending out of every figure" with scenarios {
-  stdout = """
-    switch   samples  strokes                bump     drop             trigger    reset              bottom   spread          lost   noise     flex
-    tactile        2        3  64.0 gf at 0.90 mm  18.0 gf  51.5 gf at 2.05 mm  1.85 mm  71.0 gf at 4.00 mm  ±5.7 gf  226 µJ (11%)  2.0 gf  0.40 mm
-
-    """
-  with_logs(() => {
-    write_file("tactile/a.csv", exact_tactile(28.0).log(0.4, 2))
-    write_file("tactile/b.csv", exact_tactile(36.0).log(0.4))
-    flexes = each("--flex 0.4", "--flex tactile=0.4", "--flex tactile=0.4 --flex 2")
-    expect run_command("tactile {flexes}") == CommandResult { stdout }
-  })
-}
-
-test "a flex of 0 changes no figure" (seed: u16, noise: Percent) with scenarios {
-  with_logs(() => {
-    bench = Rig { noise: F64(noise) / 50.0, step: each(0.02, 0.1), overtravel: 0.71, seed }
-    write_file("red.csv", bench.full_strokes(Key { click: 45.0, stop: :gives_way(60.0, 0.4) }, 2))
-    (without, zero) = (run_command("red.csv brown"), run_command("red.csv brown --flex 0"))
-    expect zero.stdout.replace("     flex\n", "\n").replace("  0.00 mm\n", "\n") == without.stdout
-    expect zero.stderr == without.stderr and zero.stdout.count("  0.00 mm\n") == 2
-  })
-}
-
-test "only a corrected switch's panel states a flex" with scenarios {
-  with_logs(() => {
-    expect not run_command("red.csv brown -o -").stdout.contains("flex")
-    svg = run_command("red.csv brown --flex brown=0.05 -o -").stdout
-    expect svg.count("flex") == 1 and svg.contains(">flex 0.05 mm per 100 gf taken out</text>")
-    expect svg.cut_text("n = 3 strokes").0.count("flex") == 0
-  })
-}
-
-test "a --flex that can't be used is named" with scenarios {
-  with_logs(() => {
-    (earlier, value, reason) = each(
-      (
-        "",
-        each("2.5", "2.0001", "-0.0001", "NaN", "1mm", "red", "red=3", "red="),
-        "the flex has to be from 0 to 2 mm",
-      ),
-      ("", each("blue=1", "red.csv=1", "=1"), "no switch has that name"),
-      ("--flex red=2 --flex 0 ", "red=2", "that switch's flex was given already"),
-      ("--flex 0 --flex red=0 ", "0.4", "the flex of every switch was given already"),
-    )
-
-    expect run_command("red.csv brown {earlier}--flex {value}")
-      == refused(2, "--flex {value}: {reason}")
-  })
-}
-
-fn run_back_warning(place: Str, distance: Str) -> Text {
-  "forcecurve: {place}: a press runs back by {distance} mm"
-    + " (the flex is probably too large: see --flex)\n"
-}
-
-test "a stop on which the travel runs back is still the bottom, with a warning" with scenarios {
-  stdout = """
-    switch  samples  strokes  bump  drop             trigger    reset              bottom  spread         lost   noise     flex
-    mine          1        1     -     -  49.5 gf at 2.05 mm  1.85 mm  69.0 gf at 4.00 mm       -  155 µJ (8%)  2.0 gf  0.40 mm
-    theirs        1        1     -     -  49.5 gf at 2.05 mm  1.85 mm  69.0 gf at 4.00 mm       -  155 µJ (8%)  2.0 gf        -
-
-    """
-  with_logs(() => {
-    mine = Exact { ..exact_linear(), stop: [(2, 0.0, 15.0), (4, -0.1, 50.0)] }
-    write_file("mine.csv", mine.log(0.4))
-    write_file("theirs.csv", Exact { ..mine, stop: [(2, 0.1, 100.0)] }.log(0.0))
-    stderr = run_back_warning("mine.csv: line 2", "0.40")
-    expect run_command("mine.csv theirs.csv --flex mine=0.4") == CommandResult { stdout, stderr }
-  })
-}
-
-test "a log is warned of once, if a press that counts runs back by over 0.25 mm" with scenarios {
-  with_logs(() => {
-    command = "red.csv --flex 0.4" + each("", " --travel 4")
-    write_file("red.csv", Exact { ..exact_linear(), stop: [(5, -0.05, 50.0)] }.log(0.4, 3))
-    expect run_command(command).stderr.is_empty()
-
-    log = Exact { ..exact_linear(), stop: [(4, -0.05, 50.0), (1, -0.051, 50.0)] }.log(0.4, 3)
-    write_file("red.csv", log)
-    expect run_command(command).stderr == run_back_warning("red.csv: line 2", "0.25")
-
-    // The only press that runs back isn't released.
-    write_file("red.csv", exact_linear().log(0.4) + log.lines()[2..51].join("\n") + "\n")
-    expect run_command(command).stderr
-      == "forcecurve: red.csv: line 99: skipped a stroke that isn't released all the way\n"
-  })
-}
-
-test "--block measures the flex, and its log isn't a switch" with scenarios {
-  stdout = """
-    switch  samples  strokes                bump     drop             trigger    reset              bottom   spread          lost   noise     flex
-    click         1        2  74.0 gf at 1.50 mm  26.0 gf  51.5 gf at 2.25 mm  1.65 mm  69.0 gf at 4.00 mm  ±0.0 gf  287 µJ (14%)  2.0 gf  1.20 mm
-
-    """
-  with_logs(() => {
-    press = path_of(30.0, [(9, 0.1, 1.0), (5, 0.1, 7.0), (1, 0.4, -26.0), (21, 0.1, 1.0)])
-    write_file(
-      "click.csv",
-      Exact { ..exact_linear(), press, trigger: 2.25, reset: 1.65 }.log(1.2, 2),
-    )
-    write_file("block.csv", block_log(1.2))
-    expect run_command("block.csv click.csv --block block.csv")
-      == CommandResult { stdout, stderr: block_warning("block.csv") }
-  })
-}
-
-test "with no switch, --block prints the flex, and can't draw" with scenarios {
-  with_logs(() => {
-    // The rig counts down, and its gauge reads 3 gf high and tops out.
-    rows = List.filled_by(
-      37,
-      at => "{(5.08 - 0.02 * F64(at)).to_fixed(3)},{(5 * at - 17).clamp(3, 103)}",
-    )
-    stroke = rows[1..] + rows.reversed()[1..]
-    write_file("block.csv", (["travel,force", rows[0]] + stroke + stroke).join("\n") + "\n")
-
-    (switch, stderr) = each(("", ""), ("block.csv ", block_warning("block.csv")))
-    command = "{switch}--block block.csv"
-    expect run_command(command) == CommandResult { stdout: "flex 0.40 mm per 100 gf\n", stderr }
-    expect run_command("{command} -o {each("-", "block.svg")}")
-      == CommandResult { exit_code: 2, stderr: "{stderr}forcecurve: -o needs a switch to draw\n" }
-    expect read_file("block.svg") is none
-  })
-}
-
 test "without --block, a switch is needed" with scenarios {
   with_logs(() => {
     expect run_command(each("", "--flex 0.4"))
       == refused(2, "too few arguments for SWITCH...: expected at least 1 (see --help)")
-  })
-}
-
-test "a switch's own flex outranks --block, and a plain one is refused" with scenarios {
-  stdout = """
-    switch  samples  strokes  bump  drop             trigger    reset              bottom  spread         lost   noise     flex
-    low           1        1     -     -  41.5 gf at 1.05 mm  0.85 mm  49.0 gf at 1.80 mm       -  69 µJ (10%)  2.0 gf  1.20 mm
-    red           1        1     -     -  49.5 gf at 2.05 mm  1.85 mm  69.0 gf at 4.00 mm       -  155 µJ (8%)  2.0 gf  0.40 mm
-
-    """
-  with_logs(() => {
-    write_file("low.csv", Exact { ..exact_linear(32.0, 17), trigger: 1.05, reset: 0.85 }.log(1.2))
-    write_file("red.csv", exact_linear().log(0.4))
-    write_file("block.csv", block_log(1.2))
-    expect run_command("low.csv red.csv --block block.csv --flex red=0.4 --travel low=1.8")
-      == CommandResult { stdout }
-    expect run_command("red.csv --flex 0.4 --block block.csv")
-      == refused(2, "--block and a plain --flex can't both give every flex")
-  })
-}
-
-test "a block log that can't be used is named" with scenarios {
-  with_logs(() => {
-    write_file("brown.csv", Exact { ..exact_tactile(28.0), stop: [(4, 0.0, 15.0)] }.log(0.4))
-    write_file("bad.csv", "travel,force\n1,heavy\n")
-    (log, exit_code, problem) = each(
-      (
-        "brown.csv",
-        u8(1),
-        "no press starts clear, and climbs to 50 gf in a straight line as on a solid block, with a flex from 0 to 2 mm",
-      ),
-      ("bad.csv", u8(1), "line 2: the force isn't a number"),
-      ("gone.csv", u8(2), "no such file or folder"),
-    )
-
-    expect run_command("red.csv --block {log}") == refused(exit_code, "{log}: {problem}")
-  })
-}
-
-test "--tare corrects the block log too" with scenarios {
-  with_logs(() => {
-    write_file(
-      "block.csv",
-      Rig { flex: 0.4, offset: 123.0, overtravel: 0.5 }.full_strokes(block, 1),
-    )
-    expect run_command("--block block.csv").exit_code == 1
-    expect run_command("--block block.csv --tare 120").stdout == "flex 0.40 mm per 100 gf\n"
-  })
-}
-
-type Thousandths = Int where 300 <= it <= 1900
-
-test "--flex with the number that --block prints gives the same table and chart" (
-  thousandths: Thousandths,
-) with scenarios {
-  with_logs(() => {
-    flex = F64(thousandths) / 1000.0
-    write_file("block.csv", block_log(flex))
-    write_file("red.csv", bent(thousandths).full_strokes(red, 1))
-    printed = run_command("--block block.csv").stdout.words().get(1) else panic("it has a number")
-    out = each("", " -o -")
-    measured = run_command("red.csv --block block.csv{out}")
-    expect measured.exit_code == 0 and run_command("red.csv --flex {printed}{out}") == measured
   })
 }
 
@@ -552,17 +161,6 @@ test "a stroke doesn't count if the log is cut within its last force on the key"
     expect run_command("cut.csv") == CommandResult { stdout: plain_table(["cut"]), stderr }
     expect run_command("torn.csv whole.csv")
       == CommandResult { stdout: plain_table(["torn", "whole"]) }
-  })
-}
-
-test "a block log's last row counts only with its line end" with scenarios {
-  with_logs(() => {
-    // These cuts are all in the press, on either side of the 50 gf that it has to reach.
-    cut = block_log(0.4).first_bytes(each(110..170))
-    write_file("block.csv", cut.cut_last('\n').0 + "\n")
-    whole_rows = run_command("--block block.csv")
-    write_file("block.csv", cut)
-    expect run_command("--block block.csv") == whole_rows
   })
 }
 

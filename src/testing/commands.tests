@@ -60,3 +60,8 @@ pub fn plain_table(names: [Str]) -> Text {
 }
 
 pub fn sheet_warning(name: Str) -> Text { "forcecurve: {name}: skipped a file of saved curves\n" }
+
+pub fn overrun_warning(place: Str, distance: Str) -> Text {
+  "forcecurve: {place}: a press goes on {distance} mm past its bottom"
+    + " (if that bottom is wrong, use --travel)\n"
+}
