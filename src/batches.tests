@@ -1,4 +1,7 @@
+import server/scenarios { CommandResult, run_command, write_file }
 import ./readings
+import ./testing/commands { coarse_log, plain, with_logs }
+import ./testing/edits { with_wild_rows }
 import ./testing/rig { Key, Rig, red }
 
 // How many strokes count in each of these logs.
@@ -58,4 +61,39 @@ test "a sample is outvoted only from over 1 mm, and by over half of those that h
   expect counts([good, good, slipped, empty, empty]) == [1, 1, 0, 0, 0]
   expect counts([good, slipped]) == [0, 1]
   expect counts([good, good, slipped, slipped]) == [0, 0, 1, 1]
+}
+
+test "a sample that turns back on a click is reported, and isn't counted" with scenarios {
+  with_logs(() => {
+    key = Key { ..red, click: 45.0 }
+    for at in 1..=2 {
+      write_file("blue/{at}.csv", Rig { touch: F64(at) }.full_strokes(key, 3))
+    }
+
+    clean = run_command("blue")
+    expect clean.stdout.contains("blue          2        6 ")
+    expect clean.stdout.contains("60.9 gf at 3.99 mm")
+
+    write_file("blue/3.csv", Rig {}.log(key, [-0.51, 1.85, -0.51]))
+    stderr = "forcecurve: blue/3.csv: line 2: skipped a stroke that doesn't reach the hard stop\n"
+    expect run_command("blue") == CommandResult { stdout: clean.stdout, stderr }
+  })
+}
+
+test "one sample in which the motor slips doesn't displace three good ones" with scenarios {
+  stdout = """
+    switch  samples  strokes  bump  drop             trigger    reset              bottom   spread         lost   noise
+    red           3        3     -     -  52.7 gf at 2.00 mm  1.80 mm  62.4 gf at 3.95 mm  ±3.1 gf  154 µJ (8%)  1.0 gf
+
+    """
+  with_logs(() => {
+    for (name, preload) in [("a", 38.02), ("b", 40.02), ("c", 44.02)] {
+      write_file("red/{name}.csv", coarse_log(Key { ..plain, preload }))
+    }
+
+    slipped = coarse_log(Key { ..plain, bottom: 5.3, stop_stiffness: 2005.0 }, [5.45])
+    write_file("red/d.csv", with_wild_rows(with_wild_rows(slipped, 43, 1, 362.27), 71, 1, 358.27))
+    stderr = "forcecurve: red/d.csv: line 2: skipped a stroke that goes past the hard stop that most strokes reach\n"
+    expect run_command("red") == CommandResult { stdout, stderr }
+  })
 }

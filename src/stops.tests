@@ -1,4 +1,6 @@
+import server/scenarios { CommandResult, run_command, write_file }
 import ./curves
+import ./testing/commands { overrun_warning, with_logs }
 import ./testing/program { measure }
 import ./testing/rig { Key, Rig, StopKind, is_near, red }
 
@@ -70,4 +72,24 @@ test "no part of the spike is in a loop, wherever the readings fall on it" (
   // The last reading may be one step from the bottom, over which the spring changes by 1.5 gf.
   expect is_near(mean.press.max(), key.force(bottom, true), 1.5)
   expect is_near(mean.release.max(), key.force(bottom, false), 1.5)
+}
+
+test "a stop that gives way, a motor that slips or a gauge that tops out doesn't show"
+    with scenarios {
+  with_logs(() => {
+    write_file("red.csv", Rig {}.full_strokes(red, 1))
+    (table, chart) = (run_command("red.csv"), run_command("red.csv -o -"))
+    expect table.stdout.contains("60.9 gf at 3.99 mm") and chart.stdout.count(">80</text>") == 0
+
+    (bench, key, distance) = each(
+      (Rig { overtravel: 0.91 }, Key { ..red, stop: :gives_way(60.0, 0.8) }, "0.92"),
+      (Rig { overtravel: 3.01 }, Key { ..red, stop: :slips(280.0, 0.2, 0.4) }, "3.02"),
+      (Rig { overtravel: 0.61, limit: 100.0 }, red, "0.62"),
+    )
+
+    write_file("red.csv", bench.full_strokes(key, 1))
+    stderr = overrun_warning("red.csv: line 2", distance)
+    expect run_command("red.csv") == CommandResult { stdout: table.stdout, stderr }
+    expect run_command("red.csv -o -") == CommandResult { stdout: chart.stdout, stderr }
+  })
 }

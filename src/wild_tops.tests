@@ -1,5 +1,7 @@
+import server/scenarios { CommandResult, run_command, write_file }
 import ./readings
 import ./samples { Sample, Skipped }
+import ./testing/commands { coarse_log, plain, plain_table, with_logs }
 import ./testing/edits { with_wild_rows }
 import ./testing/program { outcome, spaced }
 import ./testing/rig { Key, Rig, is_near, red }
@@ -94,4 +96,29 @@ test "no stroke is taken for a wild one because of where its readings fall" (
   key = each(red, Key { ..red, bump: 20.0 }, Key { preload: 0.0, spring: 25.0 })
   turns = [-0.7, 4.6 + F64(deeper_by) / 1000.0, -0.7 - F64(higher_by) / 1000.0]
   expect not outcome(bench.log(key, turns)).1.has(:unsure_touch)
+}
+
+test "two wild readings near the top of the key don't move the touch" with scenarios {
+  with_logs(() => {
+    // The press is on the key from row 6, and the release until row 88.
+    log = Rig { step: 0.1, touch: 1.0 }.log(plain, [-0.55, 4.15, -0.55])
+    write_file("wild.csv", with_wild_rows(log, 3, 2, 900.0))
+    expect run_command("wild.csv") == CommandResult { stdout: plain_table(["wild"]) }
+
+    write_file("wild.csv", with_wild_rows(log, each(7, 8, 85, 86), 2, 0.0))
+    result = run_command("wild.csv")
+    expect result.stdout.contains("52.0 gf at 2.00 mm  1.80 mm  61.8 gf at 3.95 mm")
+    expect result.stderr.is_empty()
+  })
+}
+
+test "a stroke is skipped if its log can't show on which side of the touch wild readings are"
+    with scenarios {
+  with_logs(() => {
+    // The second press is on the key from row 91, and its release until row 173.
+    (row, force) = each((89, 900.0), (90, 900.0), (91, 0.0), (172, 0.0), (174, 900.0))
+    write_file("wild.csv", with_wild_rows(coarse_log(plain, [4.15, 4.15]), row, 2, force))
+    stderr = "forcecurve: wild.csv: line 91: skipped a stroke that may have wild readings where it touches or leaves the key\n"
+    expect run_command("wild.csv") == CommandResult { stdout: plain_table(["wild"]), stderr }
+  })
 }
