@@ -39,6 +39,9 @@ pub fn analyze(readings: [Reading], given: Setup = Setup {}) -> Sample {
 pub fn analyze_either_way(take log: List<Reading>, given: Setup = Setup {}) -> Sample {
   claim result.noise >= given.noise
   claim every stroke in result.complete { stroke.is_cut_by(given.travel) }
+  claim every stroke in result.complete {
+    every other in result.complete { other.travel() - stroke.travel() <= 500 }
+  }
 
   either_way(log, way => analyze(way, given), sample => not sample.complete.is_empty())
 }
