@@ -1,3 +1,5 @@
+// Means, medians and deviations of whole numbers.
+
 // Rounds to the nearest whole number.
 pub fn mean(values: [Int]) -> Int {
   require not values.is_empty()
